@@ -1,0 +1,45 @@
+// The marketplace's reserve rules.
+import json { Json }
+import ./units { Amount, Days, Hundredths, Percent, PositiveDays }
+
+pub data Rules {
+  base_percent: Percent = 0,  // held from every sale, even with no reserve in force
+  handling_days: Days,        // the time to ship an order that has no promised date
+  notice_days: PositiveDays,  // the time from telling a shop to holding more
+  calm_days: PositiveDays,    // the time for which a cause must be gone before it's lifted
+  release: ReleaseRule,
+  growth: GrowthRule,
+  late_shipping: LateShippingRule,
+}
+  where base_percent + growth.adds_percent + late_shipping.adds_percent <= 100,
+    "the percentages held must add up to at most 100"
+
+// An order is safe once either period has passed.
+pub data ReleaseRule { days_after_delivery: Days, days_after_shipping: Days }
+
+pub type Factor = Hundredths where 1 <= it <= 1_000_000
+pub type Count = Int where it >= 1
+
+// Growth is sudden if sales in the window are at least `min_sales`, and more than `factor` times
+// what was usual in the `baseline_days` before it.
+pub data GrowthRule {
+  adds_percent: Percent,
+  window_days: PositiveDays,
+  baseline_days: PositiveDays,
+  factor: Factor,
+  min_sales: Amount,
+} where baseline_days >= window_days, "baseline_days must be at least window_days"
+
+// Shipping is late if, of the orders that came due in the window, at least `min_orders` and at
+// least `min_percent` missed their date.
+pub data LateShippingRule {
+  adds_percent: Percent,
+  window_days: PositiveDays,
+  min_orders: Count,
+  min_percent: Percent,
+}
+
+pub Rules is Json
+
+// An unknown name is refused, since a misspelled rule would otherwise be silently left out.
+pub fn Rules.parse(source: [u8]) -> Rules { json.decode_strict<Rules>(source) }

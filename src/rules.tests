@@ -1,0 +1,20 @@
+const example: [u8] = embed "../example/rules.json"
+
+// Returns what's wrong with the example once some of its text is replaced.
+fn complaint(text: Str, replacement: Str) -> Text {
+  _ = Rules.parse(example.replace(text, replacement)) catch e { return "{e}" }
+  "nothing"
+}
+
+test "the example is read" {
+  rules = Rules.parse(example)
+  expect rules.growth.adds_percent == 20 and rules.release.days_after_shipping == 14
+}
+
+test "rules that make no sense are refused" {
+  expect complaint(`"base_percent": 0`, `"base_percent": 50`) == "nothing"
+  expect complaint(`"base_percent": 0`, `"base_percent": 50.01`).contains("at most 100")
+  expect complaint(`"notice_days": 2`, `"notice_days": 0`).contains("notice_days")
+  expect complaint(`"baseline_days": 28`, `"baseline_days": 6`).contains("at least window_days")
+  expect complaint("base_percent", "base_precent").contains("base_precent")
+}
