@@ -1,0 +1,190 @@
+// One sale: where its money is, and how far its order has got.
+import ./rules { ReleaseRule }
+import ./units { Amount, Day, Days, Percent, share_of }
+
+// An order with a `promised` date is made to order.
+pub data Order { amount: Amount, fee: Amount = 0, promised: Day? = none }
+
+// What can happen to an order. A refund or a lost dispute with no amount is for all that's left.
+pub type Update =
+  | shipped
+  | delivered
+  | refunded(Amount?)
+  | disputed
+  | dispute_won
+  | dispute_lost(Amount?)
+
+pub table Refusal    | message: Str {
+  fee_too_large      | "the fee is more than the sale"
+  promised_too_early | "the promised date is before the sale"
+  refund_too_large   | "that would refund more than the buyer paid"
+  already_disputed   | "the order already has an open dispute"
+  not_disputed       | "the order has no open dispute"
+}
+
+pub type Sale {
+  pub readonly sold_on: Day,
+  pub readonly amount: Amount,
+  pub readonly reserve_percent: Percent,
+  pub readonly held: Amount,
+  pub readonly released: Amount,
+  pub readonly refunded: Amount = 0,
+  pub readonly fee: Amount,
+  pub readonly promised: Day?,
+  pub readonly ship_by: Day,
+  pub readonly shipped_on: Day? = none,
+  pub readonly delivered_on: Day? = none,
+  pub readonly canceled_on: Day? = none,  // when it was refunded in full
+  pub readonly is_disputed: Bool = false,
+  pub readonly dispute_closed_on: Day? = none,
+  pub readonly released_on: Day? = none,  // when the part that was held was released
+}
+  // Every cent is accounted for.
+  claim @held + @released + @refunded + @fee == @amount
+
+  // No more is held than the sale's own reserve.
+  claim @held.units * 10_000 <= @amount.units * @reserve_percent.units
+
+  claim if @promised is some(promised) { @ship_by == promised }
+
+  // Released money is never held again, and a sale's terms are fixed when it's made.
+  claim every method {
+    @held <= old @held
+      and @released + @refunded >= old @released + old @refunded
+      and @sold_on == old @sold_on
+      and @reserve_percent == old @reserve_percent
+      and @amount == old @amount
+      and @ship_by == old @ship_by
+      and @promised == old @promised
+  }
+
+// Takes the fee, holds the reserve's share of the rest, and releases what's left at once.
+pub fn Sale.new(order: Order, day: Day, reserve_percent: Percent, handling_days: Days) -> Sale {
+  claim fails == (order.fee > order.amount or (order.promised is some(date) and date < day))
+  claim if succeeds {
+    result.sold_on == day
+      and result.reserve_percent == reserve_percent
+      and result.amount == order.amount
+      and result.fee == order.fee
+      and result.refunded == 0
+      and result.held == share_of(order.amount - order.fee, reserve_percent)
+      and result.promised == order.promised
+  }
+
+  if order.fee > order.amount { fail Refusal.fee_too_large }
+  if order.promised is some(promised) and promised < day { fail Refusal.promised_too_early }
+
+  earnings = order.amount - order.fee
+  held = share_of(earnings, reserve_percent)
+  Sale {
+    sold_on: day,
+    amount: order.amount,
+    reserve_percent,
+    held,
+    released: earnings - held,
+    fee: order.fee,
+    promised: order.promised,
+    ship_by: order.promised else day.plus(handling_days),
+  }
+}
+
+pub fn Sale.update(edit self, update: Update, day: Day) {
+  claim if fails { identical(self, old self) }
+
+  // Only a refund or a lost dispute moves money here.
+  claim if update is not :refunded(_) | :dispute_lost(_) {
+    @held == old @held and @released == old @released and @refunded == old @refunded
+  }
+
+  match update {
+    :shipped => @shipped_on = @shipped_on else day
+    :delivered => {
+      @shipped_on = @shipped_on else day
+      @delivered_on = @delivered_on else day
+    }
+    :refunded(amount) => @refund(amount, day)
+    :disputed => {
+      if @is_disputed { fail Refusal.already_disputed }
+      @is_disputed = true
+    }
+    :dispute_won | :dispute_lost(_) => {
+      if not @is_disputed { fail Refusal.not_disputed }
+      if update is :dispute_lost(amount) { @refund(amount, day) }
+      @is_disputed = false
+      @dispute_closed_on = day
+    }
+  }
+}
+
+fn Sale.refund(edit self, asked: Amount?, day: Day) {
+  claim fails == (asked is some(sum) and sum > @amount - old @refunded)
+  claim if succeeds {
+    @refunded == if asked is some(sum) { old @refunded + sum } else { @amount }
+  }
+
+  // Money that the maker may have spent is taken back only once nothing is held.
+  claim if @released < old @released { @held == 0 }
+
+  // The fee is returned last, so a refund never costs a shop more than the sale earned it.
+  claim if @fee != old @fee { @held == 0 and @released == 0 }
+
+  amount = asked else (@amount - @refunded)
+  if amount > @amount - @refunded { fail Refusal.refund_too_large }
+
+  from_held = min(amount, @held)
+  from_released = min(amount - from_held, @released)
+  @held -= from_held
+  @released -= from_released
+  @fee -= amount - from_held - from_released
+  @refunded += amount
+  if @refunded == @amount { @canceled_on = @canceled_on else day }
+}
+
+// Returns the day on which the order proves safe, or none while it's unshipped or disputed.
+pub fn Sale.safe_on(self, rule: ReleaseRule) -> Day? {
+  if @is_disputed { return none }
+
+  var day = (try @shipped_on).plus(rule.days_after_shipping)
+  if @delivered_on is some(delivered) { day = min(day, delivered.plus(rule.days_after_delivery)) }
+  if @dispute_closed_on is some(closed) { day = max(day, closed) }
+  day
+}
+
+// What it means for an order to have proved safe by the end of a day.
+pub spec fn is_safe(sale: Sale, day: Day, rule: ReleaseRule) -> Bool {
+  not sale.is_disputed
+    and (sale.dispute_closed_on else day) <= day
+    and sale.shipped_on is some(shipped)
+    and (Int(day) - Int(shipped) >= rule.days_after_shipping
+      or (sale.delivered_on is some(delivered)
+        and Int(day) - Int(delivered) >= rule.days_after_delivery))
+}
+
+// Releases what's held, if the order has proved safe by the end of `day`.
+pub fn Sale.release_if_safe(edit self, day: Day, rule: ReleaseRule) {
+  claim if is_safe(old self, day, rule) {
+    @held == 0 and @released == old @released + old @held
+  } else {
+    identical(self, old self)
+  }
+
+  if @held > 0 and @safe_on(rule) is some(safe_on) and safe_on <= day {
+    @released += @held
+    @held = 0
+    @released_on = safe_on
+  }
+}
+
+// Says whether, on `day`, the order is known to have missed its date. Shipping it afterward, or
+// canceling it afterward, doesn't undo that.
+pub fn Sale.is_late(self, day: Day) -> Bool {
+  claim if @promised is some(promised) and day <= promised { not result }
+  claim if @shipped_on is some(shipped) and shipped <= @ship_by { not result }
+  claim if @shipped_on is none and @canceled_on is none and day > @ship_by { result }
+
+  day > @ship_by and not @was_shipped_in_time() and not @was_canceled_in_time()
+}
+
+pub fn Sale.was_shipped_in_time(self) -> Bool { @shipped_on is some(day) and day <= @ship_by }
+
+fn Sale.was_canceled_in_time(self) -> Bool { @canceled_on is some(day) and day <= @ship_by }
