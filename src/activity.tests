@@ -1,0 +1,52 @@
+const growth_rule = GrowthRule {
+  adds_percent: 20,
+  window_days: 7,
+  baseline_days: 28,
+  factor: 3,
+  min_sales: 300,
+}
+
+const late_rule = LateShippingRule {
+  adds_percent: 30,
+  window_days: 14,
+  min_orders: 2,
+  min_percent: 25,
+}
+
+fn growth_on(day: Day, sales: [(Day, Amount)]) -> Growth? {
+  var activity = Activity()
+  for (sold_on, amount) in sales { activity.add_sale(sold_on, amount) }
+  activity.sudden_growth(day, growth_rule)
+}
+
+test "growth is sudden above the factor, and for as long as it's in the window" {
+  expect growth_on(34, [(0, 400), (34, 300)]) is none
+  expect growth_on(34, [(0, 400), (34, 300.01)]) == Growth { days: 7, sold: 300.01, usual: 100 }
+  expect growth_on(40, [(0, 400), (34, 300.01)]) is not none
+  expect growth_on(41, [(0, 400), (34, 300.01)]) is none
+}
+
+test "small sales aren't sudden growth, even from nothing" {
+  expect growth_on(99, [(0, 5), (99, 299.99)]) is none
+  expect growth_on(99, [(0, 5), (99, 300)]) == Growth { days: 7, sold: 300, usual: 0 }
+}
+
+test "a young shop is compared only with the days that it has traded" {
+  expect growth_on(13, [(0, 500), (13, 500)]) is none
+  expect growth_on(12, [(0, 5), (12, 500)]) is none
+  expect growth_on(13, [(0, 5), (13, 500)]) == Growth { days: 7, sold: 500, usual: 5 }
+  expect growth_on(13, []) is none
+}
+
+fn lateness_on(day: Day, late: Int, due: Int) -> Lateness? {
+  var activity = Activity()
+  for order in 0..due { activity.add_due_order(0, order < late) }
+  activity.late_shipping(day, late_rule)
+}
+
+test "late shipping takes both enough orders and a large enough share" {
+  expect lateness_on(0, late: 1, due: 1) is none
+  expect lateness_on(0, late: 2, due: 9) is none
+  expect lateness_on(13, late: 2, due: 8) == Lateness { days: 14, due: 8, late: 2 }
+  expect lateness_on(14, late: 2, due: 8) is none
+}
