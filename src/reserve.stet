@@ -1,0 +1,137 @@
+// A shop's reserve. It changes only by notices, and the notices are the only record of it.
+import ./activity { Growth, Lateness }
+import ./rules { Rules }
+import ./units { Day, Percent }
+
+pub type Change = starts | grows | shrinks | continues | ends
+
+pub type Reason =
+  | sudden_growth(Growth)
+  | late_shipping(Lateness)
+  | growth_settled
+  | shipping_recovered
+
+// A notice is given at the end of `told_on`, after that day's sales.
+pub data Notice {
+  told_on: Day,
+  change: Change,
+  percent: Percent,
+  applies_from: Day,
+  reasons: List<Reason>,
+}
+
+pub type Reserve {
+  pub readonly rules: Rules,
+  pub readonly notices: List<Notice> = [],
+
+  // The last day on which each cause was seen, or none if it isn't in force.
+  growth_seen_on: Day? = none,
+  lateness_seen_on: Day? = none,
+}
+  // No notice reaches back to the day that it was given.
+  claim every notice in @notices { notice.told_on < notice.applies_from }
+
+  // A shop has the whole notice period before a rise.
+  claim every at, notice in @notices {
+    if notice.percent > if at == 0 { @rules.base_percent } else { @notices[at - 1].percent } {
+      Int(notice.applies_from) - Int(notice.told_on) == @rules.notice_days
+    }
+  }
+
+  // A later notice can't bring a rise forward.
+  claim every at in 1..@notices.size { @notices[at - 1].applies_from <= @notices[at].applies_from }
+
+  claim every notice in @notices {
+    Int(notice.applies_from) - Int(notice.told_on) <= @rules.notice_days
+  }
+
+pub fn Reserve.new(rules: Rules) -> Reserve { Reserve { rules } }
+
+// The percentage in the latest notice that was given before `day`, and whose date has come.
+pub spec fn percent_told(notices: [Notice], base: Percent, day: Day) -> Percent {
+  last = notices.last() else return base
+  if last.told_on < day and last.applies_from <= day { return last.percent }
+  percent_told(notices[..notices.size - 1], base, day)
+}
+
+// Returns the share to hold from a sale that's made on `day`.
+pub fn Reserve.percent_on(self, day: Day) -> Percent {
+  claim result == percent_told(@notices, @rules.base_percent, day)
+
+  for at, notice in reverse @notices {
+    invariant percent_told(@notices[..at], @rules.base_percent, day)
+      == percent_told(@notices, @rules.base_percent, day)
+
+    if notice.applies_from <= day { return notice.percent }
+  }
+
+  @rules.base_percent
+}
+
+pub fn Reserve.is_raised(self) -> Bool {
+  @growth_seen_on is not none or @lateness_seen_on is not none
+}
+
+// Takes what was found at the end of `day`, and gives notice if a cause has come or gone. Days have
+// to be reviewed in order.
+pub fn Reserve.review(edit self, day: Day, growth: Growth?, lateness: Lateness?) {
+  require (@notices.last()?.told_on else day) <= day
+
+  // Nothing changes for the sales that have been made.
+  claim @rules == old @rules
+  claim every sold_on: Day {
+    if sold_on <= day {
+      percent_told(@notices, @rules.base_percent, sold_on)
+        == percent_told(old @notices, @rules.base_percent, sold_on)
+    }
+  }
+
+  was_raised = @is_raised()
+  var reasons = List<Reason>()
+  if growth is some(figures) {
+    if @growth_seen_on is none { reasons.push(:sudden_growth(figures)) }
+    @growth_seen_on = day
+  } else if @has_calmed(@growth_seen_on, day) {
+    reasons.push(:growth_settled)
+    @growth_seen_on = none
+  }
+
+  if lateness is some(figures) {
+    if @lateness_seen_on is none { reasons.push(:late_shipping(figures)) }
+    @lateness_seen_on = day
+  } else if @has_calmed(@lateness_seen_on, day) {
+    reasons.push(:shipping_recovered)
+    @lateness_seen_on = none
+  }
+
+  if not reasons.is_empty() { @notices.push(@next_notice(day, was_raised, reasons)) }
+}
+
+fn Reserve.has_calmed(self, seen_on: Day?, day: Day) -> Bool {
+  seen_on is some(seen) and seen.plus(@rules.calm_days) <= day
+}
+
+fn Reserve.next_notice(self, day: Day, was_raised: Bool, take reasons: List<Reason>) -> Notice {
+  var percent = @rules.base_percent
+  if @growth_seen_on is not none { percent += @rules.growth.adds_percent }
+  if @lateness_seen_on is not none { percent += @rules.late_shipping.adds_percent }
+
+  previous = @notices.last()?.percent else @rules.base_percent
+  applies_from = if percent > previous {
+    day.plus(@rules.notice_days)
+  } else {
+    // This percentage may still be above today's, if a rise is waiting for its date.
+    max(day + 1, @notices.last()?.applies_from else day)
+  }
+
+  change = change_between(was_raised, @is_raised(), (percent - previous).units.sign())
+  Notice { told_on: day, change, percent, applies_from, reasons }
+}
+
+table change_between(was_raised: Bool, is_raised: Bool, direction: Int) -> Change {
+  false | _     | _ => :starts
+  _     | false | _ => :ends
+  _     | _     | 0 => :continues
+  _     | _     | 1 => :grows
+  _     | _     | _ => :shrinks
+}

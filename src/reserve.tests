@@ -1,0 +1,61 @@
+import ./samples { example_rules }
+
+// Reviews days 0 to 39, with each cause seen on the days that are listed.
+fn reviewed(growth_days: [Int], late_days: [Int], rules: Rules = example_rules()) -> Reserve {
+  var reserve = Reserve(rules)
+  for day in 0..40 {
+    growth: Growth? = if growth_days.has(day) {
+      Growth { days: 7, sold: 9, usual: 1 }
+    } else {
+      none
+    }
+
+    lateness: Lateness? = if late_days.has(day) {
+      Lateness { days: 14, due: 2, late: 2 }
+    } else {
+      none
+    }
+
+    reserve.review(Day(day), growth, lateness)
+  }
+
+  reserve
+}
+
+fn Reserve.story(self) -> Text {
+  @notices
+    .map(it => "{Int(it.told_on)}: {it.change.name} {it.percent} from {Int(it.applies_from)}")
+    .join("\n")
+}
+
+test "a reserve starts, grows, shrinks and ends" {
+  reserve = reviewed([1, 2, 3], [5, 11])
+  expect reserve.story() == """
+    1: starts 20.00 from 3
+    5: grows 50.00 from 7
+    10: shrinks 30.00 from 11
+    18: ends 0.00 from 19
+    """
+  expect reserve.percent_on(each(0, 1, 2, 19)) == 0
+  expect reserve.percent_on(3) == 20 and reserve.percent_on(6) == 20
+  expect reserve.percent_on(7) == 50 and reserve.percent_on(18) == 30
+}
+
+test "a fall doesn't bring a waiting rise forward" {
+  reserve = reviewed([0], [6], Rules { ..example_rules(), notice_days: 5 })
+  expect reserve.notices[2].change == :shrinks and reserve.notices[2].told_on == 7
+  expect reserve.percent_on(10) == 20 and reserve.percent_on(11) == 30
+}
+
+test "a reserve that ends before its date never applies" {
+  reserve = reviewed([0], [], Rules { ..example_rules(), notice_days: 20, base_percent: 5 })
+  expect reserve.notices.size == 2 and reserve.percent_on(Day(each(0..40))) == 5
+}
+
+test "one notice covers a cause that goes as another comes" {
+  var rules = example_rules()
+  rules.growth.adds_percent = 30
+  notice = reviewed([0], [7], rules).notices[1]
+  expect notice.change == :continues and notice.percent == 30
+  expect notice.reasons is [:growth_settled, :late_shipping(_)]
+}
