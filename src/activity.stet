@@ -1,6 +1,6 @@
 // Measures a shop's recent sales and shipping, to find the causes for a reserve.
 import ./day_totals { DayTotals }
-import ./rules { GrowthRule, LateShippingRule }
+import ./rules { GrowthRule, LateShippingRule, Rules }
 import ./units { Amount, Day, Money }
 
 // `usual` is what the shop used to sell in that many days, rounded down to a cent.
@@ -56,4 +56,10 @@ pub fn Activity.late_shipping(self, day: Day, rule: LateShippingRule) -> Latenes
   if late < rule.min_orders or late * 10_000 < due * rule.min_percent.units { return none }
 
   Lateness { days: rule.window_days, due, late }
+}
+
+// If this is true, there can be no cause for a reserve until a sale is made or an order comes due.
+pub fn Activity.is_quiet(self, day: Day, rules: Rules) -> Bool {
+  @cents_sold.total(rules.growth.window_days, day) == 0
+    and @late.total(rules.late_shipping.window_days, day) == 0
 }

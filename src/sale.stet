@@ -15,6 +15,8 @@ pub type Update =
   | dispute_lost(Amount?)
 
 pub table Refusal    | message: Str {
+  duplicate_order    | "the shop already has an order with that id"
+  unknown_order      | "the shop has no order with that id by that date"
   fee_too_large      | "the fee is more than the sale"
   promised_too_early | "the promised date is before the sale"
   refund_too_large   | "that would refund more than the buyer paid"

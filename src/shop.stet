@@ -1,0 +1,96 @@
+// One shop, moving forward in time. A day's events come first. Then, as the day ends, safe money
+// is released and the reserve is reviewed.
+import ./activity { Activity }
+import ./reserve { Reserve, percent_told }
+import ./rules { Rules }
+import ./sale { Order, Refusal, Sale, Update, is_safe }
+import ./units { Day }
+
+pub type Shop {
+  pub readonly today: Day,  // the first day that hasn't ended
+  pub readonly reserve: Reserve,
+
+  // By order id. A release is only carried out when its sale is next updated, or by `settle`.
+  pub readonly sales: Map<Text, Sale> = Map(),
+  activity: Activity,
+  deadlines: Heap<Deadline> = Heap(),  // the orders that haven't come due
+}
+  // Each sale has the reserve that the shop had been told of before the day of that sale.
+  claim every _, sale in @sales {
+    sale.sold_on <= @today
+      and sale.reserve_percent
+        == percent_told(@reserve.notices, @reserve.rules.base_percent, sale.sold_on)
+  }
+
+type Deadline { ship_by: Day, order_id: Text }
+
+fn is_sooner(a: Deadline, b: Deadline) -> Bool { a.ship_by < b.ship_by }
+
+pub fn Shop.new(rules: Rules, today: Day) -> Shop {
+  Shop { today, reserve: Reserve(rules), activity: Activity() }
+}
+
+// Records a sale that's made today.
+pub fn Shop.sell(edit self, order_id: Str, order: Order) {
+  claim if succeeds { @sales.get(order_id)?.amount == order.amount }
+  claim if succeeds { not (old @sales).has(order_id) }
+
+  if @sales.has(order_id) { fail Refusal.duplicate_order }
+
+  sale = Sale(order, @today, @reserve.percent_on(@today), @reserve.rules.handling_days)
+  @activity.add_sale(@today, sale.amount)
+  @deadlines.push(Deadline { ship_by: sale.ship_by, order_id }, is_sooner)
+  @sales[order_id] = sale
+}
+
+// Records what happens to an order today.
+pub fn Shop.update(edit self, order_id: Str, update: Update) {
+  edit sale = @sales.get(order_id) else fail Refusal.unknown_order
+  sale.release_if_safe(@today - 1, @reserve.rules.release)
+  sale.update(update, @today)
+}
+
+// Ends each day before `day`.
+pub fn Shop.advance_to(edit self, day: Day) {
+  require day >= @today
+
+  claim @today == day and identical(@sales, old @sales) and @reserve.rules == old @reserve.rules
+
+  while @today < day {
+    @review_reserve()
+    @today = max(@today + 1, min(day, @next_eventful_day() else day))
+  }
+}
+
+// Carries out every release that came due before today.
+pub fn Shop.settle(edit self) {
+  claim every _, sale in @sales {
+    sale.held == 0 or not is_safe(sale, @today - 1, @reserve.rules.release)
+  }
+
+  for _, edit sale in @sales { sale.release_if_safe(@today - 1, @reserve.rules.release) }
+}
+
+fn Shop.review_reserve(edit self) {
+  while @deadlines.peek() is some(next) and next.ship_by < @today {
+    sale = @sales[next.order_id]
+    is_late = sale.is_late(@today)
+
+    // An order that was canceled in time counts neither way.
+    if is_late or sale.was_shipped_in_time() { @activity.add_due_order(@today, is_late) }
+    @deadlines.pop(is_sooner)
+  }
+
+  @reserve.review(
+    @today,
+    @activity.sudden_growth(@today, @reserve.rules.growth),
+    @activity.late_shipping(@today, @reserve.rules.late_shipping),
+  )
+}
+
+// Returns the next day whose review could matter if no event came, so that quiet years cost
+// nothing.
+fn Shop.next_eventful_day(self) -> Day? {
+  if @reserve.is_raised() or not @activity.is_quiet(@today, @reserve.rules) { return @today + 1 }
+  (try @deadlines.peek()).ship_by + 1
+}

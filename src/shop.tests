@@ -1,0 +1,56 @@
+import ./samples { example_rules }
+
+fn Shop.sell_on(edit self, day: Day, order_id: Str, order: Order = Order { amount: 100 }) {
+  @advance_to(day)
+  @sell(order_id, order)
+}
+
+fn Shop.update_on(edit self, day: Day, order_id: Str, update: Update) {
+  @advance_to(day)
+  @update(order_id, update)
+}
+
+fn shop_with_two_orders(promised: Day? = none) -> Shop {
+  var shop = Shop(example_rules(), 0)
+  for order_id in ["a", "b"] { shop.sell(order_id, Order { amount: 10, promised }) }
+  shop
+}
+
+test "late orders raise the reserve only on sales after the notice period" {
+  var shop = shop_with_two_orders()
+  for day in 4..=6 { shop.sell_on(Day(day), "day {day}") }
+  expect shop.reserve.notices[0].told_on == 4
+  expect shop.sales.map((_, sale) => "{sale.held}") == ["0.00", "0.00", "0.00", "0.00", "30.00"]
+}
+
+test "made-to-order items raise no reserve until their date has passed" {
+  var shop = shop_with_two_orders(promised: 2_000_000)
+  shop.advance_to(2_000_001)
+  expect shop.reserve.notices.is_empty()
+  shop.advance_to(2_500_000)
+  expect shop.reserve.notices.map(notice => Int(notice.told_on)) == [2_000_001, 2_000_021]
+}
+
+test "an order that's shipped or canceled on its last day isn't late" {
+  var shop = shop_with_two_orders()
+  shop.update_on(3, "a", each(:shipped, :delivered, :refunded(none)))
+  shop.advance_to(99)
+  expect shop.reserve.notices.is_empty()
+}
+
+test "a dispute keeps money that's held, up to the day of its release" {
+  dispute_day = Day(each(14, 15))
+  var shop = Shop(Rules { ..example_rules(), base_percent: 10 }, 0)
+  shop.sell_on(0, "a")
+  shop.update("a", :shipped)
+  shop.update_on(dispute_day, "a", :disputed)
+  shop.advance_to(99)
+  shop.settle()
+  expect shop.sales["a"].held.units == if dispute_day == 14 { 1000 } else { 0 }
+}
+
+test "an order's id has to be new, and an update's has to be known" {
+  var shop = shop_with_two_orders()
+  expect shop.sell("a", Order { amount: 1 }) fails :duplicate_order
+  expect shop.update("c", :shipped) fails :unknown_order
+}
