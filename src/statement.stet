@@ -1,0 +1,99 @@
+// What a shop is shown: where its money is, why, and when the rest will be released.
+import ./reserve { Notice }
+import ./rules { ReleaseRule }
+import ./sale { Sale, is_safe }
+import ./shop { Shop }
+import ./units { Amount, Day, Money, Percent }
+
+// A shop's position at the end of `as_of`.
+pub data Statement {
+  shop: Text,
+  as_of: Day,
+  balance: Balance,
+  reserve_percent: Percent,  // what a sale on the next day would hold
+  notices: List<Notice>,
+  calendar: Calendar,
+  orders: Map<Text, Sale>,
+}
+
+pub data Balance { sold: Money, held: Money, released: Money, refunded: Money, fees: Money }
+
+// All the money that's held. An order that's both unshipped and disputed counts as disputed.
+pub data Calendar { releases: List<Release>, unshipped: Money, disputed: Money }
+
+pub data Release { day: Day, order: Text, amount: Amount }
+
+// Reports on the days that have ended.
+pub fn Statement.new(name: Str, take shop: Shop) -> Statement {
+  spec balance = result.balance
+  spec calendar = result.calendar
+
+  claim balance.sold == balance.held + balance.released + balance.refunded + balance.fees
+  claim calendar.releases.sum(release => release.amount.units)
+      + calendar.unshipped.units
+      + calendar.disputed.units
+    == balance.held.units
+  claim every _, sale in result.orders {
+    sale.held == 0 or not is_safe(sale, result.as_of, (old shop).reserve.rules.release)
+  }
+
+  shop.settle()
+  Statement {
+    shop: name,
+    as_of: shop.today - 1,
+    balance: balance_of(shop.sales),
+    reserve_percent: shop.reserve.percent_on(shop.today),
+    notices: shop.reserve.notices,
+    calendar: calendar_of(shop.sales, shop.reserve.rules.release),
+    orders: shop.sales,
+  }
+}
+
+fn balance_of(sales: Map<Text, Sale>) -> Balance {
+  claim result.sold == result.held + result.released + result.refunded + result.fees
+  claim result.sold.units == sales.values().sum(sale => sale.amount.units)
+  claim result.held.units == sales.values().sum(sale => sale.held.units)
+  claim result.released.units == sales.values().sum(sale => sale.released.units)
+  claim result.refunded.units == sales.values().sum(sale => sale.refunded.units)
+
+  var balance = Balance { sold: 0, held: 0, released: 0, refunded: 0, fees: 0 }
+  for _, sale in sales {
+    balance.sold += sale.amount
+    balance.held += sale.held
+    balance.released += sale.released
+    balance.refunded += sale.refunded
+    balance.fees += sale.fee
+  }
+
+  balance
+}
+
+fn calendar_of(sales: Map<Text, Sale>, rule: ReleaseRule) -> Calendar {
+  claim result.releases.sum(release => release.amount.units)
+      + result.unshipped.units
+      + result.disputed.units
+    == sales.values().sum(sale => sale.held.units)
+
+  // Each date is the first on which its order is safe, as things stand.
+  claim every release in result.releases {
+    sales.get(release.order) is some(sale)
+      and release.amount == sale.held
+      and every day: Day { is_safe(sale, day, rule) == (day >= release.day) }
+  }
+
+  var calendar = Calendar { releases: [], unshipped: 0, disputed: 0 }
+  for order, sale in sales {
+    if sale.held == 0 { continue }
+
+    if sale.safe_on(rule) is some(day) {
+      calendar.releases.push(Release { day, order, amount: sale.held })
+    } else if sale.is_disputed {
+      calendar.disputed += sale.held
+    } else {
+      calendar.unshipped += sale.held
+    }
+  }
+
+  calendar.releases.sort_by(release => release.day)
+  calendar
+}

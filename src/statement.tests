@@ -1,0 +1,48 @@
+import ./rules { Rules }
+import ./sale { Order, Update }
+import ./samples { example_rules }
+
+// Each order is sold on day 0, holds 10, and has its updates on that day too.
+fn statement_of(orders: [(Str, List<Update>)], as_of: Day) -> Statement {
+  var shop = Shop(Rules { ..example_rules(), base_percent: 10 }, 0)
+  for (order_id, updates) in orders {
+    shop.sell(order_id, Order { amount: 105, fee: 5 })
+    for update in updates { shop.update(order_id, update) }
+  }
+
+  shop.advance_to(as_of + 1)
+  Statement("pottery", shop)
+}
+
+fn mixed_statement(as_of: Day) -> Statement {
+  statement_of(
+    [
+      ("mug", [:shipped]),
+      ("bowl", [:delivered, :refunded(4)]),
+      ("vase", []),
+      ("jug", [:shipped, :disputed]),
+      ("cup", [:refunded(none)]),
+    ],
+    as_of,
+  )
+}
+
+test "the calendar dates what it can, soonest first, and says what the rest waits for" {
+  statement = mixed_statement(as_of: 2)
+  expect statement.balance
+    == Balance { sold: 525, held: 36, released: 360, refunded: 109, fees: 20 }
+  expect statement.calendar == Calendar {
+    releases: [
+      Release { day: 3, order: "bowl", amount: 6 },
+      Release { day: 14, order: "mug", amount: 10 },
+    ],
+    unshipped: 10,
+    disputed: 10,
+  }
+}
+
+test "a release is in the balance from its own day" {
+  statement = mixed_statement(as_of: 3)
+  expect statement.balance.held == 30 and statement.balance.released == 366
+  expect statement.calendar.releases.map(release => release.order) == ["mug"]
+}
