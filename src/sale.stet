@@ -1,9 +1,9 @@
 // One sale: where its money is, and how far its order has got.
 import ./rules { ReleaseRule }
-import ./units { Amount, Day, Days, Percent, share_of }
+import ./units { Amount, Day, Days, HistoryDay, Percent, share_of }
 
 // An order with a `promised` date is made to order.
-pub data Order { amount: Amount, fee: Amount = 0, promised: Day? = none }
+pub data Order { amount: Amount, fee: Amount = 0, promised: HistoryDay? = none }
 
 // What can happen to an order. A refund or a lost dispute with no amount is for all that's left.
 pub type Update =

@@ -1,4 +1,5 @@
 import ./samples { example_rules }
+import ./units { HistoryDay }
 
 fn Shop.sell_on(edit self, day: Day, order_id: Str, order: Order = Order { amount: 100 }) {
   @advance_to(day)
@@ -10,7 +11,7 @@ fn Shop.update_on(edit self, day: Day, order_id: Str, update: Update) {
   @update(order_id, update)
 }
 
-fn shop_with_two_orders(promised: Day? = none) -> Shop {
+fn shop_with_two_orders(promised: HistoryDay? = none) -> Shop {
   var shop = Shop(example_rules(), 0)
   for order_id in ["a", "b"] { shop.sell(order_id, Order { amount: 10, promised }) }
   shop

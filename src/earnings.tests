@@ -1,0 +1,42 @@
+import ./samples { example_rules }
+
+fn sold(day: HistoryDay, order: Str, shop: Str = "pottery") -> Event {
+  Event { day, shop, order, kind: :ordered(Order { amount: 100 }) }
+}
+
+fn updated(day: HistoryDay, order: Str, update: Update) -> Event {
+  Event { day, shop: "pottery", order, kind: :updated(update) }
+}
+
+expect replay(example_rules(), [], 0).is_empty()
+
+test "one shop's late orders don't raise another's reserve" {
+  events = [
+    sold(0, "1", "weaving"),
+    sold(0, "1"),
+    sold(0, "2"),
+    sold(6, "3"),
+    sold(6, "3", "weaving"),
+  ]
+  expect replay(example_rules(), events, 6).map(it => "{it.shop} {it.balance.held}")
+    == ["pottery 30.00", "weaving 0.00"]
+}
+
+test "events needn't be sorted, and later ones are left out" {
+  events = [
+    updated(9, "1", :refunded(none)),
+    updated(1, "1", :shipped),
+    sold(1, "1"),
+    sold(9, "1", "new"),
+  ]
+  statements = replay(example_rules(), events, 8)
+  expect statements.size == 1 and statements[0].balance.refunded == 0
+  expect statements[0].orders["1"].shipped_on == 1
+}
+
+test "a refusal says which event it was" {
+  expect replay(example_rules(), [sold(2, "1"), updated(1, "1", :shipped)], 9) fails RefusedEvent {
+    index: 1,
+    refusal: :unknown_order,
+  }
+}
