@@ -1,15 +1,25 @@
 // The command that drives the library. Only this module reads files or prints.
 import cli
 import io
+import json
 import system
+import ./earnings
+import ./history { History }
 import ./rules { Rules }
+import ./statement { Statement }
+import ./units { HistoryDay }
 
-// Checks a marketplace's reserve rules.
+// Replays shops' orders into held and released earnings.
 data Options {
-  rules: cli.File,  // the marketplace's reserve rules, as JSON
+  rules: cli.File,          // the marketplace's reserve rules, as JSON
+  history: cli.FileOrDash,  // the shops' events, as CSV
+  as_of: HistoryDay?,       // report at the end of this day, and not the history's last
+  shop: Text?,              // show only this shop
 }
 
-Options is cli.Cli { rules as "RULES" }
+Options is cli.Cli {
+  rules as "RULES", history as "HISTORY", as_of as "--as-of DATE", shop as "--shop NAME"
+}
 
 // Each case holds the message for the user.
 type Failure = refused(Text) | unreadable(Text)
@@ -19,7 +29,30 @@ fn read_rules(file: cli.File) -> Rules {
   Rules.parse(source) catch e { fail Failure.refused("{file}: {e}") }
 }
 
-fn run(options: Options) { _ = read_rules(options.rules) }
+fn read_history(file: cli.FileOrDash) -> History {
+  source = io.reader_or_stdin(file.path()).read_all() catch e { fail Failure.unreadable("{e}") }
+  text = source.utf8() else fail Failure.refused("{file}: it isn't UTF-8")
+  History.parse(text) catch e { fail Failure.refused("{file}: {e}") }
+}
+
+fn read_statements(options: Options) -> List<Statement> {
+  rules = read_rules(options.rules)
+  history = read_history(options.history)
+  as_of = options.as_of else history.last_day() else return []
+  earnings.replay(rules, history.events, as_of) catch e {
+    fail Failure.refused("{options.history}: line {history.lines[e.index]}: {e.refusal.message}")
+  }
+}
+
+fn run(options: Options) {
+  var statements = read_statements(options)
+  if options.shop is some(name) {
+    statements.retain(statement => statement.shop == name)
+    if statements.is_empty() { fail Failure.refused("{name} has no orders by that date") }
+  }
+
+  for statement in statements { Console.print(json.encode(statement)) }
+}
 
 fn report_error(exit_code: u8, message: Str) -> u8 {
   io.report(exit_code, "earnings: {system.unquoted_line(message)}")

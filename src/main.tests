@@ -1,22 +1,56 @@
 // These tests run the real main on a simulated machine.
 import server/scenarios { CommandResult, run_command }
 
-const example_rules: Str = embed "../example/rules.json"
+const example_rules: [u8] = embed "../example/rules.json"
+const example_history: [u8] = embed "../example/history.csv"
+const header = "date,shop,order,event,amount,fee,promised\n"
 
 fn with_tool(scene: fn()) {
-  files = [("rules.json", example_rules), ("empty.json", `{}`)]
-  scenarios.run(main, autostart: false, files: files.map(x => (x.0, x.1.bytes)), scene)
+  files = [
+    ("rules.json", example_rules),
+    ("history.csv", example_history),
+    ("empty.json", `{}`.bytes),
+  ]
+  scenarios.run(main, autostart: false, files: files, scene)
 }
 
-test "rules that can't be used are reported" with scenarios {
-  with_tool(() => {
-    expect run_command("rules.json") == CommandResult {}
-    expect run_command("empty.json") == CommandResult {
-      exit_code: 1,
-      stderr: "earnings: empty.json: \"handling_days\": is needed\n",
-    }
+fn failure(exit_code: u8, message: Str) -> CommandResult {
+  CommandResult { exit_code, stderr: "earnings: {message}\n" }
+}
 
-    expect run_command("x")
-      == CommandResult { exit_code: 2, stderr: "earnings: \"x\": no such file or folder\n" }
+test "each shop's statement is a line of JSON" with scenarios {
+  with_tool(() => {
+    lines = run_command("rules.json history.csv").stdout.lines().map(line => Text(line))
+    expect lines.map(line => json.decode<Statement>(line).shop) == ["fern-pottery", "oak-loom"]
+    expect lines[0].contains(
+      `"balance":{"sold":970.00,"held":191.67,"released":695.28,"refunded":20.00,"fees":63.05}`
+    )
+  })
+}
+
+test "a statement can be for one shop, on another day" with scenarios {
+  with_tool(() => {
+    output = run_command("rules.json history.csv --shop oak-loom --as-of 2026-11-05").stdout
+    expect json.decode<Statement>(output).balance.sold == 280
+  })
+}
+
+test "a history with no events has no statements" with scenarios {
+  with_tool(() => {
+    expect run_command("rules.json -", input: header) == CommandResult {}
+  })
+}
+
+test "input that can't be used is reported" with scenarios {
+  with_tool(() => {
+    expect run_command("empty.json history.csv")
+      == failure(1, `empty.json: "handling_days": is needed`)
+    expect run_command("x history.csv") == failure(2, `"x": no such file or folder`)
+    expect run_command("rules.json x") == failure(2, `"x": no such file or folder`)
+    expect run_command("rules.json history.csv --shop elm")
+      == failure(1, "elm has no orders by that date")
+    expect run_command("rules.json history.csv --as-of 9000-01-01").exit_code == 2
+    expect run_command("rules.json -", input: header + "\n2027-01-01,elm,1,shipped,,,")
+      == failure(1, "-: line 3: the shop has no order with that id by that date")
   })
 }

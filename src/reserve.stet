@@ -1,4 +1,5 @@
 // A shop's reserve. It changes only by notices, and the notices are the only record of it.
+import json { Json }
 import ./activity { Growth, Lateness }
 import ./rules { Rules }
 import ./units { Day, Percent }
@@ -10,6 +11,8 @@ pub type Reason =
   | late_shipping(Lateness)
   | growth_settled
   | shipping_recovered
+
+pub Reason is Json { tag = :member("type") }
 
 // A notice is given at the end of `told_on`, after that day's sales.
 pub data Notice {

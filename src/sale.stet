@@ -1,4 +1,5 @@
 // One sale: where its money is, and how far its order has got.
+import json { Json }
 import ./rules { ReleaseRule }
 import ./units { Amount, Day, Days, HistoryDay, Percent, share_of }
 
@@ -59,6 +60,8 @@ pub type Sale {
       and @ship_by == old @ship_by
       and @promised == old @promised
   }
+
+pub Sale is Json
 
 // Takes the fee, holds the reserve's share of the rest, and releases what's left at once.
 pub fn Sale.new(order: Order, day: Day, reserve_percent: Percent, handling_days: Days) -> Sale {

@@ -1,4 +1,5 @@
 // What a shop is shown: where its money is, why, and when the rest will be released.
+import json { Json }
 import ./reserve { Notice }
 import ./rules { ReleaseRule }
 import ./sale { Sale, is_safe }
@@ -15,6 +16,8 @@ pub data Statement {
   calendar: Calendar,
   orders: Map<Text, Sale>,
 }
+
+pub Statement is Json
 
 pub data Balance { sold: Money, held: Money, released: Money, refunded: Money, fees: Money }
 

@@ -3,5 +3,5 @@
 set -eu
 example=$(dirname "$0")/../example
 
-"$PROGRAM" "$example/rules.json"
+"$PROGRAM" "$example/rules.json" "$example/history.csv" | grep -q fern-pottery
 "$PROGRAM" --help | grep -q usage
