@@ -32,6 +32,10 @@ Row is csv.Csv
 pub fn History.parse(text: Str) -> History {
   var history = History { events: [], lines: [] }
   var reader = csv.named_reader(text, ',')
+  if csv.column_names<Row>().first_where(name => not reader.names.has(name)) is some(missing) {
+    fail BadRow { line: 1, message: "the header has no column called {missing}" }
+  }
+
   while reader.next() {
     // This is how a spreadsheet saves a blank row.
     if reader.row.all(cell => cell.is_empty()) { continue }

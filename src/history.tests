@@ -33,7 +33,12 @@ test "every kind of event is read" {
   expect history.lines == [2, 3, 5, 6, 7, 8, 9] and history.last_day() == 8
 }
 
-expect History.parse(each("", header)).last_day() is none
+expect History.parse(header).last_day() is none
+
+expect History.parse(each("", "not a history")) fails BadRow {
+  line: 1,
+  message: "the header has no column called date",
+}
 
 fn complaint(row: Str) -> Text {
   _ = History.parse(header + row) catch e { return "{e}" }
