@@ -1,5 +1,6 @@
 // What a shop is shown: where its money is, why, and when the rest will be released.
 import json { Json }
+import ./actions { Action }
 import ./reserve { Notice }
 import ./rules { ReleaseRule }
 import ./sale { Sale, is_safe }
@@ -14,6 +15,7 @@ pub data Statement {
   reserve_percent: Percent,  // what a sale on the next day would hold
   notices: List<Notice>,
   calendar: Calendar,
+  actions: List<Action>,  // what could be done on the next day
   orders: Map<Text, Sale>,
 }
 
@@ -48,6 +50,7 @@ pub fn Statement.new(name: Str, take shop: Shop) -> Statement {
     reserve_percent: shop.reserve.percent_on(shop.today),
     notices: shop.reserve.notices,
     calendar: calendar_of(shop.sales, shop.reserve.rules.release),
+    actions: actions.list(shop.sales, shop.today, shop.reserve.rules.release),
     orders: shop.sales,
   }
 }

@@ -46,3 +46,8 @@ test "a release is in the balance from its own day" {
   expect statement.balance.held == 30 and statement.balance.released == 366
   expect statement.calendar.releases.map(release => release.order) == ["mug"]
 }
+
+test "actions are for the day after the statement" {
+  expect mixed_statement(as_of: 2).actions.map(it => (it.order, it.step, Int(it.released_on)))
+    == [("mug", :confirm_delivery, 6), ("vase", :ship, 17), ("jug", :win_dispute, 14)]
+}
