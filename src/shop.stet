@@ -1,7 +1,7 @@
 // One shop, moving forward in time. A day's events come first. Then, as the day ends, safe money
 // is released and the reserve is reviewed.
 import ./activity { Activity }
-import ./reserve { Reserve, percent_told }
+import ./reserve { Notice, Reserve, percent_told }
 import ./rules { Rules }
 import ./sale { Order, Refusal, Sale, Update, is_safe }
 import ./units { Day }
@@ -69,6 +69,23 @@ pub fn Shop.settle(edit self) {
   }
 
   for _, edit sale in @sales { sale.release_if_safe(@today - 1, @reserve.rules.release) }
+}
+
+// Returns the notices to come, if every open order ships in time from today on and nothing more is
+// sold. It plays that out on a copy of the shop, so the forecast follows the real rules.
+pub fn Shop.outlook(self) -> List<Notice> {
+  var future = copy self
+  for order_id, sale in @sales {
+    if sale.shipped_on is none and sale.canceled_on is none {
+      future.update(order_id, :shipped) catch _ { panic("any order can be shipped") }
+    }
+  }
+
+  // By then, every cause has left its window and had time to calm.
+  rules = @reserve.rules
+  longest_window = max(rules.growth.window_days, rules.late_shipping.window_days)
+  future.advance_to(@today.plus(longest_window + rules.calm_days))
+  future.reserve.notices[@reserve.notices.size..]
 }
 
 fn Shop.review_reserve(edit self) {

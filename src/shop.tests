@@ -55,3 +55,22 @@ test "an order's id has to be new, and an update's has to be known" {
   expect shop.sell("a", Order { amount: 1 }) fails :duplicate_order
   expect shop.update("c", :shipped) fails :unknown_order
 }
+
+fn Shop.outlook_on(edit self, day: Day) -> List<Text> {
+  @advance_to(day)
+  @outlook().map(notice => "{notice.change.name} on day {Int(notice.told_on)}")
+}
+
+test "the outlook says when a reserve will end, and warns of one that can't be avoided" {
+  var shop = shop_with_two_orders()
+  expect shop.outlook_on(3).is_empty()
+  expect shop.outlook_on(4) == ["starts on day 4", "ends on day 24"]
+  expect shop.outlook_on(24) == ["ends on day 24"]
+  expect shop.outlook_on(25).is_empty()
+}
+
+test "orders that ship in time end a reserve sooner" {
+  var shop = shop_with_two_orders()
+  for order in 0..7 { shop.sell_on(5, "{order}", Order { amount: 1 }) }
+  expect shop.outlook_on(6) == ["ends on day 15"]
+}

@@ -14,6 +14,7 @@ pub data Statement {
   balance: Balance,
   reserve_percent: Percent,  // what a sale on the next day would hold
   notices: List<Notice>,
+  outlook: List<Notice>,  // those to come, if open orders ship in time and nothing more is sold
   calendar: Calendar,
   actions: List<Action>,  // what could be done on the next day
   orders: Map<Text, Sale>,
@@ -49,6 +50,7 @@ pub fn Statement.new(name: Str, take shop: Shop) -> Statement {
     balance: balance_of(shop.sales),
     reserve_percent: shop.reserve.percent_on(shop.today),
     notices: shop.reserve.notices,
+    outlook: shop.outlook(),
     calendar: calendar_of(shop.sales, shop.reserve.rules.release),
     actions: actions.list(shop.sales, shop.today, shop.reserve.rules.release),
     orders: shop.sales,
