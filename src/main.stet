@@ -5,6 +5,7 @@ import json
 import system
 import ./earnings
 import ./history { History }
+import ./report
 import ./rules { Rules }
 import ./statement { Statement }
 import ./units { HistoryDay }
@@ -15,6 +16,8 @@ data Options {
   history: cli.FileOrDash,  // the shops' events, as CSV
   as_of: HistoryDay?,       // report at the end of this day, and not the history's last
   shop: Text?,              // show only this shop
+  orders: Bool,             // also list each order
+  json: Bool,               // print each shop's whole statement as a line of JSON
 }
 
 Options is cli.Cli {
@@ -51,7 +54,11 @@ fn run(options: Options) {
     if statements.is_empty() { fail Failure.refused("{name} has no orders by that date") }
   }
 
-  for statement in statements { Console.print(json.encode(statement)) }
+  for statement in statements {
+    Console.print(
+      if options.json { json.encode(statement) } else { report.text(statement, options.orders) }
+    )
+  }
 }
 
 fn report_error(exit_code: u8, message: Str) -> u8 {

@@ -3,6 +3,7 @@ import server/scenarios { CommandResult, run_command }
 
 const example_rules: [u8] = embed "../example/rules.json"
 const example_history: [u8] = embed "../example/history.csv"
+const example_statement: Str = embed "../example/statement.txt"
 const header = "date,shop,order,event,amount,fee,promised\n"
 
 fn with_tool(scene: fn()) {
@@ -18,9 +19,27 @@ fn failure(exit_code: u8, message: Str) -> CommandResult {
   CommandResult { exit_code, stderr: "earnings: {message}\n" }
 }
 
+test "the example is put into words" with scenarios {
+  with_tool(() => {
+    expect run_command("rules.json history.csv --orders")
+      == CommandResult { stdout: example_statement }
+    expect not run_command("rules.json history.csv").stdout.contains("Orders")
+  })
+}
+
+test "names can't send control characters to the terminal" with scenarios {
+  with_tool(() => {
+    output = run_command(
+      "rules.json - --orders",
+      input: header + "2027-01-01,a\u{1b},b\u{1b},ordered,5,,",
+    ).stdout
+    expect output.count("\u{fffd}") == 2 and not output.contains("\u{1b}")
+  })
+}
+
 test "each shop's statement is a line of JSON" with scenarios {
   with_tool(() => {
-    lines = run_command("rules.json history.csv").stdout.lines().map(line => Text(line))
+    lines = run_command("rules.json history.csv --json").stdout.lines().map(line => Text(line))
     expect lines.map(line => json.decode<Statement>(line).shop) == ["fern-pottery", "oak-loom"]
     expect lines[0].contains(
       `"balance":{"sold":970.00,"held":191.67,"released":695.28,"refunded":20.00,"fees":63.05}`
@@ -30,7 +49,7 @@ test "each shop's statement is a line of JSON" with scenarios {
 
 test "a statement can be for one shop, on another day" with scenarios {
   with_tool(() => {
-    output = run_command("rules.json history.csv --shop oak-loom --as-of 2026-11-05").stdout
+    output = run_command("rules.json history.csv --shop oak-loom --as-of 2026-11-05 --json").stdout
     expect json.decode<Statement>(output).balance.sold == 280
   })
 }

@@ -3,5 +3,6 @@
 set -eu
 example=$(dirname "$0")/../example
 
-"$PROGRAM" "$example/rules.json" "$example/history.csv" | grep -q fern-pottery
+"$PROGRAM" "$example/rules.json" "$example/history.csv" --orders > out
+diff "$example/statement.txt" out
 "$PROGRAM" --help | grep -q usage

@@ -1,0 +1,159 @@
+// Puts a statement into words for the maker.
+import printf
+import unicode
+import ./actions { Action }
+import ./reserve { Notice, Reason }
+import ./sale { Sale }
+import ./statement { Calendar, Statement }
+import ./units { Day, Money, Percent }
+
+pub fn text(statement: Statement, lists_orders: Bool = false) -> Text {
+  var text = heading(statement)
+  text += section("Reserve notices", notice_rows(statement.notices))
+  text += section(
+    "Notices to expect, if open orders ship in time and nothing more is sold",
+    notice_rows(statement.outlook),
+  )
+  text += section("Release calendar", calendar_rows(statement.calendar), [:left, :right])
+  text += section(
+    "To free money sooner, on {statement.as_of + 1}",
+    statement.actions.map(action => action_row(action, statement)),
+    [:left, :right],
+  )
+  if lists_orders {
+    text += section("Orders", order_rows(statement), [:left, :left] + [unicode.Align.right; 6])
+  }
+
+  text
+}
+
+fn heading(statement: Statement) -> Text {
+  balance = statement.balance
+  "{printf.replace_control_chars(statement.shop)}, at the end of {statement.as_of}\n"
+    + "  {money(balance.sold)} sold: {money(balance.released)} released, "
+    + "{money(balance.held)} held, {money(balance.refunded)} refunded, "
+    + "{money(balance.fees)} in fees.\n"
+    + "  The reserve on a sale the next day is {percent(statement.reserve_percent)}.\n"
+}
+
+// A section with no rows is left out.
+fn section(title: Str, rows: [List<Text>], alignments: [unicode.Align] = []) -> Text {
+  if rows.is_empty() { return "" }
+
+  var text = "\n{title}\n"
+  for line in unicode.format_table(rows, alignments).lines() { text += "  {line}\n" }
+  text
+}
+
+fn notice_rows(notices: [Notice]) -> List<List<Text>> {
+  var rows = List<List<Text>>()
+  for notice in notices {
+    rows.push(["{notice.told_on}", announcement(notice)])
+    for reason in notice.reasons { rows.push(["", explanation(reason)]) }
+  }
+
+  rows
+}
+
+fn announcement(notice: Notice) -> Text {
+  share = percent(notice.percent)
+  change = match notice.change {
+    :starts => "starts at {share}"
+    :grows => "grows to {share}"
+    :shrinks => "shrinks to {share}"
+    :continues => "continues at {share}"
+    :ends => if notice.percent == 0 { "ends" } else { "ends, leaving the standard {share}," }
+  }
+
+  "The reserve {change} for sales from {notice.applies_from}."
+}
+
+fn explanation(reason: Reason) -> Text {
+  match reason {
+    :sudden_growth(growth) => "Sales jumped to {money(growth.sold)} in {days(growth.days)}, "
+      + "from a usual {money(growth.usual)}."
+    :late_shipping(lateness) => "{lateness.late} of {lateness.due.with_noun("order", "orders")} "
+      + "due in the last {days(lateness.days)} didn't ship in time."
+    :growth_settled => "Sales have settled."
+    :shipping_recovered => "Late orders are back under the limit."
+  }
+}
+
+fn calendar_rows(calendar: Calendar) -> List<List<Text>> {
+  var rows = List<List<Text>>()
+  for releases in calendar.releases.chunks_by(release => release.day) {
+    total: Money = releases.sum(release => release.amount)
+    rows.push([
+      "{releases[0].day}",
+      money(total),
+      releases.map(release => release.order).join(", "),
+    ])
+  }
+
+  if calendar.unshipped > 0 {
+    rows.push(["no date", money(calendar.unshipped), "not shipped yet"])
+  }
+
+  if calendar.disputed > 0 {
+    rows.push(["no date", money(calendar.disputed), "in dispute"])
+  }
+
+  rows
+}
+
+fn action_row(action: Action, statement: Statement) -> List<Text> {
+  ship_by = statement.orders[action.order].ship_by
+  deadline = if ship_by > statement.as_of { "due {ship_by}" } else { "was due {ship_by}" }
+  step = match action.step {
+    :ship => "Ship {action.order} ({deadline})"
+    :confirm_delivery => "Confirm delivery of {action.order}"
+    :win_dispute => "Win the dispute over {action.order}"
+    :ship_and_win_dispute => "Ship {action.order} ({deadline}) and win its dispute"
+  }
+
+  gain = if action.instead_of is some(day) { ", not {day}" } else { "" }
+  [step, money(action.amount), "on {action.released_on}{gain}"]
+}
+
+fn order_rows(statement: Statement) -> List<List<Text>> {
+  var rows: List<List<Text>> = [
+    ["order", "date", "sold", "reserve", "released", "held", "refunded", "fee", "status"],
+  ]
+  for order, sale in statement.orders {
+    rows.push([
+      order,
+      "{sale.sold_on}",
+      money(sale.amount),
+      percent(sale.reserve_percent),
+      money(sale.released),
+      money(sale.held),
+      money(sale.refunded),
+      money(sale.fee),
+      status(sale, statement.as_of),
+    ])
+  }
+
+  rows
+}
+
+fn status(sale: Sale, day: Day) -> Text {
+  progress = if sale.is_disputed {
+    "disputed"
+  } else if sale.canceled_on is not none {
+    "refunded"
+  } else if sale.delivered_on is not none {
+    "delivered"
+  } else if sale.shipped_on is not none {
+    "shipped"
+  } else {
+    "due {sale.ship_by}"
+  }
+
+  if sale.is_late(day) { "{progress}, late" } else { progress }
+}
+
+fn money(amount: Money) -> Text { amount.text().with_commas() }
+
+fn percent(share: Percent) -> Text { "{share.text().without_trailing_zeros()}%" }
+
+fn days(count: Int) -> Text { count.with_noun("day", "days") }
