@@ -1,8 +1,93 @@
 // Values that several modules' tests share.
-import ./rules { Rules }
+import random
+import ./earnings { Event, EventKind }
+import ./rules { GrowthRule, LateShippingRule, ReleaseRule, Rules }
+import ./sale { Order }
+import ./units { Amount, Day, Hundredths, Money }
 
 const example_rules_json: [u8] = embed "../example/rules.json"
 
 pub fn example_rules() -> Rules {
   Rules.parse(example_rules_json) catch _ { panic("the example is valid") }
+}
+
+// One shop's history, in order of date, and a day to report on.
+pub data Case { rules: Rules, events: List<Event>, as_of: Day }
+
+// The periods are short and most amounts are round, so that reserves come and go, and ties happen.
+pub fn random_case(seed: u64) -> Case {
+  var rng = random.new(seed)
+  rules = random_rules(edit rng)
+  var events = List<Event>(), orders = List<OpenOrder>(), day = Day(0)
+  for _ in 0..rng.below(70) {
+    day = day.plus(if rng.below(15) == 0 { rng.below(25) } else { rng.below(2) })
+    if orders.is_empty() or rng.below(5) < 2 {
+      order = random_order(day, edit rng)
+      events.push(Event { day, shop: "shop", order: "{orders.size}", kind: :ordered(order) })
+      orders.push(OpenOrder { cents_left: order.amount.units })
+    } else {
+      index = orders.size - 1 - rng.below(min(orders.size, 5))
+      kind = random_update(edit orders[index], edit rng)
+      events.push(Event { day, shop: "shop", order: "{index}", kind })
+    }
+  }
+
+  Case { rules, events, as_of: Day(rng.below(Int(day) + 15)) }
+}
+
+fn random_rules(edit rng: random.Rng) -> Rules {
+  growth_window = 1 + rng.below(5)
+  Rules {
+    base_percent: Hundredths.units(rng.below(3) * 1250),
+    handling_days: rng.below(4),
+    notice_days: 1 + rng.below(5),
+    calm_days: 1 + rng.below(4),
+    release: ReleaseRule { days_after_delivery: rng.below(4), days_after_shipping: rng.below(10) },
+    growth: GrowthRule {
+      adds_percent: Hundredths(rng.below(4) * 10),
+      window_days: growth_window,
+      baseline_days: growth_window + rng.below(8),
+      factor: Hundredths.units(100 + rng.below(4) * 50),
+      min_sales: Money(rng.below(4) * 10),
+    },
+    late_shipping: LateShippingRule {
+      adds_percent: Hundredths(rng.below(4) * 15),
+      window_days: 1 + rng.below(8),
+      min_orders: 1 + rng.below(2),
+      min_percent: Hundredths(rng.below(5) * 25),
+    },
+  }
+}
+
+fn random_order(day: Day, edit rng: random.Rng) -> Order {
+  cents = if rng.below(3) == 0 { rng.below(5000) } else { rng.below(4) * 1000 }
+  Order {
+    amount: Money.units(cents),
+    fee: Money.units(rng.below(cents / 4 + 1)),
+    promised: if rng.below(3) == 0 { day.plus(rng.below(30)) } else { none },
+  }
+}
+
+// What it takes to keep an order's updates valid.
+type OpenOrder { cents_left: Int, is_disputed: Bool = false }
+
+fn random_update(edit order: OpenOrder, edit rng: random.Rng) -> EventKind {
+  match rng.below(8) {
+    0..=2 => :updated(:shipped)
+    3 | 4 => :updated(:delivered)
+    5 => :updated(:refunded(random_refund(edit order, edit rng)))
+    else => {
+      order.is_disputed = not order.is_disputed
+      if order.is_disputed { return :updated(:disputed) }
+      if rng.below(2) == 0 { return :updated(:dispute_won) }
+      :updated(:dispute_lost(random_refund(edit order, edit rng)))
+    }
+  }
+}
+
+fn random_refund(edit order: OpenOrder, edit rng: random.Rng) -> Amount? {
+  is_full = rng.below(3) == 0
+  cents = if is_full { order.cents_left } else { rng.below(order.cents_left + 1) }
+  order.cents_left -= cents
+  if is_full { none } else { Money.units(cents) }
 }
