@@ -1,0 +1,68 @@
+// Checks that what a statement says of the future comes true, by replaying that future.
+import ./actions { Step }
+import ./earnings { Event, replay }
+import ./sale { Update }
+import ./samples { Case, random_case }
+import ./statement { Statement }
+import ./units { Day }
+
+// Replays the case up to its `as_of`, and then with these events in place of the rest.
+fn statement_on(day: Day, case: Case, later_events: [Event] = []) -> Statement? {
+  events = case.events.filter(event => event.day <= case.as_of) + later_events
+  replay(case.rules, events, day).first()
+}
+
+fn event(day: Day, order: Str, update: Update) -> Event {
+  Event { day, shop: "shop", order, kind: :updated(update) }
+}
+
+test "the calendar comes true if nothing else happens" (seed: u64) {
+  case = random_case(seed)
+  now = statement_on(case.as_of, case) else return
+  for days in 0..12 {
+    day = case.as_of.plus(days)
+    due = now.calendar.releases.filter(release => release.day <= day)
+    expect statement_on(day, case)?.balance.released.units
+      == now.balance.released.units + due.sum(release => release.amount.units)
+  }
+}
+
+fn updates_for(step: Step) -> List<Update> {
+  match step {
+    :ship => [:shipped]
+    :confirm_delivery => [:delivered]
+    :win_dispute => [:dispute_won]
+    :ship_and_win_dispute => [:shipped, :dispute_won]
+  }
+}
+
+test "an action frees its amount on its date, which doing nothing wouldn't" (seed: u64) {
+  case = random_case(seed)
+  now = statement_on(case.as_of, case) else return
+  for action in now.actions {
+    taken = updates_for(action.step).map(update => event(case.as_of + 1, action.order, update))
+    day = action.released_on
+    expect statement_on(day, case, taken)?.orders[action.order].released
+      == now.orders[action.order].released + action.amount
+    expect statement_on(day - 1, case, taken)?.orders[action.order].held == action.amount
+    expect statement_on(day, case)?.orders[action.order].held == action.amount
+  }
+}
+
+test "the outlook comes true even if each open order ships on its last day" (seed: u64) {
+  case = random_case(seed)
+  now = statement_on(case.as_of, case) else return
+  open_orders = now.orders.filter((_, sale) => sale.shipped_on is none and sale.canceled_on is none)
+  shipments =
+    open_orders.map((order, sale) => event(max(sale.ship_by, case.as_of + 1), order, :shipped))
+
+  later = statement_on(case.as_of + 999, case, shipments) else panic("the shop is still there")
+  expect later.notices == now.notices + now.outlook
+  expect later.reserve_percent == case.rules.base_percent
+}
+
+test "the order of a history's days makes no difference" (seed: u64) {
+  case = random_case(seed)
+  newest_first = case.events.sorted_by(event => -Int(event.day))
+  expect replay(case.rules, newest_first, case.as_of) == replay(case.rules, case.events, case.as_of)
+}
