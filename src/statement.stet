@@ -29,7 +29,7 @@ pub data Calendar { releases: List<Release>, unshipped: Money, disputed: Money }
 
 pub data Release { day: Day, order: Text, amount: Amount }
 
-// Reports on the days that have ended.
+// Reports on the days that have ended, so the shop shouldn't have had any events today.
 pub fn Statement.new(name: Str, take shop: Shop) -> Statement {
   spec balance = result.balance
   spec calendar = result.calendar
