@@ -21,3 +21,25 @@
 6. The calendar accounts for all that's held, and its dates come true unless a refund or a dispute
    gets in the way.
 7. An action frees what it says it will, and sooner than doing nothing.
+
+## Other rules that a user would notice
+- Time goes by whole days. A day's orders come first, then its other events in the order given, and
+  then its releases and its notice. So a dispute opened on the day of a release still stops it.
+- The part of a sale that isn't held is released at once. The held part is rounded down to a cent.
+- A reserve's end doesn't release what it held. Each order's money still waits until it's safe.
+- A lower reserve applies from the next day, unless a rise is still waiting for its date. Then it
+  applies from that date, in the rise's place.
+- A cause whose `adds_percent` is 0 is switched off, and gives no notices.
+- A refund or a lost dispute comes from that sale's held money, then its released money, and last
+  its fee. Other sales are never touched, and no more can be refunded than the buyer paid.
+- Disputes and refunds don't raise the reserve. An order has at most one open dispute at a time.
+- Growth is measured on what buyers paid, before fees and refunds. Days before a shop's first sale
+  aren't part of its baseline.
+- An order is late from the day after its date, and shipping or refunding it then doesn't undo
+  that. One that's refunded in full by its date, unshipped, counts as neither late nor on time.
+- A delivery with no shipment counts as shipped that day. If either is repeated, the first counts.
+- Actions are dated as if they were taken on the day after the statement.
+- An event that can't have happened refuses the whole history, and its line is named. Events after
+  the statement's date only have to be well formed.
+- All amounts are in one currency with two decimal places. A sale is at most 1,000,000,000, dates
+  are in the years 1970 to 8999, and a rule's period is at most 36,500 days.
