@@ -61,10 +61,7 @@ pub spec fn percent_told(notices: [Notice], base: Percent, day: Day) -> Percent 
 pub fn Reserve.percent_on(self, day: Day) -> Percent {
   claim result == percent_told(@notices, @rules.base_percent, day)
 
-  for at, notice in reverse @notices {
-    invariant percent_told(@notices[..at], @rules.base_percent, day)
-      == percent_told(@notices, @rules.base_percent, day)
-
+  for notice in reverse @notices {
     if notice.applies_from <= day { return notice.percent }
   }
 
