@@ -102,6 +102,18 @@ fn calendar_rows(calendar: Calendar) -> List<List<Text>> {
 }
 
 fn action_row(action: Action, statement: Statement) -> List<Text> {
+  // An action is for the day after the statement, when an order that's due then is still in time.
+  claim if action.step is :ship | :ship_and_win_dispute {
+    statement.orders.get(action.order) is some(sale)
+      and result[0].starts_with(
+        if sale.ship_by > statement.as_of {
+          "Ship {action.order} (due "
+        } else {
+          "Ship {action.order} (was due "
+        }
+      )
+  }
+
   ship_by = statement.orders[action.order].ship_by
   deadline = if ship_by > statement.as_of { "due {ship_by}" } else { "was due {ship_by}" }
   step = match action.step {
@@ -116,6 +128,15 @@ fn action_row(action: Action, statement: Statement) -> List<Text> {
 }
 
 fn order_rows(statement: Statement) -> List<List<Text>> {
+  // Nothing is added to the status of an order whose promised date hasn't passed.
+  claim result.size == statement.orders.size + 1
+  claim every at, entry in statement.orders.entry_list() {
+    result[at + 1].first() == entry.key
+      and if entry.value.promised is some(promised) and statement.as_of <= promised {
+        result[at + 1].last() == progress(entry.value)
+      }
+  }
+
   var rows: List<List<Text>> = [
     ["order", "date", "sold", "reserve", "released", "held", "refunded", "fee", "status"],
   ]
@@ -137,7 +158,11 @@ fn order_rows(statement: Statement) -> List<List<Text>> {
 }
 
 fn status(sale: Sale, day: Day) -> Text {
-  progress = if sale.is_disputed {
+  if sale.is_late(day) { "{progress(sale)}, late" } else { progress(sale) }
+}
+
+fn progress(sale: Sale) -> Text {
+  if sale.is_disputed {
     "disputed"
   } else if sale.canceled_on is not none {
     "refunded"
@@ -148,8 +173,6 @@ fn status(sale: Sale, day: Day) -> Text {
   } else {
     "due {sale.ship_by}"
   }
-
-  if sale.is_late(day) { "{progress}, late" } else { progress }
 }
 
 fn money(amount: Money) -> Text { amount.text().with_commas() }

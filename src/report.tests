@@ -1,4 +1,9 @@
+import ./earnings { Event, replay }
+import ./rules { Rules }
+import ./sale { Order }
+import ./samples { example_rules }
 import ./statement { Release }
+import ./units { HistoryDay }
 
 test "a reserve that ends says what is still held from each sale" {
   notice = Notice { told_on: 0, change: :ends, percent: 7.5, applies_from: 1, reasons: [] }
@@ -10,4 +15,31 @@ test "the calendar has one row for each day" {
   releases = ["mug", "jug"].map(order => Release { day: 0, order, amount: 600 })
   expect calendar_rows(Calendar { releases, unshipped: 0, disputed: 0 })
     == [["1970-01-01", "1,200.00", "mug, jug"]]
+}
+
+// The whole statement for a quilt that's promised for 1970-01-10, and hasn't shipped.
+fn quilt_text(as_of: HistoryDay, is_disputed: Bool = false) -> Text {
+  sold = Event {
+    day: 0,
+    shop: "elm",
+    order: "quilt",
+    kind: :ordered(Order { amount: 100, promised: 9 }),
+  }
+
+  var events: List<Event> = [sold]
+  if is_disputed { events.push(Event { ..sold, kind: :updated(:disputed) }) }
+  text(replay(Rules { ..example_rules(), base_percent: 10 }, events, as_of)[0], lists_orders: true)
+}
+
+test "an order is listed as late only after its promised date" {
+  expect not quilt_text(each(8, 9), each(false, true)).contains("late")
+  expect quilt_text(10).ends_with(" due 1970-01-10, late\n")
+  expect quilt_text(10, is_disputed: true).ends_with(" disputed, late\n")
+}
+
+test "an action says that an order was due only once its last day has ended" {
+  expect quilt_text(8).contains("Ship quilt (due 1970-01-10)  ")
+  expect quilt_text(9).contains("Ship quilt (was due 1970-01-10)  ")
+  expect quilt_text(8, is_disputed: true)
+    .contains("Ship quilt (due 1970-01-10) and win its dispute")
 }
