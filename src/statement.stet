@@ -29,19 +29,60 @@ pub data Calendar { releases: List<Release>, unshipped: Money, disputed: Money }
 
 pub data Release { day: Day, order: Text, amount: Amount }
 
+// The calendar says what each sale's held money is waiting for.
+pub spec fn is_true_calendar(
+  calendar: Calendar,
+  sales: Map<Text, Sale>,
+  rule: ReleaseRule,
+) -> Bool {
+  // Each date is the first on which its order is safe, as things stand.
+  has_true_dates = every release in calendar.releases {
+    sales.get(release.order) is some(sale)
+      and release.amount == sale.held
+      and every day: Day { is_safe(sale, day, rule) == (day >= release.day) }
+  }
+
+  has_every_date = every order, sale in sales {
+    if sale.held > 0 and sale.shipped_on is not none and not sale.is_disputed {
+      any release in calendar.releases { release.order == order }
+    }
+  }
+
+  has_true_dates
+    and has_every_date
+    and calendar.disputed.units
+      == sales.values().sum(sale => if sale.is_disputed { sale.held.units } else { 0 })
+    and calendar.unshipped.units
+      == sales.values().sum(sale => if sale.shipped_on is none and not sale.is_disputed {
+        sale.held.units
+      } else {
+        0
+      })
+}
+
+// The balance is the total of the sales, and the calendar adds up to what's held.
+pub spec fn adds_up(statement: Statement) -> Bool {
+  balance = statement.balance
+  calendar = statement.calendar
+  sales = statement.orders.values()
+  balance.sold == balance.held + balance.released + balance.refunded + balance.fees
+    and balance.sold.units == sales.sum(sale => sale.amount.units)
+    and balance.held.units == sales.sum(sale => sale.held.units)
+    and balance.released.units == sales.sum(sale => sale.released.units)
+    and balance.refunded.units == sales.sum(sale => sale.refunded.units)
+    and calendar.releases.sum(release => release.amount.units)
+        + calendar.unshipped.units
+        + calendar.disputed.units
+      == balance.held.units
+}
+
 // Reports on the days that have ended, so the shop shouldn't have had any events today.
 pub fn Statement.new(name: Str, take shop: Shop) -> Statement {
-  spec balance = result.balance
-  spec calendar = result.calendar
+  spec rule = (old shop).reserve.rules.release
 
-  claim balance.sold == balance.held + balance.released + balance.refunded + balance.fees
-  claim calendar.releases.sum(release => release.amount.units)
-      + calendar.unshipped.units
-      + calendar.disputed.units
-    == balance.held.units
-  claim every _, sale in result.orders {
-    sale.held == 0 or not is_safe(sale, result.as_of, (old shop).reserve.rules.release)
-  }
+  claim adds_up(result)
+  claim is_true_calendar(result.calendar, result.orders, rule)
+  claim every _, sale in result.orders { sale.held == 0 or not is_safe(sale, result.as_of, rule) }
 
   shop.settle()
   Statement {
@@ -82,12 +123,7 @@ fn calendar_of(sales: Map<Text, Sale>, rule: ReleaseRule) -> Calendar {
       + result.disputed.units
     == sales.values().sum(sale => sale.held.units)
 
-  // Each date is the first on which its order is safe, as things stand.
-  claim every release in result.releases {
-    sales.get(release.order) is some(sale)
-      and release.amount == sale.held
-      and every day: Day { is_safe(sale, day, rule) == (day >= release.day) }
-  }
+  claim is_true_calendar(result, sales, rule)
 
   var calendar = Calendar { releases: [], unshipped: 0, disputed: 0 }
   for order, sale in sales {

@@ -51,3 +51,8 @@ test "actions are for the day after the statement" {
   expect mixed_statement(as_of: 2).actions.map(it => (it.order, it.step, Int(it.released_on)))
     == [("mug", :confirm_delivery, 6), ("vase", :ship, 17), ("jug", :win_dispute, 14)]
 }
+
+test "an order that's both unshipped and disputed counts as disputed" {
+  expect statement_of([("urn", [:disputed])], as_of: 2).calendar
+    == Calendar { releases: [], unshipped: 0, disputed: 10 }
+}
