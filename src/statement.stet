@@ -1,6 +1,6 @@
 // What a shop is shown: where its money is, why, and when the rest will be released.
 import json { Json }
-import ./actions { Action }
+import ./actions { Action, is_full_advice }
 import ./reserve { Notice }
 import ./rules { ReleaseRule }
 import ./sale { Sale, is_safe }
@@ -82,6 +82,7 @@ pub fn Statement.new(name: Str, take shop: Shop) -> Statement {
 
   claim adds_up(result)
   claim is_true_calendar(result.calendar, result.orders, rule)
+  claim is_full_advice(result.actions, result.orders, (old shop).today, rule)
   claim every _, sale in result.orders { sale.held == 0 or not is_safe(sale, result.as_of, rule) }
 
   shop.settle()
