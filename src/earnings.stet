@@ -1,9 +1,12 @@
 // The library's entry point, which replays a marketplace's history into a statement for each shop.
+part proofs/earnings
+
+import ./guarantees { events_of, has_true_orders, is_true_sale }
 import ./rules { Rules }
-import ./sale { Order, Refusal, Update }
-import ./shop { Shop }
-import ./statement { Statement }
-import ./units { HistoryDay }
+import ./sale { Order, Refusal, Sale, Update, is_sale_of, keeps_terms }
+import ./shop { Shop, is_settled, keeps_other_sales }
+import ./statement { Statement, is_consistent }
+import ./units { Day, HistoryDay }
 
 // An order's id only has to be unique within its shop.
 pub data Event { day: HistoryDay, shop: Text, order: Text, kind: EventKind }
@@ -17,35 +20,107 @@ pub data RefusedEvent { index: Size, refusal: Refusal }
 //
 // The events needn't be sorted. Within a day, orders come first, and the rest keep their order.
 pub fn replay(rules: Rules, events: [Event], as_of: HistoryDay) -> List<Statement> {
-  var shops = Map<Text, Shop>()
-  for index in replay_order(events) {
-    event = events[index]
-    if event.day > as_of { break }
+  spec known = events.filter(event => event.day <= as_of)
 
-    edit shop = shops.get_or_insert_by(event.shop, () => Shop(rules, event.day))
-    apply(event, edit shop) catch refusal { fail RefusedEvent { index, refusal } }
+  // Each shop in the history has one statement.
+  claim if succeeds {
+    every event in known {
+      any statement in result { statement.shop == event.shop }
+    }
   }
 
+  claim if succeeds {
+    every at in 1..result.size { result[at - 1].shop < result[at].shop }
+  }
+
+  claim if succeeds {
+    every statement in result {
+      statement.as_of == as_of
+        and is_consistent(statement, rules)
+        and has_true_orders(statement.orders, statement.shop, known, rules)
+    }
+  }
+
+  shops = shops_after(rules, events, as_of)
   var statements = List<Statement>()
-  for name, edit shop in shops {
-    shop.advance_to(as_of + 1)
-    statements.push(Statement(name, shop))
+  for name, shop in shops {
+    statements.push(statement_of(name, shop, as_of, proof_only(known)))
   }
 
   statements.sort_by(statement => statement.shop[..])
   statements
 }
 
+// Returns each shop as it is after its last event up to `as_of`.
+fn shops_after(rules: Rules, events: [Event], as_of: HistoryDay) -> Map<Text, Shop> {
+  claim if succeeds {
+    are_true_shops(result, events.filter(event => event.day <= as_of), rules)
+  }
+
+  var shops = Map<Text, Shop>()
+  indexes = replay_order(events)
+  spec in_order = indexes.map(index => events[index])
+  spec var done = in_order[..0]
+  for at, index in indexes {
+    invariant done == in_order[..at] and every event in done { event.day <= as_of }
+    invariant are_true_shops(shops, done, rules)
+
+    event = events[index]
+    if event.day > as_of { break }
+
+    apply(event, edit shops, rules, proof_only(done)) catch refusal {
+      fail RefusedEvent { index, refusal }
+    }
+
+    spec done = done + [event]
+  }
+
+  prove done == in_order.filter(event => event.day <= as_of)
+  proof shops_ignore_order(shops, done, events.filter(event => event.day <= as_of), rules)
+  shops
+}
+
 fn replay_order(events: [Event]) -> List<Size> {
+  claim every index in result { index < events.size }
+  claim is_permutation(result.map(index => events[index]), events)
+  claim every j in 0..result.size {
+    every i in 0..j { events[result[i]].day <= events[result[j]].day }
+  }
+
   var indexes = List<Size>.filled_by(events.size, index => index)
   indexes.sort_by(index => (events[index].day, events[index].kind is :updated(_)))
   indexes
 }
 
-fn apply(event: Event, edit shop: Shop) {
+fn apply(event: Event, edit shops: Map<Text, Shop>, rules: Rules, done: ProofOnly<[Event]>) {
+  proved require are_true_shops(shops, done, rules)
+
+  claim if succeeds { are_true_shops(shops, done + [event], rules) }
+
+  edit shop = shops.get_or_insert_by(event.shop, () => Shop(rules, event.day))
   shop.advance_to(event.day)
   match event.kind {
     :ordered(order) => shop.sell(event.order, order)
     :updated(update) => shop.update(event.order, update)
   }
+}
+
+fn statement_of(
+  name: Str,
+  take shop: Shop,
+  as_of: HistoryDay,
+  known: ProofOnly<[Event]>,
+) -> Statement {
+  spec rules = (old shop).reserve.rules
+
+  proved require has_true_orders(shop.sales, name, known, shop.reserve.rules)
+
+  claim result.shop == name and result.as_of == as_of and is_consistent(result, rules)
+  claim has_true_orders(result.orders, name, known, rules)
+
+  shop.advance_to(as_of + 1)
+  spec before = shop.sales
+  statement = Statement(name, shop)
+  proof settled_orders_are_true(statement.orders, before, name, known, rules)
+  statement
 }

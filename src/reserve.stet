@@ -31,22 +31,44 @@ pub type Reserve {
   growth_seen_on: Day? = none,
   lateness_seen_on: Day? = none,
 }
+  claim are_fair(@notices, @rules)
+
+pub spec fn are_fair(notices: [Notice], rules: Rules) -> Bool {
   // No notice reaches back to the day that it was given.
-  claim every notice in @notices { notice.told_on < notice.applies_from }
+  look_ahead = every notice in notices {
+    0 < Int(notice.applies_from) - Int(notice.told_on) <= rules.notice_days
+  }
 
   // A shop has the whole notice period before a rise.
-  claim every at, notice in @notices {
-    if notice.percent > if at == 0 { @rules.base_percent } else { @notices[at - 1].percent } {
-      Int(notice.applies_from) - Int(notice.told_on) == @rules.notice_days
+  rises_wait = every at, notice in notices {
+    if notice.percent > if at == 0 { rules.base_percent } else { notices[at - 1].percent } {
+      Int(notice.applies_from) - Int(notice.told_on) == rules.notice_days
     }
   }
 
   // A later notice can't bring a rise forward.
-  claim every at in 1..@notices.size { @notices[at - 1].applies_from <= @notices[at].applies_from }
-
-  claim every notice in @notices {
-    Int(notice.applies_from) - Int(notice.told_on) <= @rules.notice_days
+  are_in_order = every at in 1..notices.size {
+    notices[at - 1].applies_from <= notices[at].applies_from
   }
+
+  look_ahead and rises_wait and are_in_order
+}
+
+// A sale on `day` that holds `percent` is no surprise: that's no more than the base, or the shop
+// was told of at least as much, a whole notice period before.
+pub spec fn was_warned(notices: [Notice], rules: Rules, percent: Percent, day: Day) -> Bool {
+  percent <= rules.base_percent or any notice in notices {
+    notice.percent >= percent and Int(day) - Int(notice.told_on) >= rules.notice_days
+  }
+}
+
+pub proof fn fair_notices_warn(notices: [Notice], rules: Rules) {
+  require are_fair(notices, rules)
+
+  claim every day: Day {
+    was_warned(notices, rules, percent_told(notices, rules.base_percent, day), day)
+  }
+}
 
 pub fn Reserve.new(rules: Rules) -> Reserve { Reserve { rules } }
 

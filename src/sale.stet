@@ -54,26 +54,40 @@ pub type Sale {
   claim every method {
     @held <= old @held
       and @released + @refunded >= old @released + old @refunded
-      and @sold_on == old @sold_on
-      and @reserve_percent == old @reserve_percent
-      and @amount == old @amount
-      and @ship_by == old @ship_by
-      and @promised == old @promised
+      and keeps_terms(self, old self)
   }
 
 pub Sale is Json
+
+pub spec fn keeps_terms(sale: Sale, before: Sale) -> Bool {
+  sale.sold_on == before.sold_on
+    and sale.reserve_percent == before.reserve_percent
+    and sale.amount == before.amount
+    and sale.ship_by == before.ship_by
+    and sale.promised == before.promised
+    and sale.refunded >= before.refunded
+    and sale.fee.units == min(before.fee.units, sale.amount.units - sale.refunded.units)
+}
+
+// The sale is of that order, and has until its promised date to ship, or else the handling time.
+pub spec fn is_sale_of(sale: Sale, order: Order, day: Day, handling_days: Days) -> Bool {
+  sale.sold_on == day
+    and sale.amount == order.amount
+    and sale.promised == order.promised
+    and Int(sale.ship_by)
+      == if order.promised is some(date) { Int(date) } else { Int(day) + handling_days }
+    // Only a refund of more than the sale earned reduces its fee.
+    and sale.fee.units == min(order.fee.units, order.amount.units - sale.refunded.units)
+}
 
 // Takes the fee, holds the reserve's share of the rest, and releases what's left at once.
 pub fn Sale.new(order: Order, day: Day, reserve_percent: Percent, handling_days: Days) -> Sale {
   claim fails == (order.fee > order.amount or (order.promised is some(date) and date < day))
   claim if succeeds {
-    result.sold_on == day
+    is_sale_of(result, order, day, handling_days)
       and result.reserve_percent == reserve_percent
-      and result.amount == order.amount
-      and result.fee == order.fee
       and result.refunded == 0
       and result.held == share_of(order.amount - order.fee, reserve_percent)
-      and result.promised == order.promised
   }
 
   if order.fee > order.amount { fail Refusal.fee_too_large }

@@ -3,7 +3,7 @@
 import ./activity { Activity }
 import ./reserve { Notice, Reserve, percent_told }
 import ./rules { Rules }
-import ./sale { Order, Refusal, Sale, Update, is_safe }
+import ./sale { Order, Refusal, Sale, Update, is_safe, is_sale_of, keeps_terms }
 import ./units { Day }
 
 pub type Shop {
@@ -22,6 +22,8 @@ pub type Shop {
         == percent_told(@reserve.notices, @reserve.rules.base_percent, sale.sold_on)
   }
 
+  claim every method { @reserve.rules == old @reserve.rules }
+
 type Deadline { ship_by: Day, order_id: Text }
 
 fn is_sooner(a: Deadline, b: Deadline) -> Bool { a.ship_by < b.ship_by }
@@ -30,10 +32,23 @@ pub fn Shop.new(rules: Rules, today: Day) -> Shop {
   Shop { today, reserve: Reserve(rules), activity: Activity() }
 }
 
+pub spec fn keeps_other_sales(
+  sales: Map<Text, Sale>,
+  before: Map<Text, Sale>,
+  order_id: Str,
+) -> Bool {
+  every other: Text { other == order_id or sales.get(other) == before.get(other) }
+}
+
 // Records a sale that's made today.
 pub fn Shop.sell(edit self, order_id: Str, order: Order) {
-  claim if succeeds { @sales.get(order_id)?.amount == order.amount }
-  claim if succeeds { not (old @sales).has(order_id) }
+  claim if succeeds {
+    not (old @sales).has(order_id)
+      and @sales.get(order_id) is some(sale)
+      and is_sale_of(sale, order, @today, @reserve.rules.handling_days)
+  }
+
+  claim @today == old @today and keeps_other_sales(@sales, old @sales, order_id)
 
   if @sales.has(order_id) { fail Refusal.duplicate_order }
 
@@ -45,6 +60,14 @@ pub fn Shop.sell(edit self, order_id: Str, order: Order) {
 
 // Records what happens to an order today.
 pub fn Shop.update(edit self, order_id: Str, update: Update) {
+  claim if succeeds {
+    (old @sales).get(order_id) is some(before)
+      and @sales.get(order_id) is some(sale)
+      and keeps_terms(sale, before)
+  }
+
+  claim @today == old @today and keeps_other_sales(@sales, old @sales, order_id)
+
   edit sale = @sales.get(order_id) else fail Refusal.unknown_order
   sale.release_if_safe(@today - 1, @reserve.rules.release)
   sale.update(update, @today)
@@ -54,7 +77,7 @@ pub fn Shop.update(edit self, order_id: Str, update: Update) {
 pub fn Shop.advance_to(edit self, day: Day) {
   require day >= @today
 
-  claim @today == day and identical(@sales, old @sales) and @reserve.rules == old @reserve.rules
+  claim @today == day and identical(@sales, old @sales)
 
   while @today < day {
     @review_reserve()
@@ -62,8 +85,15 @@ pub fn Shop.advance_to(edit self, day: Day) {
   }
 }
 
+pub spec fn is_settled(sales: Map<Text, Sale>, before: Map<Text, Sale>) -> Bool {
+  sales.keys() == before.keys() and every order_id, sale in sales {
+    before.get(order_id) is some(earlier) and keeps_terms(sale, earlier)
+  }
+}
+
 // Carries out every release that came due before today.
 pub fn Shop.settle(edit self) {
+  claim is_settled(@sales, old @sales)
   claim every _, sale in @sales {
     sale.held == 0 or not is_safe(sale, @today - 1, @reserve.rules.release)
   }

@@ -1,10 +1,10 @@
 // What a shop is shown: where its money is, why, and when the rest will be released.
 import json { Json }
 import ./actions { Action, is_full_advice }
-import ./reserve { Notice }
-import ./rules { ReleaseRule }
+import ./reserve { Notice, are_fair, fair_notices_warn, percent_told, was_warned }
+import ./rules { ReleaseRule, Rules }
 import ./sale { Sale, is_safe }
-import ./shop { Shop }
+import ./shop { Shop, is_settled }
 import ./units { Amount, Day, Money, Percent }
 
 // A shop's position at the end of `as_of`.
@@ -29,12 +29,23 @@ pub data Calendar { releases: List<Release>, unshipped: Money, disputed: Money }
 
 pub data Release { day: Day, order: Text, amount: Amount }
 
+// A statement's parts agree with its orders, and with the rules.
+pub spec fn is_consistent(statement: Statement, rules: Rules) -> Bool {
+  opaque
+  next_day = statement.as_of + 1
+  adds_up(statement)
+    and is_true_calendar(statement.calendar, statement.orders, rules.release)
+    and is_full_advice(statement.actions, statement.orders, next_day, rules.release)
+    and are_fair(statement.notices, rules)
+    and statement.reserve_percent == percent_told(statement.notices, rules.base_percent, next_day)
+    and every _, sale in statement.orders {
+      sale.reserve_percent == percent_told(statement.notices, rules.base_percent, sale.sold_on)
+        and was_warned(statement.notices, rules, sale.reserve_percent, sale.sold_on)
+    }
+}
+
 // The calendar says what each sale's held money is waiting for.
-pub spec fn is_true_calendar(
-  calendar: Calendar,
-  sales: Map<Text, Sale>,
-  rule: ReleaseRule,
-) -> Bool {
+spec fn is_true_calendar(calendar: Calendar, sales: Map<Text, Sale>, rule: ReleaseRule) -> Bool {
   // Each date is the first on which its order is safe, as things stand.
   has_true_dates = every release in calendar.releases {
     sales.get(release.order) is some(sale)
@@ -61,7 +72,7 @@ pub spec fn is_true_calendar(
 }
 
 // The balance is the total of the sales, and the calendar adds up to what's held.
-pub spec fn adds_up(statement: Statement) -> Bool {
+spec fn adds_up(statement: Statement) -> Bool {
   balance = statement.balance
   calendar = statement.calendar
   sales = statement.orders.values()
@@ -78,13 +89,16 @@ pub spec fn adds_up(statement: Statement) -> Bool {
 
 // Reports on the days that have ended, so the shop shouldn't have had any events today.
 pub fn Statement.new(name: Str, take shop: Shop) -> Statement {
-  spec rule = (old shop).reserve.rules.release
+  spec rules = (old shop).reserve.rules
 
-  claim adds_up(result)
-  claim is_true_calendar(result.calendar, result.orders, rule)
-  claim is_full_advice(result.actions, result.orders, (old shop).today, rule)
-  claim every _, sale in result.orders { sale.held == 0 or not is_safe(sale, result.as_of, rule) }
+  claim result.shop == name and result.as_of == (old shop).today - 1
+  claim is_consistent(result, rules)
+  claim is_settled(result.orders, (old shop).sales)
+  claim every _, sale in result.orders {
+    sale.held == 0 or not is_safe(sale, result.as_of, rules.release)
+  }
 
+  proof fair_notices_warn(shop.reserve.notices, rules)
   shop.settle()
   Statement {
     shop: name,
