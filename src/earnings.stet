@@ -1,12 +1,14 @@
 // The library's entry point, which replays a marketplace's history into a statement for each shop.
-part proofs/earnings
+part guarantees, proofs/earnings
 
-import ./guarantees { events_of, has_true_orders, is_true_sale }
-import ./rules { Rules }
-import ./sale { Order, Refusal, Sale, Update, is_sale_of, keeps_terms }
+import ./rules { ReleaseRule, Rules }
+import ./sale {
+  Order, Refusal, Sale, Update, is_safe, is_sale_of, is_untouched, keeps_progress, keeps_terms,
+  records_release, records_update,
+}
 import ./shop { Shop, is_settled, keeps_other_sales }
 import ./statement { Statement, is_consistent }
-import ./units { Day, HistoryDay }
+import ./units { Amount, Day, HistoryDay }
 
 // An order's id only has to be unique within its shop.
 pub data Event { day: HistoryDay, shop: Text, order: Text, kind: EventKind }
@@ -37,8 +39,13 @@ pub fn replay(rules: Rules, events: [Event], as_of: HistoryDay) -> List<Statemen
     every statement in result {
       statement.as_of == as_of
         and is_consistent(statement, rules)
-        and has_true_orders(statement.orders, statement.shop, known, rules)
+        and has_true_orders(statement.orders, statement.shop, known, as_of + 1, rules)
     }
+  }
+
+  // Held money is released when its order proves safe: not before, and not later.
+  claim if succeeds {
+    every statement in result { releases_on_time(statement, known, rules.release) }
   }
 
   shops = shops_after(rules, events, as_of)
@@ -98,11 +105,16 @@ fn apply(event: Event, edit shops: Map<Text, Shop>, rules: Rules, done: ProofOnl
   claim if succeeds { are_true_shops(shops, done + [event], rules) }
 
   edit shop = shops.get_or_insert_by(event.shop, () => Shop(rules, event.day))
+  spec before = shop.sales
+  spec last_event_on = shop.today
   shop.advance_to(event.day)
+  proof orders_stay_true(before, event.shop, done, last_event_on, event.day, rules)
   match event.kind {
     :ordered(order) => shop.sell(event.order, order)
     :updated(update) => shop.update(event.order, update)
   }
+
+  proof orders_follow_event(shop.sales, before, done, event, rules)
 }
 
 fn statement_of(
@@ -113,14 +125,18 @@ fn statement_of(
 ) -> Statement {
   spec rules = (old shop).reserve.rules
 
-  proved require has_true_orders(shop.sales, name, known, shop.reserve.rules)
+  proved require has_true_orders(shop.sales, name, known, shop.today, shop.reserve.rules)
 
   claim result.shop == name and result.as_of == as_of and is_consistent(result, rules)
-  claim has_true_orders(result.orders, name, known, rules)
+  claim has_true_orders(result.orders, name, known, as_of + 1, rules)
+  claim releases_on_time(result, known, rules.release)
 
-  shop.advance_to(as_of + 1)
   spec before = shop.sales
+  spec last_event_on = shop.today
+  shop.advance_to(as_of + 1)
+  proof orders_stay_true(before, name, known, last_event_on, as_of + 1, rules)
   statement = Statement(name, shop)
-  proof settled_orders_are_true(statement.orders, before, name, known, rules)
+  proof settled_orders_are_true(statement.orders, before, name, known, as_of + 1, rules)
+  proof true_orders_release_on_time(statement, known, as_of, rules)
   statement
 }

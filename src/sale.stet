@@ -50,6 +50,14 @@ pub type Sale {
 
   claim if @promised is some(promised) { @ship_by == promised }
 
+  // Until its release, all of the reserve's share is held, apart from what's been refunded.
+  claim @held.units
+    == if @released_on is none {
+      max(0, (@amount.units - @fee.units) * @reserve_percent.units / 10_000 - @refunded.units)
+    } else {
+      0
+    }
+
   // Released money is never held again, and a sale's terms are fixed when it's made.
   claim every method {
     @held <= old @held
@@ -86,7 +94,7 @@ pub fn Sale.new(order: Order, day: Day, reserve_percent: Percent, handling_days:
   claim if succeeds {
     is_sale_of(result, order, day, handling_days)
       and result.reserve_percent == reserve_percent
-      and result.refunded == 0
+      and is_untouched(result)
       and result.held == share_of(order.amount - order.fee, reserve_percent)
   }
 
@@ -107,8 +115,42 @@ pub fn Sale.new(order: Order, day: Day, reserve_percent: Percent, handling_days:
   }
 }
 
+// How far the order has got after the update. Where a step is repeated, the first counts.
+pub spec fn records_update(sale: Sale, before: Sale, update: Update, day: Day) -> Bool {
+  is_refund = update is :refunded(_) | :dispute_lost(_)
+  is_closing = update is :dispute_won | :dispute_lost(_)
+  refunded = match update {
+    :refunded(some(sum)) | :dispute_lost(some(sum)) => before.refunded.units + sum.units
+    :refunded(none) | :dispute_lost(none) => before.amount.units
+    else => before.refunded.units
+  }
+
+  sale.refunded.units == refunded
+    and sale.shipped_on == first_day(before.shipped_on, update is :shipped | :delivered, day)
+    and sale.delivered_on == first_day(before.delivered_on, update is :delivered, day)
+    and sale.canceled_on
+      == first_day(before.canceled_on, is_refund and sale.refunded == sale.amount, day)
+    and if is_closing {
+      before.is_disputed and not sale.is_disputed and sale.dispute_closed_on == day
+    } else {
+      sale.is_disputed == (before.is_disputed != (update is :disputed))
+        and not (before.is_disputed and update is :disputed)
+        and sale.dispute_closed_on == before.dispute_closed_on
+    }
+}
+
+spec fn first_day(earlier: Day?, has_happened: Bool, day: Day) -> Day? {
+  if earlier is none and has_happened { day } else { earlier }
+}
+
 pub fn Sale.update(edit self, update: Update, day: Day) {
-  claim if fails { identical(self, old self) }
+  claim if succeeds {
+    records_update(self, old self, update, day)
+  } else {
+    identical(self, old self)
+  }
+
+  claim @released_on == old @released_on
 
   // Only a refund or a lost dispute moves money here.
   claim if update is not :refunded(_) | :dispute_lost(_) {
@@ -179,6 +221,36 @@ pub spec fn is_safe(sale: Sale, day: Day, rule: ReleaseRule) -> Bool {
         and Int(day) - Int(delivered) >= rule.days_after_delivery))
 }
 
+// If `before` held money and was safe by the end of `day`, that money is released, as of the first
+// day on which it was safe. Otherwise there's no new release.
+pub spec fn records_release(sale: Sale, before: Sale, day: Day, rule: ReleaseRule) -> Bool {
+  if before.held > 0 and is_safe(before, day, rule) {
+    sale.released_on is some(first)
+      and every other: Day { is_safe(before, other, rule) == (other >= first) }
+  } else {
+    sale.released_on == before.released_on
+  }
+}
+
+pub spec fn keeps_progress(sale: Sale, before: Sale) -> Bool {
+  sale.refunded == before.refunded
+    and sale.shipped_on == before.shipped_on
+    and sale.delivered_on == before.delivered_on
+    and sale.canceled_on == before.canceled_on
+    and sale.is_disputed == before.is_disputed
+    and sale.dispute_closed_on == before.dispute_closed_on
+}
+
+pub spec fn is_untouched(sale: Sale) -> Bool {
+  sale.refunded == 0
+    and sale.shipped_on is none
+    and sale.delivered_on is none
+    and sale.canceled_on is none
+    and not sale.is_disputed
+    and sale.dispute_closed_on is none
+    and sale.released_on is none
+}
+
 // Releases what's held, if the order has proved safe by the end of `day`.
 pub fn Sale.release_if_safe(edit self, day: Day, rule: ReleaseRule) {
   claim if is_safe(old self, day, rule) {
@@ -186,6 +258,8 @@ pub fn Sale.release_if_safe(edit self, day: Day, rule: ReleaseRule) {
   } else {
     identical(self, old self)
   }
+
+  claim records_release(self, old self, day, rule) and keeps_progress(self, old self)
 
   if @held > 0 and @safe_on(rule) is some(safe_on) and safe_on <= day {
     @released += @held

@@ -2,9 +2,12 @@
 // is released and the reserve is reviewed.
 import ./activity { Activity }
 import ./reserve { Notice, Reserve, percent_told }
-import ./rules { Rules }
-import ./sale { Order, Refusal, Sale, Update, is_safe, is_sale_of, keeps_terms }
-import ./units { Day }
+import ./rules { ReleaseRule, Rules }
+import ./sale {
+  Order, Refusal, Sale, Update, is_safe, is_sale_of, is_untouched, keeps_progress, keeps_terms,
+  records_release, records_update,
+}
+import ./units { Day, HistoryDay }
 
 pub type Shop {
   pub readonly today: Day,  // the first day that hasn't ended
@@ -22,13 +25,14 @@ pub type Shop {
         == percent_told(@reserve.notices, @reserve.rules.base_percent, sale.sold_on)
   }
 
+  claim @today >= 0
   claim every method { @reserve.rules == old @reserve.rules }
 
 type Deadline { ship_by: Day, order_id: Text }
 
 fn is_sooner(a: Deadline, b: Deadline) -> Bool { a.ship_by < b.ship_by }
 
-pub fn Shop.new(rules: Rules, today: Day) -> Shop {
+pub fn Shop.new(rules: Rules, today: HistoryDay) -> Shop {
   Shop { today, reserve: Reserve(rules), activity: Activity() }
 }
 
@@ -46,6 +50,7 @@ pub fn Shop.sell(edit self, order_id: Str, order: Order) {
     not (old @sales).has(order_id)
       and @sales.get(order_id) is some(sale)
       and is_sale_of(sale, order, @today, @reserve.rules.handling_days)
+      and is_untouched(sale)
   }
 
   claim @today == old @today and keeps_other_sales(@sales, old @sales, order_id)
@@ -64,6 +69,8 @@ pub fn Shop.update(edit self, order_id: Str, update: Update) {
     (old @sales).get(order_id) is some(before)
       and @sales.get(order_id) is some(sale)
       and keeps_terms(sale, before)
+      and records_release(sale, before, @today - 1, @reserve.rules.release)
+      and records_update(sale, before, update, @today)
   }
 
   claim @today == old @today and keeps_other_sales(@sales, old @sales, order_id)
@@ -85,15 +92,23 @@ pub fn Shop.advance_to(edit self, day: Day) {
   }
 }
 
-pub spec fn is_settled(sales: Map<Text, Sale>, before: Map<Text, Sale>) -> Bool {
+pub spec fn is_settled(
+  sales: Map<Text, Sale>,
+  before: Map<Text, Sale>,
+  day: Day,
+  rule: ReleaseRule,
+) -> Bool {
   sales.keys() == before.keys() and every order_id, sale in sales {
-    before.get(order_id) is some(earlier) and keeps_terms(sale, earlier)
+    before.get(order_id) is some(earlier)
+      and keeps_terms(sale, earlier)
+      and keeps_progress(sale, earlier)
+      and records_release(sale, earlier, day, rule)
   }
 }
 
 // Carries out every release that came due before today.
 pub fn Shop.settle(edit self) {
-  claim is_settled(@sales, old @sales)
+  claim is_settled(@sales, old @sales, @today - 1, @reserve.rules.release)
   claim every _, sale in @sales {
     sale.held == 0 or not is_safe(sale, @today - 1, @reserve.rules.release)
   }

@@ -1,5 +1,4 @@
 import ./samples { example_rules }
-import ./units { HistoryDay }
 
 fn Shop.sell_on(edit self, day: Day, order_id: Str, order: Order = Order { amount: 100 }) {
   @advance_to(day)

@@ -93,7 +93,7 @@ pub fn Statement.new(name: Str, take shop: Shop) -> Statement {
 
   claim result.shop == name and result.as_of == (old shop).today - 1
   claim is_consistent(result, rules)
-  claim is_settled(result.orders, (old shop).sales)
+  claim is_settled(result.orders, (old shop).sales, result.as_of, rules.release)
   claim every _, sale in result.orders {
     sale.held == 0 or not is_safe(sale, result.as_of, rules.release)
   }
