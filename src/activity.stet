@@ -1,7 +1,8 @@
 // Measures a shop's recent sales and shipping, to find the causes for a reserve.
-import ./day_totals { DayTotals }
+import ./day_totals { DayTotals, is_in_window }
 import ./rules { GrowthRule, LateShippingRule, Rules }
-import ./units { Amount, Day, Money }
+import ./units { Amount, Day, Money, PositiveDays }
+import ./sale { Sale, is_by }
 
 // `usual` is what the shop used to sell in that many days, rounded down to a cent.
 pub data Growth { days: Int, sold: Money, usual: Money }
@@ -12,13 +13,59 @@ pub data Lateness { days: Int, due: Int, late: Int }
 // An order counts in `due` and `late` on the day after its date, when its outcome is known.
 pub type Activity { cents_sold: DayTotals, due: DayTotals, late: DayTotals }
 
+pub type Figure = due | late
+
+// Says whether an order belongs in that figure for the `days` days that end with `last`. It never
+// does until its date has passed.
+pub spec fn belongs_in(sale: Sale, figure: Figure, days: Int, last: Day) -> Bool {
+  is_on_time = is_by(sale.shipped_on, sale.ship_by)
+  is_late = not is_on_time and not is_by(sale.canceled_on, sale.ship_by)
+  1 <= Int(last) - Int(sale.ship_by) <= days and (is_late or (is_on_time and figure is :due))
+}
+
+// The figures are those of the shop's orders on `day`, and are enough for a reserve.
+pub spec fn is_true_lateness(
+  figures: Lateness,
+  sales: Map<Text, Sale>,
+  day: Day,
+  rule: LateShippingRule,
+) -> Bool {
+  figures.days == rule.window_days
+    and figures.due == sales.values().count(sale => belongs_in(sale, :due, rule.window_days, day))
+    and figures.late == sales.values().count(sale => belongs_in(sale, :late, rule.window_days, day))
+    and is_too_late(figures.due, figures.late, rule)
+}
+
+spec fn is_too_late(due: Int, late: Int, rule: LateShippingRule) -> Bool {
+  late >= rule.min_orders and late * 10_000 >= due * rule.min_percent.units
+}
+
+pub spec fn Activity.counted(self, figure: Figure, days: Int, last: Day) -> Int {
+  if figure is :due { @due.added(days, last) } else { @late.added(days, last) }
+}
+
 pub fn Activity.new() -> Activity {
+  claim every figure: Figure {
+    every days: PositiveDays {
+      every last: Day { result.counted(figure, days, last) == 0 }
+    }
+  }
+
   Activity { cents_sold: DayTotals(), due: DayTotals(), late: DayTotals() }
 }
 
 pub fn Activity.add_sale(edit self, day: Day, amount: Amount) { @cents_sold.add(day, amount.units) }
 
 pub fn Activity.add_due_order(edit self, day: Day, is_late: Bool) {
+  claim every figure: Figure {
+    every days: PositiveDays {
+      every last: Day {
+        is_added = is_in_window(Int(day), days, last) and (is_late or figure is :due)
+        @counted(figure, days, last) == (old self).counted(figure, days, last) + Int(is_added)
+      }
+    }
+  }
+
   @due.add(day, 1)
   if is_late { @late.add(day, 1) }
 }
@@ -49,6 +96,14 @@ pub fn Activity.sudden_growth(self, day: Day, rule: GrowthRule) -> Growth? {
 
 // Returns the figures, if too many orders are late at the end of `day`.
 pub fn Activity.late_shipping(self, day: Day, rule: LateShippingRule) -> Lateness? {
+  spec due_count = @counted(:due, rule.window_days, day)
+  spec late_count = @counted(:late, rule.window_days, day)
+
+  claim (result is not none) == (rule.adds_percent > 0 and is_too_late(due_count, late_count, rule))
+  claim if result is some(figures) {
+    figures.days == rule.window_days and figures.due == due_count and figures.late == late_count
+  }
+
   if rule.adds_percent == 0 { return none }
 
   due = @due.total(rule.window_days, day)

@@ -3,8 +3,8 @@ part guarantees, proofs/earnings
 
 import ./rules { ReleaseRule, Rules }
 import ./sale {
-  Order, Refusal, Sale, Update, is_safe, is_sale_of, is_untouched, keeps_progress, keeps_terms,
-  records_release, records_update,
+  Order, Refusal, Sale, Update, is_by, is_safe, is_sale_of, is_untouched, keeps_progress,
+  keeps_terms, records_release, records_update,
 }
 import ./shop { Shop, is_settled, keeps_other_sales }
 import ./statement { Statement, is_consistent }

@@ -120,5 +120,3 @@ spec fn open_disputes(events: [Event], day: Day) -> Int {
     event => event.day <= day and event.kind is :updated(:dispute_won | :dispute_lost(_))
   )
 }
-
-spec fn is_by(happened_on: Day?, day: Day) -> Bool { happened_on is some(first) and first <= day }

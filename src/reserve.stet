@@ -108,6 +108,15 @@ pub fn Reserve.review(edit self, day: Day, growth: Growth?, lateness: Lateness?)
     }
   }
 
+  // There's at most one new notice, and any late orders that it gives are the ones that were found.
+  claim @notices == old @notices
+    or (@notices.last() is some(notice)
+      and @notices == old @notices + [notice]
+      and notice.told_on == day
+      and every reason in notice.reasons {
+        if reason is :late_shipping(figures) { lateness == figures }
+      })
+
   was_raised = @is_raised()
   var reasons = List<Reason>()
   if growth is some(figures) {

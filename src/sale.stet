@@ -268,6 +268,10 @@ pub fn Sale.release_if_safe(edit self, day: Day, rule: ReleaseRule) {
   }
 }
 
+pub spec fn is_by(happened_on: Day?, day: Day) -> Bool {
+  happened_on is some(first) and first <= day
+}
+
 // Says whether, on `day`, the order is known to have missed its date. Shipping it afterward, or
 // canceling it afterward, doesn't undo that.
 pub fn Sale.is_late(self, day: Day) -> Bool {

@@ -1,13 +1,15 @@
 // One shop, moving forward in time. A day's events come first. Then, as the day ends, safe money
 // is released and the reserve is reviewed.
-import ./activity { Activity }
+part proofs/shop
+
+import ./activity { Activity, Figure, belongs_in, is_true_lateness }
 import ./reserve { Notice, Reserve, percent_told }
-import ./rules { ReleaseRule, Rules }
+import ./rules { LateShippingRule, ReleaseRule, Rules }
 import ./sale {
   Order, Refusal, Sale, Update, is_safe, is_sale_of, is_untouched, keeps_progress, keeps_terms,
   records_release, records_update,
 }
-import ./units { Day, HistoryDay }
+import ./units { Day, HistoryDay, PositiveDays }
 
 pub type Shop {
   pub readonly today: Day,  // the first day that hasn't ended
@@ -25,8 +27,31 @@ pub type Shop {
         == percent_told(@reserve.notices, @reserve.rules.base_percent, sale.sold_on)
   }
 
+  // An order counts toward a reserve once, on the day after its date.
+  claim are_deadlines_of(@deadlines.items(), @sales, @today)
+  claim is_heap(@deadlines.items(), is_sooner)
+  claim has_counted(@activity, @sales, @deadlines.items(), @reserve.rules.late_shipping.window_days)
+  claim every notice in @reserve.notices { notice.told_on <= @today }
+  claim have_true_lateness(@reserve.notices, @sales, @reserve.rules.late_shipping)
+
   claim @today >= 0
   claim every method { @reserve.rules == old @reserve.rules }
+
+// Where a notice blames late shipping, its figures are right.
+pub spec fn have_true_lateness(
+  notices: [Notice],
+  sales: Map<Text, Sale>,
+  rule: LateShippingRule,
+) -> Bool {
+  opaque
+  every notice in notices {
+    every reason in notice.reasons {
+      if reason is :late_shipping(figures) {
+        is_true_lateness(figures, sales, notice.told_on, rule)
+      }
+    }
+  }
+}
 
 type Deadline { ship_by: Day, order_id: Text }
 
@@ -61,6 +86,13 @@ pub fn Shop.sell(edit self, order_id: Str, order: Order) {
   @activity.add_sale(@today, sale.amount)
   @deadlines.push(Deadline { ship_by: sale.ship_by, order_id }, is_sooner)
   @sales[order_id] = sale
+  proof deadline_is_added(
+    @deadlines.items(),
+    (old @deadlines).items(),
+    Deadline { ship_by: sale.ship_by, order_id },
+    old @sales,
+    @today,
+  )
 }
 
 // Records what happens to an order today.
@@ -134,15 +166,16 @@ pub fn Shop.outlook(self) -> List<Notice> {
 }
 
 fn Shop.review_reserve(edit self) {
-  while @deadlines.peek() is some(next) and next.ship_by < @today {
-    sale = @sales[next.order_id]
-    is_late = sale.is_late(@today)
+  claim every deadline in @deadlines.items() { deadline.ship_by >= @today }
 
-    // An order that was canceled in time counts neither way.
-    if is_late or sale.was_shipped_in_time() { @activity.add_due_order(@today, is_late) }
-    @deadlines.pop(is_sooner)
-  }
-
+  count_due_orders(edit @activity, edit @deadlines, @sales, @today)
+  proof counts_are_whole(
+    @activity,
+    @sales,
+    @deadlines.items(),
+    @today,
+    @reserve.rules.late_shipping.window_days,
+  )
   @reserve.review(
     @today,
     @activity.sudden_growth(@today, @reserve.rules.growth),
@@ -150,9 +183,69 @@ fn Shop.review_reserve(edit self) {
   )
 }
 
+// Counts the orders whose last day was yesterday.
+fn count_due_orders(
+  edit activity: Activity,
+  edit deadlines: Heap<Deadline>,
+  sales: Map<Text, Sale>,
+  today: Day,
+) {
+  proved require are_deadlines_of(deadlines.items(), sales, today),
+    is_heap(deadlines.items(), is_sooner)
+
+  claim are_deadlines_of(deadlines.items(), sales, today) and is_heap(deadlines.items(), is_sooner)
+  claim every deadline in deadlines.items() { deadline.ship_by >= today }
+  claim every days: PositiveDays {
+    if has_counted(old activity, sales, (old deadlines).items(), days) {
+      has_counted(activity, sales, deadlines.items(), days)
+    }
+  }
+
+  while deadlines.peek() is some(next) and next.ship_by < today {
+    invariant are_deadlines_of(deadlines.items(), sales, today)
+      and is_heap(deadlines.items(), is_sooner)
+    invariant every days: PositiveDays {
+      if has_counted(old activity, sales, (old deadlines).items(), days) {
+        has_counted(activity, sales, deadlines.items(), days)
+      }
+    }
+
+    spec counted_before = activity
+    spec waiting = deadlines.items()
+    spec first = next
+    sale = sales[next.order_id]
+    is_late = sale.is_late(today)
+
+    // An order that was canceled in time counts neither way.
+    if is_late or sale.was_shipped_in_time() { activity.add_due_order(today, is_late) }
+    deadlines.pop(is_sooner)
+    proof deadline_is_removed(deadlines.items(), waiting, first, sales, today)
+    prove every days: PositiveDays {
+      if has_counted(counted_before, sales, waiting, days) {
+        has_counted(activity, sales, deadlines.items(), days)
+      }
+    } by {
+      order_is_counted(
+        activity,
+        counted_before,
+        sales,
+        deadlines.items(),
+        waiting,
+        first.order_id,
+        days,
+      )
+    }
+  }
+}
+
 // Returns the next day whose review could matter if no event came, so that quiet years cost
 // nothing.
 fn Shop.next_eventful_day(self) -> Day? {
+  // No order's deadline is skipped.
+  claim every deadline in @deadlines.items() {
+    result is some(day) and (day == @today + 1 or Int(day) <= Int(deadline.ship_by) + 1)
+  }
+
   if @reserve.is_raised() or not @activity.is_quiet(@today, @reserve.rules) { return @today + 1 }
   (try @deadlines.peek()).ship_by + 1
 }

@@ -4,7 +4,7 @@ import ./actions { Action, is_full_advice }
 import ./reserve { Notice, are_fair, fair_notices_warn, percent_told, was_warned }
 import ./rules { ReleaseRule, Rules }
 import ./sale { Sale, is_safe }
-import ./shop { Shop, is_settled }
+import ./shop { Shop, have_true_lateness, is_settled }
 import ./units { Amount, Day, Money, Percent }
 
 // A shop's position at the end of `as_of`.
@@ -37,6 +37,7 @@ pub spec fn is_consistent(statement: Statement, rules: Rules) -> Bool {
     and is_true_calendar(statement.calendar, statement.orders, rules.release)
     and is_full_advice(statement.actions, statement.orders, next_day, rules.release)
     and are_fair(statement.notices, rules)
+    and have_true_lateness(statement.notices, statement.orders, rules.late_shipping)
     and statement.reserve_percent == percent_told(statement.notices, rules.base_percent, next_day)
     and every _, sale in statement.orders {
       sale.reserve_percent == percent_told(statement.notices, rules.base_percent, sale.sold_on)

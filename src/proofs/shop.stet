@@ -1,0 +1,148 @@
+// Why a shop's running counts of due and late orders are those of its sales.
+part of shop
+
+// Each order is either waiting for its deadline, just once, or its date has passed.
+spec fn are_deadlines_of(deadlines: [Deadline], sales: Map<Text, Sale>, today: Day) -> Bool {
+  are_real = every deadline in deadlines {
+    sales.get(deadline.order_id) is some(sale)
+      and sale.ship_by == deadline.ship_by
+      and Int(deadline.ship_by) >= Int(today) - 1
+  }
+
+  are_real and every order_id, sale in sales {
+    waits(deadlines, order_id) == 1 or (waits(deadlines, order_id) == 0 and sale.ship_by < today)
+  }
+}
+
+spec fn waits(deadlines: [Deadline], order_id: Str) -> Int {
+  deadlines.count(deadline => deadline.order_id == order_id)
+}
+
+// The orders that are no longer waiting have been counted.
+spec fn has_counted(
+  activity: Activity,
+  sales: Map<Text, Sale>,
+  deadlines: [Deadline],
+  days: Int,
+) -> Bool {
+  opaque
+  every figure: Figure {
+    every last: Day {
+      activity.counted(figure, days, last) == tally(sales, deadlines, figure, days, last)
+    }
+  }
+}
+
+spec fn tally(
+  sales: Map<Text, Sale>,
+  deadlines: [Deadline],
+  figure: Figure,
+  days: Int,
+  last: Day,
+) -> Int {
+  sales.entry_list().count(
+    entry => waits(deadlines, entry.key) == 0 and belongs_in(entry.value, figure, days, last)
+  )
+}
+
+proof fn deadline_is_removed(
+  deadlines: [Deadline],
+  before: [Deadline],
+  removed: Deadline,
+  sales: Map<Text, Sale>,
+  today: Day,
+) {
+  require is_permutation(deadlines + [removed], before), are_deadlines_of(before, sales, today)
+  require removed.ship_by < today
+
+  claim are_deadlines_of(deadlines, sales, today)
+  claim waits(before, removed.order_id) == 1
+  claim every order_id, _ in sales {
+    waits(deadlines, order_id) == waits(before, order_id) - Int(order_id == removed.order_id)
+  }
+
+  prove every order_id, _ in sales {
+    waits(deadlines + [removed], order_id) == waits(before, order_id)
+  }
+
+  prove before.has(removed)
+}
+
+proof fn order_is_counted(
+  activity: Activity,
+  before: Activity,
+  sales: Map<Text, Sale>,
+  deadlines: [Deadline],
+  waiting: [Deadline],
+  order_id: Text,
+  days: PositiveDays,
+) {
+  require has_counted(before, sales, waiting, days),
+    sales.has(order_id),
+    waits(waiting, order_id) == 1
+  require every other, _ in sales {
+    waits(deadlines, other) == waits(waiting, other) - Int(other == order_id)
+  }
+
+  require every figure: Figure {
+    every last: Day {
+      activity.counted(figure, days, last)
+        == before.counted(figure, days, last) + Int(belongs_in(sales[order_id], figure, days, last))
+    }
+  }
+
+  claim has_counted(activity, sales, deadlines, days)
+
+  prove every figure: Figure {
+    every last: Day {
+      tally(sales, deadlines, figure, days, last)
+        == tally(sales, waiting, figure, days, last)
+          + Int(belongs_in(sales[order_id], figure, days, last))
+    }
+  }
+}
+
+proof fn deadline_is_added(
+  deadlines: [Deadline],
+  before: [Deadline],
+  added: Deadline,
+  sales: Map<Text, Sale>,
+  today: Day,
+) {
+  require is_permutation(deadlines, before + [added]), are_deadlines_of(before, sales, today)
+  require not sales.has(added.order_id)
+
+  claim waits(deadlines, added.order_id) == 1
+  claim every order_id, _ in sales { waits(deadlines, order_id) == waits(before, order_id) }
+
+  prove waits(before, added.order_id) == 0
+  prove every order_id: Text {
+    waits(before + [added], order_id) == waits(deadlines, order_id)
+  }
+}
+
+// Once no deadline is overdue, the counts leave nothing out.
+proof fn counts_are_whole(
+  activity: Activity,
+  sales: Map<Text, Sale>,
+  deadlines: [Deadline],
+  today: Day,
+  days: Int,
+) {
+  require has_counted(activity, sales, deadlines, days), are_deadlines_of(deadlines, sales, today)
+  require every deadline in deadlines { deadline.ship_by >= today }
+
+  claim every figure: Figure {
+    activity.counted(figure, days, today)
+      == sales.values().count(sale => belongs_in(sale, figure, days, today))
+  }
+
+  prove every order_id, sale in sales {
+    if sale.ship_by < today { waits(deadlines, order_id) == 0 }
+  }
+
+  prove every figure: Figure {
+    tally(sales, deadlines, figure, days, today)
+      == sales.values().count(sale => belongs_in(sale, figure, days, today))
+  }
+}
