@@ -23,15 +23,46 @@ pub data Notice {
   reasons: List<Reason>,
 }
 
+// The last day on which each cause was seen, or none if it isn't in force.
+type Causes { growth_seen_on: Day? = none, lateness_seen_on: Day? = none }
+
+fn Causes.is_empty(self) -> Bool { @growth_seen_on is none and @lateness_seen_on is none }
+
 pub type Reserve {
   pub readonly rules: Rules,
   pub readonly notices: List<Notice> = [],
-
-  // The last day on which each cause was seen, or none if it isn't in force.
-  growth_seen_on: Day? = none,
-  lateness_seen_on: Day? = none,
+  causes: Causes = Causes {},
 }
   claim are_fair(@notices, @rules)
+  claim are_explained(@notices, @rules)
+  claim (@causes.growth_seen_on is not none) == blames_growth(@notices)
+  claim (@causes.lateness_seen_on is not none) == blames_lateness(@notices)
+
+// Each notice's percentage is the base, plus the shares of the causes that the shop has been given
+// and that haven't been lifted.
+pub spec fn are_explained(notices: [Notice], rules: Rules) -> Bool {
+  every at, notice in notices {
+    so_far = notices[..at + 1]
+    notice.percent.units
+      == rules.base_percent.units
+        + (if blames_growth(so_far) { rules.growth.adds_percent.units } else { 0 })
+        + (if blames_lateness(so_far) { rules.late_shipping.adds_percent.units } else { 0 })
+  }
+}
+
+spec fn blames_growth(notices: [Notice]) -> Bool {
+  last = notices.last() else return false
+  if last.reasons.has(:growth_settled) { return false }
+  last.reasons.any(reason => reason is :sudden_growth(_))
+    or blames_growth(notices[..notices.size - 1])
+}
+
+spec fn blames_lateness(notices: [Notice]) -> Bool {
+  last = notices.last() else return false
+  if last.reasons.has(:shipping_recovered) { return false }
+  last.reasons.any(reason => reason is :late_shipping(_))
+    or blames_lateness(notices[..notices.size - 1])
+}
 
 pub spec fn are_fair(notices: [Notice], rules: Rules) -> Bool {
   // No notice reaches back to the day that it was given.
@@ -90,9 +121,7 @@ pub fn Reserve.percent_on(self, day: Day) -> Percent {
   @rules.base_percent
 }
 
-pub fn Reserve.is_raised(self) -> Bool {
-  @growth_seen_on is not none or @lateness_seen_on is not none
-}
+pub fn Reserve.is_raised(self) -> Bool { not @causes.is_empty() }
 
 // Takes what was found at the end of `day`, and gives notice if a cause has come or gone. Days have
 // to be reviewed in order.
@@ -117,35 +146,35 @@ pub fn Reserve.review(edit self, day: Day, growth: Growth?, lateness: Lateness?)
         if reason is :late_shipping(figures) { lateness == figures }
       })
 
-  was_raised = @is_raised()
-  var reasons = List<Reason>()
+  var causes = @causes, reasons = List<Reason>()
   if growth is some(figures) {
-    if @growth_seen_on is none { reasons.push(:sudden_growth(figures)) }
-    @growth_seen_on = day
-  } else if @has_calmed(@growth_seen_on, day) {
+    if causes.growth_seen_on is none { reasons.push(:sudden_growth(figures)) }
+    causes.growth_seen_on = day
+  } else if @has_calmed(causes.growth_seen_on, day) {
     reasons.push(:growth_settled)
-    @growth_seen_on = none
+    causes.growth_seen_on = none
   }
 
   if lateness is some(figures) {
-    if @lateness_seen_on is none { reasons.push(:late_shipping(figures)) }
-    @lateness_seen_on = day
-  } else if @has_calmed(@lateness_seen_on, day) {
+    if causes.lateness_seen_on is none { reasons.push(:late_shipping(figures)) }
+    causes.lateness_seen_on = day
+  } else if @has_calmed(causes.lateness_seen_on, day) {
     reasons.push(:shipping_recovered)
-    @lateness_seen_on = none
+    causes.lateness_seen_on = none
   }
 
-  if not reasons.is_empty() { @notices.push(@next_notice(day, was_raised, reasons)) }
+  if not reasons.is_empty() { @notices.push(@next_notice(day, causes, reasons)) }
+  @causes = causes
 }
 
 fn Reserve.has_calmed(self, seen_on: Day?, day: Day) -> Bool {
   seen_on is some(seen) and seen.plus(@rules.calm_days) <= day
 }
 
-fn Reserve.next_notice(self, day: Day, was_raised: Bool, take reasons: List<Reason>) -> Notice {
+fn Reserve.next_notice(self, day: Day, causes: Causes, take reasons: List<Reason>) -> Notice {
   var percent = @rules.base_percent
-  if @growth_seen_on is not none { percent += @rules.growth.adds_percent }
-  if @lateness_seen_on is not none { percent += @rules.late_shipping.adds_percent }
+  if causes.growth_seen_on is not none { percent += @rules.growth.adds_percent }
+  if causes.lateness_seen_on is not none { percent += @rules.late_shipping.adds_percent }
 
   previous = @notices.last()?.percent else @rules.base_percent
   applies_from = if percent > previous {
@@ -155,7 +184,7 @@ fn Reserve.next_notice(self, day: Day, was_raised: Bool, take reasons: List<Reas
     max(day + 1, @notices.last()?.applies_from else day)
   }
 
-  change = change_between(was_raised, @is_raised(), (percent - previous).units.sign())
+  change = change_between(@is_raised(), not causes.is_empty(), (percent - previous).units.sign())
   Notice { told_on: day, change, percent, applies_from, reasons }
 }
 

@@ -1,7 +1,7 @@
 // What a shop is shown: where its money is, why, and when the rest will be released.
 import json { Json }
 import ./actions { Action, is_full_advice }
-import ./reserve { Notice, are_fair, fair_notices_warn, percent_told, was_warned }
+import ./reserve { Notice, are_explained, are_fair, fair_notices_warn, percent_told, was_warned }
 import ./rules { ReleaseRule, Rules }
 import ./sale { Sale, is_safe }
 import ./shop { Shop, have_true_lateness, is_settled }
@@ -37,6 +37,7 @@ pub spec fn is_consistent(statement: Statement, rules: Rules) -> Bool {
     and is_true_calendar(statement.calendar, statement.orders, rules.release)
     and is_full_advice(statement.actions, statement.orders, next_day, rules.release)
     and are_fair(statement.notices, rules)
+    and are_explained(statement.notices, rules)
     and have_true_lateness(statement.notices, statement.orders, rules.late_shipping)
     and statement.reserve_percent == percent_told(statement.notices, rules.base_percent, next_day)
     and every _, sale in statement.orders {
