@@ -1,9 +1,12 @@
 // A slow, plain version of the rules. It visits every order on every day, and calls none of the
 // library's code.
+import ./activity { Growth, Lateness }
 import ./earnings { Event, replay }
+import ./reserve { Change, Notice, Reason }
 import ./rules { Rules }
 import ./sale { Order, Update }
 import ./samples { random_case }
+import ./units { Day, Hundredths, Money }
 
 data Cents { held: Int, released: Int, refunded: Int, fee: Int }
 
@@ -18,13 +21,10 @@ data ModelOrder {
   is_disputed: Bool = false,
 }
 
-// `rate` is in hundredths of a percent.
-data ModelNotice { day: Int, from: Int, rate: Int }
-
 data Model {
   rules: Rules,
   orders: Map<Text, ModelOrder> = Map(),
-  notices: List<ModelNotice> = [],
+  notices: List<Notice> = [],
   growth_days: List<Int> = [],
   late_days: List<Int> = [],
 }
@@ -47,8 +47,10 @@ fn run_model(rules: Rules, events: [Event], as_of: Int) -> Model {
   model
 }
 
+// A rate is in hundredths of a percent.
 fn Model.rate_on(self, day: Int) -> Int {
-  @notices.last_where(notice => notice.from <= day)?.rate else @rules.base_percent.units
+  (@notices.last_where(notice => Int(notice.applies_from) <= day)?.percent
+    else @rules.base_percent).units
 }
 
 fn Model.sell(edit self, id: Str, order: Order, day: Int) {
@@ -91,7 +93,7 @@ fn Model.sold_on(self, day: Int) -> Int {
   @orders.values().sum(order => if order.day == day { order.amount } else { 0 })
 }
 
-fn Model.has_growth(self, day: Int) -> Bool {
+fn Model.growth(self, day: Int) -> Growth? {
   rule = @rules.growth
   var recent = 0, earlier = 0, earlier_days = 0
   for ago in 0..rule.window_days + rule.baseline_days {
@@ -103,12 +105,16 @@ fn Model.has_growth(self, day: Int) -> Bool {
     }
   }
 
-  earlier_days >= rule.window_days
+  is_sudden = earlier_days >= rule.window_days
     and recent >= rule.min_sales.units
     and recent * earlier_days * 100 > earlier * rule.window_days * rule.factor.units
+  if not is_sudden { return none }
+
+  usual = earlier * rule.window_days / earlier_days
+  Growth { days: rule.window_days, sold: Money.units(recent), usual: Money.units(usual) }
 }
 
-fn Model.has_late_shipping(self, day: Int) -> Bool {
+fn Model.lateness(self, day: Int) -> Lateness? {
   rule = @rules.late_shipping
   var on_time = 0, late = 0
   for _, order in @orders {
@@ -120,7 +126,9 @@ fn Model.has_late_shipping(self, day: Int) -> Bool {
     }
   }
 
-  late >= rule.min_orders and late * 10_000 >= (late + on_time) * rule.min_percent.units
+  due = late + on_time
+  is_too_late = late >= rule.min_orders and late * 10_000 >= due * rule.min_percent.units
+  if is_too_late { Lateness { days: rule.window_days, due, late } } else { none }
 }
 
 // What growth and late shipping each add at the end of a day.
@@ -134,16 +142,35 @@ fn Model.additions(self, day: Int) -> (Int, Int) {
 }
 
 fn Model.review(edit self, day: Int) {
-  if @has_growth(day) { @growth_days.push(day) }
-  if @has_late_shipping(day) { @late_days.push(day) }
+  if @growth(day) is not none { @growth_days.push(day) }
+  if @lateness(day) is not none { @late_days.push(day) }
 
   before = @additions(day - 1)
   now = @additions(day)
   if now == before { return }
 
+  var reasons = List<Reason>()
+  if now.0 > before.0 and @growth(day) is some(figures) { reasons.push(:sudden_growth(figures)) }
+  if now.0 < before.0 { reasons.push(:growth_settled) }
+  if now.1 > before.1 and @lateness(day) is some(figures) { reasons.push(:late_shipping(figures)) }
+  if now.1 < before.1 { reasons.push(:shipping_recovered) }
+
   var from = day + if now.0 + now.1 > before.0 + before.1 { @rules.notice_days } else { 1 }
-  while @notices.any(notice => notice.from > from) { from += 1 }
-  @notices.push(ModelNotice { day, from, rate: @rules.base_percent.units + now.0 + now.1 })
+  while @notices.any(notice => Int(notice.applies_from) > from) { from += 1 }
+  @notices.push(Notice {
+    told_on: Day(day),
+    change: change_of(before.0 + before.1, now.0 + now.1),
+    percent: Hundredths.units(@rules.base_percent.units + now.0 + now.1),
+    applies_from: Day(from),
+    reasons,
+  })
+}
+
+fn change_of(added_before: Int, added_now: Int) -> Change {
+  if added_before == 0 { return :starts }
+  if added_now == 0 { return :ends }
+  if added_now > added_before { return :grows }
+  if added_now < added_before { :shrinks } else { :continues }
 }
 
 test "a replay agrees with the plain version" (seed: u64) {
@@ -154,11 +181,7 @@ test "a replay agrees with the plain version" (seed: u64) {
 
   statement = statements.first() else return
   expect statement.reserve_percent.units == model.rate_on(Int(case.as_of) + 1)
-  expect model.notices == statement.notices.map(notice => ModelNotice {
-    day: Int(notice.told_on),
-    from: Int(notice.applies_from),
-    rate: notice.percent.units,
-  })
+  expect statement.notices == model.notices
 
   expect statement.orders.size == model.orders.size
   for id, sale in statement.orders {
