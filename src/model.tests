@@ -1,11 +1,12 @@
 // A slow, plain version of the rules. It visits every order on every day, and calls none of the
 // library's code.
 import ./activity { Growth, Lateness }
-import ./earnings { Event, replay }
+import ./earnings { Event, RefusedEvent, replay }
 import ./reserve { Change, Notice, Reason }
 import ./rules { Rules }
-import ./sale { Order, Update }
-import ./samples { random_case }
+import ./sale { Order, Refusal, Update }
+import ./samples { Case, random_case, random_market }
+import ./statement { Statement }
 import ./units { Day, Hundredths, Money }
 
 data Cents { held: Int, released: Int, refunded: Int, fee: Int }
@@ -29,22 +30,50 @@ data Model {
   late_days: List<Int> = [],
 }
 
-fn run_model(rules: Rules, events: [Event], as_of: Int) -> Model {
-  var model = Model { rules }
-  for day in 0..=as_of {
-    for event in events {
-      if Int(event.day) != day { continue }
-      match event.kind {
-        :ordered(order) => model.sell(event.order, order, day)
-        :updated(update) => model.orders[event.order].update(update, day)
+// Returns each shop at the end of `as_of`, or fails at the first event that can't have happened.
+fn run_model(case: Case) -> Map<Text, Model> {
+  var shops = Map<Text, Model>()
+  for day in 0..=Int(case.as_of) {
+    for takes_orders in [true, false] {
+      for index, event in case.events {
+        if Int(event.day) != day or (event.kind is :ordered(_)) != takes_orders { continue }
+
+        edit model = shops.get_or_insert(event.shop, Model { rules: case.rules })
+        if model.refusal(event) is some(refusal) { fail RefusedEvent { index, refusal } }
+        match event.kind {
+          :ordered(order) => model.sell(event.order, order, day)
+          :updated(update) => model.orders[event.order].update(update, day)
+        }
       }
     }
 
-    for _, edit order in model.orders { order.release(day, rules) }
-    model.review(day)
+    for _, edit model in shops {
+      for _, edit order in model.orders { order.release(day, case.rules) }
+      model.review(day)
+    }
   }
 
-  model
+  shops
+}
+
+fn Model.refusal(self, event: Event) -> Refusal? {
+  match event.kind {
+    :ordered(_) if @orders.has(event.order) => :duplicate_order
+    :ordered(order) if order.fee > order.amount => :fee_too_large
+    :ordered(order) if (order.promised else event.day) < event.day => :promised_too_early
+    :ordered(_) => none
+    :updated(update) => (@orders.get(event.order) else return :unknown_order).refusal(update)
+  }
+}
+
+fn ModelOrder.refusal(self, update: Update) -> Refusal? {
+  match update {
+    :disputed if @is_disputed => :already_disputed
+    :dispute_won | :dispute_lost(_) if not @is_disputed => :not_disputed
+    :refunded(some(amount)) | :dispute_lost(some(amount))
+      if @cents.refunded + amount.units > @amount => :refund_too_large
+    else => none
+  }
 }
 
 // A rate is in hundredths of a percent.
@@ -173,14 +202,8 @@ fn change_of(added_before: Int, added_now: Int) -> Change {
   if added_now < added_before { :shrinks } else { :continues }
 }
 
-test "a replay agrees with the plain version" (seed: u64) {
-  case = random_case(seed)
-  model = run_model(case.rules, case.events, Int(case.as_of))
-  statements = replay(case.rules, case.events, case.as_of)
-  expect statements.size == min(model.orders.size, 1)
-
-  statement = statements.first() else return
-  expect statement.reserve_percent.units == model.rate_on(Int(case.as_of) + 1)
+fn check_statement(statement: Statement, model: Model, as_of: Int) {
+  expect statement.reserve_percent.units == model.rate_on(as_of + 1)
   expect statement.notices == model.notices
 
   expect statement.orders.size == model.orders.size
@@ -192,4 +215,48 @@ test "a replay agrees with the plain version" (seed: u64) {
       fee: sale.fee.units,
     }
   }
+}
+
+fn refusal_of(case: Case) -> RefusedEvent? {
+  _ = replay(case.rules, case.events, case.as_of) catch refused { return refused }
+  none
+}
+
+fn check_replay(case: Case) {
+  models = run_model(case) catch refused {
+    expect refusal_of(case) == refused
+    return
+  }
+
+  statements = replay(case.rules, case.events, case.as_of)
+  expect statements.map(statement => statement.shop) == models.keys().sorted()
+  for statement in statements {
+    check_statement(statement, models[statement.shop], Int(case.as_of))
+  }
+}
+
+test "a replay agrees with the plain version" (seed: u64) { check_replay(random_case(seed)) }
+
+test "so does a replay of several shops, whose events are unsorted or impossible" (seed: u64) {
+  check_replay(random_market(seed))
+}
+
+// Otherwise a change to the generators could leave the tests above with little to compare.
+test "the random histories reach every refusal and every kind of notice" {
+  var refusals = Set<Refusal>(), changes = Set<Change>(), accepted = 0
+  for seed in 0..300 {
+    case = random_market(u64(seed))
+    statements = replay(case.rules, case.events, case.as_of) catch refused {
+      refusals.add(refused.refusal)
+      continue
+    }
+
+    accepted += 1
+    for statement in statements {
+      changes.extend(statement.notices.map(notice => notice.change))
+    }
+  }
+
+  expect refusals == Set.of(Refusal.all) and changes == Set.of(Change.all)
+  expect accepted > 150
 }

@@ -11,28 +11,89 @@ pub fn example_rules() -> Rules {
   Rules.parse(example_rules_json) catch _ { panic("the example is valid") }
 }
 
-// One shop's history, in order of date, and a day to report on.
+// A history, and a day to report on.
 pub data Case { rules: Rules, events: List<Event>, as_of: Day }
 
-// The periods are short and most amounts are round, so that reserves come and go, and ties happen.
+// One shop's history, which is valid and in order of date.
 pub fn random_case(seed: u64) -> Case {
   var rng = random.new(seed)
   rules = random_rules(edit rng)
+  events = random_events("shop", edit rng)
+  Case { rules, events, as_of: random_as_of(events, edit rng) }
+}
+
+// Up to three shops, which use the same order ids. The events are out of order, and in about half
+// of the cases there are stray ones, which may be impossible.
+pub fn random_market(seed: u64) -> Case {
+  var rng = random.new(seed)
+  rules = random_rules(edit rng)
+  var events = List<Event>()
+  for shop in ["oak", "elm", "yew"].first_items(1 + rng.below(3)) {
+    events.append(random_events(shop, edit rng))
+  }
+
+  if not events.is_empty() and rng.below(2) == 0 {
+    for _ in 0..=rng.below(2) {
+      events.push(stray_event(events[rng.below(events.size)], edit rng))
+    }
+  }
+
+  Case { rules, as_of: random_as_of(events, edit rng), events: scrambled(events, edit rng) }
+}
+
+// The periods are short and most amounts are round, so that reserves come and go, and ties happen.
+fn random_events(shop: Str, edit rng: random.Rng) -> List<Event> {
   var events = List<Event>(), orders = List<OpenOrder>(), day = Day(0)
   for _ in 0..rng.below(70) {
     day = day.plus(if rng.below(15) == 0 { rng.below(25) } else { rng.below(2) })
     if orders.is_empty() or rng.below(5) < 2 {
       order = random_order(day, edit rng)
-      events.push(Event { day, shop: "shop", order: "{orders.size}", kind: :ordered(order) })
+      events.push(Event { day, shop, order: "{orders.size}", kind: :ordered(order) })
       orders.push(OpenOrder { cents_left: order.amount.units })
     } else {
       index = orders.size - 1 - rng.below(min(orders.size, 5))
       kind = random_update(edit orders[index], edit rng)
-      events.push(Event { day, shop: "shop", order: "{index}", kind })
+      events.push(Event { day, shop, order: "{index}", kind })
     }
   }
 
-  Case { rules, events, as_of: Day(rng.below(Int(day) + 15)) }
+  events
+}
+
+fn random_as_of(events: [Event], edit rng: random.Rng) -> Day {
+  Day(rng.below(Int(events.max_by(event => event.day)?.day else 0) + 15))
+}
+
+// An event that's within a day of `near`, and pays no attention to the state of its order.
+fn stray_event(near: Event, edit rng: random.Rng) -> Event {
+  day = max(0, near.day.plus(rng.below(3) - 1))
+  shop: Text = if rng.below(10) == 0 { "ash" } else { near.shop }
+  if rng.below(3) > 0 {
+    var unknown = OpenOrder { cents_left: 4000, is_disputed: rng.below(2) == 0 }
+    return Event { day, shop, order: near.order, kind: random_update(edit unknown, edit rng) }
+  }
+
+  order = Order {
+    amount: 10,
+    fee: Money.units(999 + rng.below(3)),
+    promised: max(0, day.plus(rng.below(3) - 1)),
+  }
+
+  Event {
+    day,
+    shop,
+    order: if rng.below(3) == 0 { near.order } else { "new" },
+    kind: :ordered(order),
+  }
+}
+
+// Shuffles the events, except that one order's updates on one day keep their order.
+fn scrambled(events: [Event], edit rng: random.Rng) -> List<Event> {
+  var groups = events
+    .group_by(event => (event.shop, event.order, event.day, event.kind is :ordered(_)))
+    .values()
+  rng.shuffle(edit groups)
+  groups.flat_map(group => group)
 }
 
 fn random_rules(edit rng: random.Rng) -> Rules {
