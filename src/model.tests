@@ -1,12 +1,13 @@
 // A slow, plain version of the rules. It visits every order on every day, and calls none of the
 // library's code.
+import ./actions { Action, Step }
 import ./activity { Growth, Lateness }
 import ./earnings { Event, RefusedEvent, replay }
 import ./reserve { Change, Notice, Reason }
 import ./rules { Rules }
 import ./sale { Order, Refusal, Update }
-import ./samples { Case, random_case, random_market }
-import ./statement { Statement }
+import ./samples { Case, random_case, random_market, updates_for }
+import ./statement { Calendar, Release, Statement }
 import ./units { Day, Hundredths, Money }
 
 data Cents { held: Int, released: Int, refunded: Int, fee: Int }
@@ -202,11 +203,72 @@ fn change_of(added_before: Int, added_now: Int) -> Change {
   if added_now < added_before { :shrinks } else { :continues }
 }
 
+// Takes these updates on the day after `as_of`, and then waits for the release. Returns none if
+// they're refused, or if the money is still held after longer than any of the random rules'
+// periods.
+fn ModelOrder.release_day(take self, updates: [Update], as_of: Int, rules: Rules) -> Day? {
+  for update in updates {
+    if @refusal(update) is not none { return none }
+    @update(update, as_of + 1)
+  }
+
+  for day in as_of + 1..as_of + 30 {
+    @release(day, rules)
+    if @cents.held == 0 { return Day(day) }
+  }
+
+  none
+}
+
+fn Model.calendar(self, as_of: Int) -> Calendar {
+  var calendar = Calendar { releases: [], unshipped: 0, disputed: 0 }
+  for id, order in @orders.filter((_, order) => order.cents.held > 0) {
+    amount = Money.units(order.cents.held)
+    match order.release_day([], as_of, @rules) {
+      some(day) => calendar.releases.push(Release { day, order: id, amount })
+      none if order.is_disputed => calendar.disputed += amount
+      none => calendar.unshipped += amount
+    }
+  }
+
+  calendar.releases.sort_by(release => release.day)
+  calendar
+}
+
+// Tries every step on every order, and keeps those that beat doing nothing.
+fn Model.actions(self, as_of: Int) -> List<Action> {
+  var actions = List<Action>()
+  for id, order in @orders.filter((_, order) => order.cents.held > 0) {
+    instead_of = order.release_day([], as_of, @rules)
+    for step in Step.all {
+      // An order has to be shipped before anything else, and only once.
+      updates = updates_for(step)
+      if updates.has(:shipped) != order.shipments.is_empty() { continue }
+
+      released_on = order.release_day(updates, as_of, @rules) else continue
+      if instead_of is some(planned) and planned <= released_on { continue }
+
+      actions.push(Action {
+        order: id,
+        step,
+        amount: Money.units(order.cents.held),
+        released_on,
+        instead_of,
+      })
+    }
+  }
+
+  actions.sorted_by(action => -action.amount)
+}
+
 fn check_statement(statement: Statement, model: Model, as_of: Int) {
   expect statement.reserve_percent.units == model.rate_on(as_of + 1)
   expect statement.notices == model.notices
+  expect statement.calendar == model.calendar(as_of)
+  expect statement.actions == model.actions(as_of)
+  expect statement.balance.fees.units == model.orders.values().sum(order => order.cents.fee)
 
-  expect statement.orders.size == model.orders.size
+  expect statement.orders.keys() == model.orders.keys()
   for id, sale in statement.orders {
     expect model.orders[id].cents == Cents {
       held: sale.held.units,

@@ -1,8 +1,7 @@
 // Checks that what a statement says of the future comes true, by replaying that future.
-import ./actions { Step }
 import ./earnings { Event, replay }
 import ./sale { Update }
-import ./samples { Case, random_case }
+import ./samples { Case, random_case, updates_for }
 import ./statement { Statement }
 import ./units { Day }
 
@@ -24,15 +23,6 @@ test "the calendar comes true if nothing else happens" (seed: u64) {
     due = now.calendar.releases.filter(release => release.day <= day)
     expect statement_on(day, case)?.balance.released.units
       == now.balance.released.units + due.sum(release => release.amount.units)
-  }
-}
-
-fn updates_for(step: Step) -> List<Update> {
-  match step {
-    :ship => [:shipped]
-    :confirm_delivery => [:delivered]
-    :win_dispute => [:dispute_won]
-    :ship_and_win_dispute => [:shipped, :dispute_won]
   }
 }
 

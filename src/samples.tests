@@ -1,14 +1,24 @@
 // Values that several modules' tests share.
 import random
+import ./actions { Step }
 import ./earnings { Event, EventKind }
 import ./rules { GrowthRule, LateShippingRule, ReleaseRule, Rules }
-import ./sale { Order }
+import ./sale { Order, Update }
 import ./units { Amount, Day, Hundredths, Money }
 
 const example_rules_json: [u8] = embed "../example/rules.json"
 
 pub fn example_rules() -> Rules {
   Rules.parse(example_rules_json) catch _ { panic("the example is valid") }
+}
+
+pub fn updates_for(step: Step) -> List<Update> {
+  match step {
+    :ship => [:shipped]
+    :confirm_delivery => [:delivered]
+    :win_dispute => [:dispute_won]
+    :ship_and_win_dispute => [:shipped, :dispute_won]
+  }
 }
 
 // A history, and a day to report on.
