@@ -4,6 +4,7 @@ import server/scenarios { CommandResult, run_command }
 const example_rules: [u8] = embed "../example/rules.json"
 const example_history: [u8] = embed "../example/history.csv"
 const example_statement: Str = embed "../example/statement.txt"
+const latin1_history: [u8] = [0xe9]
 const header = "date,shop,order,event,amount,fee,promised\n"
 
 fn with_tool(scene: fn()) {
@@ -11,6 +12,7 @@ fn with_tool(scene: fn()) {
     ("rules.json", example_rules),
     ("history.csv", example_history),
     ("empty.json", `{}`.bytes),
+    ("latin1.csv", latin1_history),
   ]
   scenarios.run(main, autostart: false, files: files, scene)
 }
@@ -66,6 +68,9 @@ test "input that can't be used is reported" with scenarios {
       == failure(1, `empty.json: "handling_days": is needed`)
     expect run_command("x history.csv") == failure(2, `"x": no such file or folder`)
     expect run_command("rules.json x") == failure(2, `"x": no such file or folder`)
+    expect run_command("rules.json latin1.csv") == failure(1, "latin1.csv: it isn't UTF-8")
+    expect run_command("rules.json -", input: header + "2027-01-01,elm,1,ordered,,,")
+      == failure(1, "-: line 2: an order needs an amount")
     expect run_command("rules.json history.csv --shop elm")
       == failure(1, "elm has no orders by that date")
     expect run_command("rules.json history.csv --as-of 9000-01-01").exit_code == 2

@@ -1,3 +1,4 @@
+import ./activity { Lateness }
 import ./earnings { Event, replay }
 import ./rules { Rules }
 import ./sale { Order }
@@ -9,6 +10,22 @@ test "a reserve that ends says what is still held from each sale" {
   notice = Notice { told_on: 0, change: :ends, percent: 7.5, applies_from: 1, reasons: [] }
   expect announcement(notice)
     == "The reserve ends, leaving the standard 7.5%, for sales from 1970-01-02."
+}
+
+test "a reserve whose cause changes is said to continue" {
+  notice = Notice { told_on: 0, change: :continues, percent: 30, applies_from: 1, reasons: [] }
+  expect announcement(notice) == "The reserve continues at 30% for sales from 1970-01-02."
+}
+
+test "a notice says how many orders were late, out of how many" {
+  expect explanation(:late_shipping(Lateness { days: 14, due: 8, late: 2 }))
+    == "2 of 8 orders due in the last 14 days didn't ship in time."
+}
+
+test "an order that was refunded in time is never listed as late" {
+  var sale = Sale(Order { amount: 100, promised: 9 }, 0, 10, 3)
+  sale.update(:refunded(none), 9)
+  expect status(sale, 99) == "refunded"
 }
 
 test "the calendar has one row for each day" {
