@@ -70,6 +70,8 @@ fn shops_after(rules: Rules, events: [Event], as_of: HistoryDay) -> Map<Text, Sh
   spec var done = in_order[..0]
   for at, index in indexes {
     invariant done == in_order[..at] and every event in done { event.day <= as_of }
+
+    // The shops are what the events so far make them. The lemmas are in proofs/earnings.stet.
     invariant are_true_shops(shops, done, rules)
 
     event = events[index]

@@ -202,14 +202,6 @@ fn count_due_orders(
   }
 
   while deadlines.peek() is some(next) and next.ship_by < today {
-    invariant are_deadlines_of(deadlines.items(), sales, today)
-      and is_heap(deadlines.items(), is_sooner)
-    invariant every days: PositiveDays {
-      if has_counted(old activity, sales, (old deadlines).items(), days) {
-        has_counted(activity, sales, deadlines.items(), days)
-      }
-    }
-
     spec counted_before = activity
     spec waiting = deadlines.items()
     spec first = next

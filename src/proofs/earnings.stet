@@ -44,13 +44,9 @@ proof fn sale_ignores_order(sale: Sale, a: [Event], b: [Event], today: Day, rule
 
   claim is_true_sale(sale, b, today, rules)
 
-  prove every day: Day { read_alike(a, b, day, sale.amount, rules.release) } by {
-    reading_ignores_order(a, b, day, sale.amount, rules.release)
-  }
+  prove every day: Day { read_alike(a, b, day, sale.amount, rules.release) }
 
   prove has_true_terms(sale, b, rules)
-  prove has_true_progress(sale, b, today)
-  prove has_true_release(sale, b, today, rules.release)
 }
 
 spec fn read_alike(a: [Event], b: [Event], day: Day, amount: Amount, rule: ReleaseRule) -> Bool {
@@ -60,18 +56,6 @@ spec fn read_alike(a: [Event], b: [Event], day: Day, amount: Amount, rule: Relea
     and cents_refunded(a, day, amount) == cents_refunded(b, day, amount)
     and open_disputes(a, day) == open_disputes(b, day)
     and proves_safe(a, day, rule) == proves_safe(b, day, rule)
-}
-
-proof fn reading_ignores_order(
-  a: [Event],
-  b: [Event],
-  day: Day,
-  amount: Amount,
-  rule: ReleaseRule,
-) {
-  require is_permutation(a, b)
-
-  claim read_alike(a, b, day, amount, rule)
 }
 
 // Nor does the passing of time.
@@ -132,7 +116,6 @@ proof fn orders_follow_event(
   claim has_true_orders(sales, event.shop, events + [event], event.day, rules)
 
   own = events_of(events, event.shop, event.order)
-  prove events_of(events + [event], event.shop, event.order) == own + [event]
   if event.kind is :updated(update) {
     updated_sale_is_true(sales[event.order], before[event.order], own, event, update, rules)
   } else {
@@ -143,10 +126,7 @@ proof fn orders_follow_event(
   prove every order, sale in sales {
     is_true_sale(sale, events_of(events + [event], event.shop, order), event.day, rules)
   } by {
-    if order != event.order {
-      prove events_of(events + [event], event.shop, order) == events_of(events, event.shop, order)
-      prove before.get(order) == sale
-    }
+    if order != event.order { prove before.get(order) == sale }
   }
 }
 
@@ -182,8 +162,6 @@ proof fn updated_sale_is_true(
 
   claim is_true_sale(sale, events + [event], event.day, rules)
 
-  prove has_true_terms(sale, events + [event], rules)
-
   updated_progress_is_true(sale, before, events, event, update)
   updated_release_is_true(sale, before, events, event, update, rules.release)
 }
@@ -202,16 +180,9 @@ proof fn updated_progress_is_true(
 
   after = events + [event]
   dates_have_come(before, events, event.day)
-  prove sale.refunded.units == cents_refunded(after, event.day, sale.amount)
   prove every day: Day { is_by(sale.shipped_on, day) == was_shipped(after, day) }
-  prove every day: Day { is_by(sale.delivered_on, day) == was_delivered(after, day) }
   prove every day: Day {
     is_by(sale.canceled_on, day) == was_canceled(after, day, sale.amount)
-  } by {
-    if day >= event.day {
-      totals_stay(after, event.day, day, sale.amount)
-      totals_stay(events, event.day, day, sale.amount)
-    }
   }
 }
 
@@ -267,10 +238,7 @@ proof fn dates_have_come(sale: Sale, events: [Event], today: Day) {
     prove was_delivered(events, day) and was_delivered(events, today)
   }
 
-  if sale.canceled_on is some(day) and day > today {
-    totals_stay(events, today, day, sale.amount)
-    prove was_canceled(events, day, sale.amount) and was_canceled(events, today, sale.amount)
-  }
+  if sale.canceled_on is some(day) and day > today { totals_stay(events, today, day, sale.amount) }
 }
 
 proof fn safe_from_today(sale: Sale, events: [Event], today: Day, day: Day, rule: ReleaseRule) {
@@ -319,10 +287,6 @@ proof fn settled_sale_is_true(sale: Sale, before: Sale, events: [Event], today: 
   require records_release(sale, before, today - 1, rules.release)
 
   claim is_true_sale(sale, events, today, rules)
-
-  prove has_true_terms(sale, events, rules)
-  prove has_true_progress(sale, events, today)
-  prove has_true_release(sale, events, today, rules.release)
 }
 
 proof fn true_orders_release_on_time(

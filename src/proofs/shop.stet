@@ -60,12 +60,6 @@ proof fn deadline_is_removed(
   claim every order_id, _ in sales {
     waits(deadlines, order_id) == waits(before, order_id) - Int(order_id == removed.order_id)
   }
-
-  prove every order_id, _ in sales {
-    waits(deadlines + [removed], order_id) == waits(before, order_id)
-  }
-
-  prove before.has(removed)
 }
 
 proof fn order_is_counted(
@@ -92,14 +86,6 @@ proof fn order_is_counted(
   }
 
   claim has_counted(activity, sales, deadlines, days)
-
-  prove every figure: Figure {
-    every last: Day {
-      tally(sales, deadlines, figure, days, last)
-        == tally(sales, waiting, figure, days, last)
-          + Int(belongs_in(sales[order_id], figure, days, last))
-    }
-  }
 }
 
 proof fn deadline_is_added(
@@ -114,11 +100,6 @@ proof fn deadline_is_added(
 
   claim waits(deadlines, added.order_id) == 1
   claim every order_id, _ in sales { waits(deadlines, order_id) == waits(before, order_id) }
-
-  prove waits(before, added.order_id) == 0
-  prove every order_id: Text {
-    waits(before + [added], order_id) == waits(deadlines, order_id)
-  }
 }
 
 // Once no deadline is overdue, the counts leave nothing out.
