@@ -38,7 +38,11 @@
 - An order is late from the day after its date, and shipping or refunding it then doesn't undo
   that. One that's refunded in full by its date, unshipped, counts as neither late nor on time.
 - A delivery with no shipment counts as shipped that day. If either is repeated, the first counts.
-- Actions are dated as if they were taken on the day after the statement.
+- Actions are dated as if they were taken on the day after the statement. So an order whose last day
+  is the statement's date "was due" in its action, though it isn't listed as late yet.
+- An order has at most one action, which is its next step. Confirming delivery is only suggested
+  once it has shipped and isn't disputed.
+- Money for an order that's both unshipped and disputed is shown as in dispute.
 - An event that can't have happened refuses the whole history, and its line is named. Events after
   the statement's date only have to be well formed.
 - All amounts are in one currency with two decimal places. A sale is at most 1,000,000,000, dates

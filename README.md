@@ -82,23 +82,46 @@ A CSV file with the columns `date,shop,order,event,amount,fee,promised`, in any 
 
 ## What's proved, and what's tested
 
-Proved, for every call that returns:
-- Every cent of a sale is held, released, refunded or a fee, and so is every cent of a shop's total.
-- A made-to-order item isn't called late until its promised date has passed. Counting late orders
-  toward a reserve is only tested.
-- Each sale has the reserve from the latest notice that was given before its day and had taken
-  effect, or else the base. A notice that raises the reserve waits the whole notice period.
-- A sale never holds more than that share, and what it holds never goes up.
-- A release moves a sale's held money exactly if its order is safe on the day that's asked about,
-  and no statement shows money held for a safe order. That a replay never asks about a day too soon
-  is only tested.
-- The calendar adds up to what's held, and each date in it is the first on which its order is safe.
-- An action's step makes its order safe by the date given, which it otherwise wouldn't be.
+Proved of `earnings.replay`, whenever it returns statements, for any rules and any history:
+- Each shop in the history has one statement. It has each of that shop's orders up to its date and
+  no other, with the amount, fee, dates and refunds that the order's own events give it.
+- Every cent of a sale is held, released, refunded or a fee, and the balance is the total of the
+  sales.
+- A sale's whole reserve, less refunds, is held until the first day on which the history shows its
+  order to be safe. From that day on, none of it is.
+- Each sale has the reserve from the latest notice in its statement that was given before its day
+  and had taken effect, or else the base. If that's above the base, the shop was told of at least
+  that much a whole notice period before the sale.
+- A notice's percentage is the base, plus the share of each cause that the notices have given and
+  not lifted.
+- A notice that blames late shipping has the true numbers of due and late orders, and they meet the
+  rule's limits. No order is among them until its promised date, or its handling time, has passed.
+- The calendar adds up to what's held. Each date is the first on which its order is safe as things
+  stand, and the rest is rightly split between disputed and unshipped orders.
+- Each action has the right amount and dates, and beats doing nothing. Every step that's open to the
+  shop and would free money sooner is listed.
+
+The claims are in src/earnings.stet, in the terms of src/guarantees.stet and of `is_consistent` in
+src/statement.stet. They'd also hold of a replay that refused every history, or never raised a
+reserve, and they don't rule out a panic. The tests cover those.
+
+Also proved:
+- What a sale holds never goes up, and only a refund or a lost dispute takes released money back.
+- In the rows of the printed statement, "late" isn't added to an order until its promised date has
+  passed, and an action says "was due" only once the order's last day has ended. The other words,
+  and laying the rows out as text, are only tested.
 
 Only tested:
-- When a reserve starts, grows and ends, by comparing random histories with a slow, plain version.
+- On which days a reserve starts, changes and ends, a notice's kind, and the figures for growth.
+- Which histories are refused, at which event and why, and the order of one day's events.
+- The order of the calendar and of the actions.
 - That calendars, actions and the forecast of a reserve's end come true, by replaying that future.
-- Reading the files, putting events in order, and the printed text and JSON.
+  Nothing about the forecast is proved.
+- Reading the files, the command's options, and the JSON.
 
-The ranges of amounts, dates and periods are checked as they're read. A history is kept in memory: a
-million orders in three million rows took 3 to 7 seconds and about 1 GB.
+The first three are compared with a slow, plain version, on random histories of up to three shops
+that may be unsorted or impossible.
+
+The ranges of amounts, dates and periods are checked as they're read. Totals are checked for
+overflow as the program runs, and would stop it with a panic. A history is kept in memory: a million
+orders in three million rows took 3 to 7 seconds and about 1 GB.
