@@ -40,3 +40,19 @@ test "a refusal says which event it was" {
     refusal: :unknown_order,
   }
 }
+
+// Three orders are sudden growth on day 59, and late on day 63. Both causes are lifted by day
+// 83, before either rise's date has come.
+test "nothing is held from a sale that's made after the reserve has ended" {
+  events = [
+    sold(0, "mug"),
+    updated(0, "mug", :shipped),
+    sold(59, "jug"),
+    sold(59, "urn"),
+    sold(59, "vase"),
+    sold(90, "bowl"),
+  ]
+  statement = replay(Rules { ..example_rules(), notice_days: 30 }, events, 90)[0]
+  expect statement.notices.map(notice => notice.change) == [:starts, :grows, :shrinks, :ends]
+  expect statement.orders["bowl"].held == 0
+}

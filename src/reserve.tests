@@ -52,6 +52,16 @@ test "a reserve that ends before its date never applies" {
   expect reserve.notices.size == 2 and reserve.percent_on(Day(each(0..40))) == 5
 }
 
+test "a reserve's end doesn't wait for the date of a rise that was called off" {
+  reserve = reviewed([19], [0, 7, 14, 21], Rules { ..example_rules(), notice_days: 15 })
+  expect reserve.story() == """
+    0: starts 30.00 from 15
+    19: grows 50.00 from 34
+    26: shrinks 30.00 from 27
+    28: ends 0.00 from 29
+    """
+}
+
 test "one notice covers a cause that goes as another comes" {
   var rules = example_rules()
   rules.growth.adds_percent = 30
