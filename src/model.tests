@@ -77,10 +77,17 @@ fn ModelOrder.refusal(self, update: Update) -> Refusal? {
   }
 }
 
-// A rate is in hundredths of a percent.
+// A sale holds the lowest rate that the causes called for in the notice period before it. A rate is
+// in hundredths of a percent.
 fn Model.rate_on(self, day: Int) -> Int {
-  (@notices.last_where(notice => Int(notice.applies_from) <= day)?.percent
-    else @rules.base_percent).units
+  var lowest = 10_000
+  for earlier in day - @rules.notice_days..day { lowest = min(lowest, @rate_called_for(earlier)) }
+  lowest
+}
+
+fn Model.rate_called_for(self, day: Int) -> Int {
+  (growth, lateness) = @additions(day)
+  @rules.base_percent.units + growth + lateness
 }
 
 fn Model.sell(edit self, id: Str, order: Order, day: Int) {
@@ -185,12 +192,17 @@ fn Model.review(edit self, day: Int) {
   if now.1 > before.1 and @lateness(day) is some(figures) { reasons.push(:late_shipping(figures)) }
   if now.1 < before.1 { reasons.push(:shipping_recovered) }
 
-  var from = day + if now.0 + now.1 > before.0 + before.1 { @rules.notice_days } else { 1 }
-  while @notices.any(notice => Int(notice.applies_from) > from) { from += 1 }
+  // The rate applies once the causes have called for at least that much for a whole notice period.
+  rate = @rate_called_for(day)
+  var from = day + 1
+  for earlier in day + 1 - @rules.notice_days..day {
+    if @rate_called_for(earlier) < rate { from = earlier + 1 + @rules.notice_days }
+  }
+
   @notices.push(Notice {
     told_on: Day(day),
     change: change_of(before.0 + before.1, now.0 + now.1),
-    percent: Hundredths.units(@rules.base_percent.units + now.0 + now.1),
+    percent: Hundredths.units(rate),
     applies_from: Day(from),
     reasons,
   })

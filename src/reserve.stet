@@ -38,6 +38,11 @@ pub type Reserve {
   claim (@causes.growth_seen_on is not none) == blames_growth(@notices)
   claim (@causes.lateness_seen_on is not none) == blames_lateness(@notices)
 
+  // No sale holds more than the shop has been told to expect.
+  claim every day: Day {
+    was_warned(@notices, @rules, percent_told(@notices, @rules.base_percent, day), day)
+  }
+
 // Each notice's percentage is the base, plus the shares of the causes that the shop has been given
 // and that haven't been lifted.
 pub spec fn are_explained(notices: [Notice], rules: Rules) -> Bool {
@@ -85,20 +90,21 @@ pub spec fn are_fair(notices: [Notice], rules: Rules) -> Bool {
   look_ahead and rises_wait and are_in_order
 }
 
-// A sale on `day` that holds `percent` is no surprise: that's no more than the base, or the shop
-// was told of at least as much, a whole notice period before.
+// A sale on `day` that holds `percent` is no surprise. On that day, and all through the notice
+// period before it, the last that the shop had heard was to expect at least that much.
 pub spec fn was_warned(notices: [Notice], rules: Rules, percent: Percent, day: Day) -> Bool {
-  percent <= rules.base_percent or any notice in notices {
-    notice.percent >= percent and Int(day) - Int(notice.told_on) >= rules.notice_days
+  every earlier: Day {
+    if 0 <= Int(day) - Int(earlier) < rules.notice_days {
+      percent <= percent_announced(notices, rules.base_percent, earlier)
+    }
   }
 }
 
-pub proof fn fair_notices_warn(notices: [Notice], rules: Rules) {
-  require are_fair(notices, rules)
-
-  claim every day: Day {
-    was_warned(notices, rules, percent_told(notices, rules.base_percent, day), day)
-  }
+// The percentage in the latest notice that was given before `day`, even if its date hasn't come.
+spec fn percent_announced(notices: [Notice], base: Percent, day: Day) -> Percent {
+  last = notices.last() else return base
+  if last.told_on < day { return last.percent }
+  percent_announced(notices[..notices.size - 1], base, day)
 }
 
 pub fn Reserve.new(rules: Rules) -> Reserve { Reserve { rules } }

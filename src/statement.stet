@@ -1,7 +1,7 @@
 // What a shop is shown: where its money is, why, and when the rest will be released.
 import json { Json }
 import ./actions { Action, is_full_advice }
-import ./reserve { Notice, are_explained, are_fair, fair_notices_warn, percent_told, was_warned }
+import ./reserve { Notice, are_explained, are_fair, percent_told, was_warned }
 import ./rules { ReleaseRule, Rules }
 import ./sale { Sale, is_safe }
 import ./shop { Shop, have_true_lateness, is_settled }
@@ -100,7 +100,6 @@ pub fn Statement.new(name: Str, take shop: Shop) -> Statement {
     sale.held == 0 or not is_safe(sale, result.as_of, rules.release)
   }
 
-  proof fair_notices_warn(shop.reserve.notices, rules)
   shop.settle()
   Statement {
     shop: name,
