@@ -14,7 +14,8 @@
 1. Every cent of a sale is held, released, refunded or taken as a fee, and none of those is ever
    negative.
 2. A made-to-order item isn't late before its promised date has passed.
-3. A higher reserve applies only to sales made after the shop was told.
+3. A higher reserve applies only to sales made after the shop was told, and no sale holds more than
+   the shop's latest notice before it gave.
 4. No more is held from a sale than the reserve on the day it was made. Released money is never
    held again, and only a refund takes it back.
 5. Held money is released when its order proves safe: not before, and not later.
@@ -27,8 +28,9 @@
   then its releases and its notice. So a dispute opened on the day of a release still stops it.
 - The part of a sale that isn't held is released at once. The held part is rounded down to a cent.
 - A reserve's end doesn't release what it held. Each order's money still waits until it's safe.
-- A lower reserve applies from the next day, unless a rise is still waiting for its date. Then it
-  applies from that date, in the rise's place.
+- A lower reserve applies from the next day, and calls off any higher one that's still waiting for
+  its date. If it's still above what sales hold, it takes the date of the first waiting rise that's
+  at least as high.
 - A cause whose `adds_percent` is 0 is switched off, and gives no notices.
 - A refund or a lost dispute comes from that sale's held money, then its released money, and last
   its fee. Other sales are never touched, and no more can be refunded than the buyer paid.

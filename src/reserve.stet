@@ -14,7 +14,8 @@ pub type Reason =
 
 pub Reason is Json { tag = :member("type") }
 
-// A notice is given at the end of `told_on`, after that day's sales.
+// A notice is given at the end of `told_on`, after that day's sales. From `applies_from` on, it
+// replaces every earlier notice, even one whose date hasn't come.
 pub data Notice {
   told_on: Day,
   change: Change,
@@ -35,13 +36,12 @@ pub type Reserve {
 }
   claim are_fair(@notices, @rules)
   claim are_explained(@notices, @rules)
+  claim every at in 1..@notices.size { @notices[at - 1].told_on < @notices[at].told_on }
   claim (@causes.growth_seen_on is not none) == blames_growth(@notices)
   claim (@causes.lateness_seen_on is not none) == blames_lateness(@notices)
 
   // No sale holds more than the shop has been told to expect.
-  claim every day: Day {
-    was_warned(@notices, @rules, percent_told(@notices, @rules.base_percent, day), day)
-  }
+  claim warn_of_every_sale(@notices, @rules)
 
 // Each notice's percentage is the base, plus the shares of the causes that the shop has been given
 // and that haven't been lifted.
@@ -82,28 +82,29 @@ pub spec fn are_fair(notices: [Notice], rules: Rules) -> Bool {
     }
   }
 
-  // A later notice can't bring a rise forward.
-  are_in_order = every at in 1..notices.size {
-    notices[at - 1].applies_from <= notices[at].applies_from
-  }
+  look_ahead and rises_wait
+}
 
-  look_ahead and rises_wait and are_in_order
+spec fn warn_of_every_sale(notices: [Notice], rules: Rules) -> Bool {
+  every day: Day {
+    was_warned(notices, rules, percent_told(notices, rules.base_percent, day), day)
+  }
 }
 
 // A sale on `day` that holds `percent` is no surprise. On that day, and all through the notice
 // period before it, the last that the shop had heard was to expect at least that much.
 pub spec fn was_warned(notices: [Notice], rules: Rules, percent: Percent, day: Day) -> Bool {
-  every earlier: Day {
-    if 0 <= Int(day) - Int(earlier) < rules.notice_days {
-      percent <= percent_announced(notices, rules.base_percent, earlier)
-    }
+  every earlier in Int(day) - rules.notice_days + 1..=Int(day) {
+    percent <= percent_announced(notices, rules.base_percent, earlier)
   }
 }
 
 // The percentage in the latest notice that was given before `day`, even if its date hasn't come.
-spec fn percent_announced(notices: [Notice], base: Percent, day: Day) -> Percent {
+spec fn percent_announced(notices: [Notice], base: Percent, day: Int) -> Percent {
+  claim result == base or any notice in notices { notice.percent == result }
+
   last = notices.last() else return base
-  if last.told_on < day { return last.percent }
+  if Int(last.told_on) < day { return last.percent }
   percent_announced(notices[..notices.size - 1], base, day)
 }
 
@@ -130,9 +131,9 @@ pub fn Reserve.percent_on(self, day: Day) -> Percent {
 pub fn Reserve.is_raised(self) -> Bool { not @causes.is_empty() }
 
 // Takes what was found at the end of `day`, and gives notice if a cause has come or gone. Days have
-// to be reviewed in order.
+// to be reviewed in order, and once each.
 pub fn Reserve.review(edit self, day: Day, growth: Growth?, lateness: Lateness?) {
-  require (@notices.last()?.told_on else day) <= day
+  require if @notices.last() is some(last) { last.told_on < day }
 
   // Nothing changes for the sales that have been made.
   claim @rules == old @rules
@@ -169,7 +170,12 @@ pub fn Reserve.review(edit self, day: Day, growth: Growth?, lateness: Lateness?)
     causes.lateness_seen_on = none
   }
 
-  if not reasons.is_empty() { @notices.push(@next_notice(day, causes, reasons)) }
+  if not reasons.is_empty() {
+    notice = @next_notice(day, causes, reasons)
+    proof timely_notice_warns(@notices, notice, @rules)
+    @notices.push(notice)
+  }
+
   @causes = causes
 }
 
@@ -178,20 +184,75 @@ fn Reserve.has_calmed(self, seen_on: Day?, day: Day) -> Bool {
 }
 
 fn Reserve.next_notice(self, day: Day, causes: Causes, take reasons: List<Reason>) -> Notice {
+  proved require if @notices.last() is some(last) { last.told_on < day }
+
   var percent = @rules.base_percent
   if causes.growth_seen_on is not none { percent += @rules.growth.adds_percent }
   if causes.lateness_seen_on is not none { percent += @rules.late_shipping.adds_percent }
 
   previous = @notices.last()?.percent else @rules.base_percent
-  applies_from = if percent > previous {
-    day.plus(@rules.notice_days)
-  } else {
-    // This percentage may still be above today's, if a rise is waiting for its date.
-    max(day + 1, @notices.last()?.applies_from else day)
+  change = change_between(@is_raised(), not causes.is_empty(), (percent - previous).units.sign())
+  Notice { told_on: day, change, percent, applies_from: @first_day_for(percent, day), reasons }
+}
+
+// Returns the first day after `day` on which the shop will have expected at least `percent` for a
+// whole notice period. So a rise waits, and a fall only waits if it's still above what sales hold.
+fn Reserve.first_day_for(self, percent: Percent, day: Day) -> Day {
+  spec base = @rules.base_percent
+
+  proved require if @notices.last() is some(last) { last.told_on < day }
+
+  claim 0 < Int(result) - Int(day) <= @rules.notice_days
+  claim if percent > (@notices.last()?.percent else base) {
+    Int(result) - Int(day) == @rules.notice_days
   }
 
-  change = change_between(@is_raised(), not causes.is_empty(), (percent - previous).units.sign())
-  Notice { told_on: day, change, percent, applies_from, reasons }
+  claim is_first_day_for(result, percent, day, @notices, @rules)
+
+  if percent <= @rules.base_percent { return day + 1 }
+
+  var expected_since = day
+  for at, notice in reverse @notices {
+    invariant expected_since == (@notices.get(at)?.told_on else day)
+    invariant every earlier: Int {
+      if earlier <= Int(expected_since) {
+        percent_announced(@notices, base, earlier)
+          == percent_announced(@notices[..at], base, earlier)
+      } else {
+        earlier > Int(day) or percent <= percent_announced(@notices, base, earlier)
+      }
+    }
+
+    if notice.percent < percent or expected_since.plus(@rules.notice_days) <= day + 1 { break }
+    expected_since = notice.told_on
+  }
+
+  max(day + 1, expected_since.plus(@rules.notice_days))
+}
+
+// The shop has expected at least `percent` since a notice period before `first`, but not from any
+// earlier, unless `first` is already the next day.
+spec fn is_first_day_for(
+  first: Day,
+  percent: Percent,
+  day: Day,
+  notices: [Notice],
+  rules: Rules,
+) -> Bool {
+  since = Int(first) - rules.notice_days
+  first > day
+    and (first == day + 1 or percent_announced(notices, rules.base_percent, since) < percent)
+    and every later in since + 1..=Int(day) {
+      percent <= percent_announced(notices, rules.base_percent, later)
+    }
+}
+
+proof fn timely_notice_warns(notices: [Notice], next: Notice, rules: Rules) {
+  require warn_of_every_sale(notices, rules)
+  require Int(next.applies_from) - Int(next.told_on) <= rules.notice_days
+  require is_first_day_for(next.applies_from, next.percent, next.told_on, notices, rules)
+
+  claim warn_of_every_sale(notices + [next], rules)
 }
 
 table change_between(was_raised: Bool, is_raised: Bool, direction: Int) -> Change {

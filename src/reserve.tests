@@ -47,6 +47,22 @@ test "a fall doesn't bring a waiting rise forward" {
   expect reserve.percent_on(10) == 20 and reserve.percent_on(11) == 30
 }
 
+test "a fall takes the date of the first waiting rise that's at least as high" {
+  reserve = reviewed([5, 11], [0], Rules { ..example_rules(), notice_days: 10 })
+  expect reserve.story() == """
+    0: starts 30.00 from 10
+    5: grows 50.00 from 15
+    7: shrinks 20.00 from 10
+    18: ends 0.00 from 19
+    """
+  expect reserve.percent_on(9) == 0 and reserve.percent_on(Day(each(10..19))) == 20
+}
+
+test "a fall below what sales hold doesn't wait for a rise" {
+  reserve = reviewed([11, 12], [0, 6], Rules { ..example_rules(), notice_days: 10 })
+  expect reserve.percent_on(13) == 30 and reserve.percent_on(14) == 20
+}
+
 test "a reserve that ends before its date never applies" {
   reserve = reviewed([0], [], Rules { ..example_rules(), notice_days: 20, base_percent: 5 })
   expect reserve.notices.size == 2 and reserve.percent_on(Day(each(0..40))) == 5
