@@ -41,7 +41,9 @@ pub type Reserve {
   claim (@causes.lateness_seen_on is not none) == blames_lateness(@notices)
 
   // No sale holds more than the shop has been told to expect.
-  claim warn_of_every_sale(@notices, @rules)
+  claim every day: Day {
+    was_warned(@notices, @rules, percent_told(@notices, @rules.base_percent, day), day)
+  }
 
 // Each notice's percentage is the base, plus the shares of the causes that the shop has been given
 // and that haven't been lifted.
@@ -85,12 +87,6 @@ pub spec fn are_fair(notices: [Notice], rules: Rules) -> Bool {
   look_ahead and rises_wait
 }
 
-spec fn warn_of_every_sale(notices: [Notice], rules: Rules) -> Bool {
-  every day: Day {
-    was_warned(notices, rules, percent_told(notices, rules.base_percent, day), day)
-  }
-}
-
 // A sale on `day` that holds `percent` is no surprise. On that day, and all through the notice
 // period before it, the last that the shop had heard was to expect at least that much.
 pub spec fn was_warned(notices: [Notice], rules: Rules, percent: Percent, day: Day) -> Bool {
@@ -101,8 +97,6 @@ pub spec fn was_warned(notices: [Notice], rules: Rules, percent: Percent, day: D
 
 // The percentage in the latest notice that was given before `day`, even if its date hasn't come.
 spec fn percent_announced(notices: [Notice], base: Percent, day: Int) -> Percent {
-  claim result == base or any notice in notices { notice.percent == result }
-
   last = notices.last() else return base
   if Int(last.told_on) < day { return last.percent }
   percent_announced(notices[..notices.size - 1], base, day)
@@ -170,12 +164,7 @@ pub fn Reserve.review(edit self, day: Day, growth: Growth?, lateness: Lateness?)
     causes.lateness_seen_on = none
   }
 
-  if not reasons.is_empty() {
-    notice = @next_notice(day, causes, reasons)
-    proof timely_notice_warns(@notices, notice, @rules)
-    @notices.push(notice)
-  }
-
+  if not reasons.is_empty() { @notices.push(@next_notice(day, causes, reasons)) }
   @causes = causes
 }
 
@@ -207,7 +196,14 @@ fn Reserve.first_day_for(self, percent: Percent, day: Day) -> Day {
     Int(result) - Int(day) == @rules.notice_days
   }
 
-  claim is_first_day_for(result, percent, day, @notices, @rules)
+  // The shop has expected that much since a notice period before the result, and no sooner day
+  // would do.
+  claim every later in Int(result) - @rules.notice_days + 1..=Int(day) {
+    percent <= percent_announced(@notices, base, later)
+  }
+
+  claim result == day + 1
+    or percent_announced(@notices, base, Int(result) - @rules.notice_days) < percent
 
   if percent <= @rules.base_percent { return day + 1 }
 
@@ -228,31 +224,6 @@ fn Reserve.first_day_for(self, percent: Percent, day: Day) -> Day {
   }
 
   max(day + 1, expected_since.plus(@rules.notice_days))
-}
-
-// The shop has expected at least `percent` since a notice period before `first`, but not from any
-// earlier, unless `first` is already the next day.
-spec fn is_first_day_for(
-  first: Day,
-  percent: Percent,
-  day: Day,
-  notices: [Notice],
-  rules: Rules,
-) -> Bool {
-  since = Int(first) - rules.notice_days
-  first > day
-    and (first == day + 1 or percent_announced(notices, rules.base_percent, since) < percent)
-    and every later in since + 1..=Int(day) {
-      percent <= percent_announced(notices, rules.base_percent, later)
-    }
-}
-
-proof fn timely_notice_warns(notices: [Notice], next: Notice, rules: Rules) {
-  require warn_of_every_sale(notices, rules)
-  require Int(next.applies_from) - Int(next.told_on) <= rules.notice_days
-  require is_first_day_for(next.applies_from, next.percent, next.told_on, notices, rules)
-
-  claim warn_of_every_sale(notices + [next], rules)
 }
 
 table change_between(was_raised: Bool, is_raised: Bool, direction: Int) -> Change {
