@@ -90,20 +90,23 @@ Proved of `earnings.replay`, whenever it returns statements, for any rules and a
 - A sale's whole reserve, less refunds, is held until the first day on which the history shows its
   order to be safe. From that day on, none of it is.
 - Each sale has the reserve from the latest notice in its statement that was given before its day
-  and had taken effect, or else the base. If that's above the base, the shop was told of at least
-  that much a whole notice period before the sale.
+  and had taken effect, or else the base.
+- No sale holds more than the shop was told to expect, on any day from a whole notice period before
+  it. So a rise waits for its notice period, and a fall or an end limits the next day's sales.
 - A notice's percentage is the base, plus the share of each cause that the notices have given and
   not lifted.
 - A notice that blames late shipping has the true numbers of due and late orders, and they meet the
   rule's limits. No order is among them until its promised date, or its handling time, has passed.
 - The calendar adds up to what's held. Each date is the first on which its order is safe as things
   stand, and the rest is rightly split between disputed and unshipped orders.
-- Each action has the right amount and dates, and beats doing nothing. Every step that's open to the
-  shop and would free money sooner is listed.
+- Each action has the right amount and dates, and beats doing nothing. Each order's next step is
+  listed if it would free money sooner. Confirming delivery isn't a next step while an order is
+  unshipped or disputed, though doing that as well may beat the date that's shown.
 
 The claims are in src/earnings.stet, in the terms of src/guarantees.stet and of `is_consistent` in
-src/statement.stet. They'd also hold of a replay that refused every history, or never raised a
-reserve, and they don't rule out a panic. The tests cover those.
+src/statement.stet. They'd also hold of a replay that refused every history, never raised a reserve,
+never lifted one, or blamed growth that didn't happen. Nor do they rule out a panic, or an action
+that's listed twice. The tests cover those.
 
 Also proved:
 - What a sale holds never goes up, and only a refund or a lost dispute takes released money back.
@@ -112,7 +115,7 @@ Also proved:
   and laying the rows out as text, are only tested.
 
 Only tested:
-- On which days a reserve starts, changes and ends, a notice's kind, and the figures for growth.
+- On which days a cause is found and lifted, a notice's kind, and the figures for growth.
 - Which histories are refused, at which event and why, and the order of one day's events.
 - The order of the calendar and of the actions.
 - That calendars, actions and the forecast of a reserve's end come true, by replaying that future.
