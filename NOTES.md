@@ -9,6 +9,20 @@
   full window of earlier trading to compare with. Until then, only `base_percent` covers the shop.
 - **Should money for an order that never ships be held for ever?** It is, until the order ships or
   is refunded, since it never proves safe.
+- **Who calls the library?** Only a module in this project's src/ can. It isn't a package, so
+  `stet add` refuses it, and it exports nothing to other languages.
+- **Is a rare, large sale sudden growth?** It is here. With the example's rules, a maker who sells
+  one 400.00 piece every six weeks is told each time that sales jumped "from a usual 0.00". The rule
+  could also ask for a number of orders.
+- **Should the command's date default to the history's last?** It does, over all shops. So one row
+  dated 2062 for 2026 moves every statement to 2062, where shipped orders are released and open
+  made-to-order ones are late. `--as-of` could be required.
+- **Should one shop's impossible event stop every shop's statement?** It does, even with `--shop`.
+  Real cases are a chargeback of an order that was already refunded, and a file sorted newest first
+  in which a dispute opens and closes on one day.
+- **Can a row be repeated, or a name misspelled?** Events have no ids, so a repeated partial refund
+  counts twice. Names are compared exactly, so an order for "elm " starts a second shop beside
+  "elm". Other columns, such as a currency, are ignored. None of those gives a warning.
 
 ## Rules that must always hold
 1. Every cent of a sale is held, released, refunded or taken as a fee, and none of those is ever
