@@ -122,12 +122,6 @@ proof fn orders_follow_event(
     prove own == []
     new_sale_is_true(sales[event.order], event, rules)
   }
-
-  prove every order, sale in sales {
-    is_true_sale(sale, events_of(events + [event], event.shop, order), event.day, rules)
-  } by {
-    if order != event.order { prove before.get(order) == sale }
-  }
 }
 
 spec fn follows_update(
@@ -180,7 +174,6 @@ proof fn updated_progress_is_true(
 
   after = events + [event]
   dates_have_come(before, events, event.day)
-  prove every day: Day { is_by(sale.shipped_on, day) == was_shipped(after, day) }
   prove every day: Day {
     is_by(sale.canceled_on, day) == was_canceled(after, day, sale.amount)
   }
