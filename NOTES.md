@@ -1,45 +1,27 @@
 # Notes
 
-## Open questions
-- **When is a shop told?** The history has no event for it, so a shop counts as told on the date of
-  the notice that the library writes. The marketplace has to send each notice on that date, or set
-  `notice_days` high enough to cover its delay.
-- **Is the promised date for shipping or for arrival?** It's taken as the last day to ship.
-- **Is a new shop's first rush sudden growth?** Not here. Growth is only measured once there's a
-  full window of earlier trading to compare with. Until then, only `base_percent` covers the shop.
-- **Should money for an order that never ships be held for ever?** It is, until the order ships or
-  is refunded, since it never proves safe.
-- **Who calls the library?** Only a module in this project's src/ can. It isn't a package, so
-  `stet add` refuses it, and it exports nothing to other languages.
-- **Is a rare, large sale sudden growth?** It is here. With the example's rules, a maker who sells
-  one 400.00 piece every six weeks is told each time that sales jumped "from a usual 0.00". The rule
-  could also ask for a number of orders.
-- **Should the command's date default to the history's last?** It does, over all shops. So one row
-  dated 2062 for 2026 moves every statement to 2062, where shipped orders are released and open
-  made-to-order ones are late. `--as-of` could be required.
-- **Should one shop's impossible event stop every shop's statement?** It does, even with `--shop`.
-  Real cases are a chargeback of an order that was already refunded, and a file sorted newest first
-  in which a dispute opens and closes on one day.
-- **Can a row be repeated, or a name misspelled?** Events have no ids, so a repeated partial refund
-  counts twice. Names are compared exactly, so an order for "elm " starts a second shop beside
-  "elm". Other columns, such as a currency, are ignored. None of those gives a warning.
-
 ## Rules that must always hold
 1. Every cent of a sale is held, released, refunded or taken as a fee, and none of those is ever
    negative.
 2. A made-to-order item isn't late before its promised date has passed.
-3. A higher reserve applies only to sales made after the shop was told, and no sale holds more than
-   the shop's latest notice before it gave.
+3. A higher reserve, even a new shop's, applies only to sales made after the shop was told and its
+   notice period has passed. No sale holds more than the shop's latest notice before it gave.
 4. No more is held from a sale than the reserve on the day it was made. Released money is never
    held again, and only a refund takes it back.
 5. Held money is released when its order proves safe: not before, and not later.
 6. The calendar accounts for all that's held, and its dates come true unless a refund or a dispute
    gets in the way.
 7. An action frees what it says it will, and sooner than doing nothing.
+8. Every shop with an event by the statement's date gets either a statement or a refusal, never
+   both. No other shop's well-formed events change which, or what its statement says.
 
 ## Other rules that a user would notice
 - Time goes by whole days. A day's orders come first, then its other events in the order given, and
   then its releases and its notice. So a dispute opened on the day of a release still stops it.
+- A shop is told on its notice's date. The marketplace has to send each notice on that date, or set
+  `notice_days` high enough to cover its delay.
+- The promised date is the last day to ship.
+- Money for an order that never ships stays held until it's refunded.
 - The part of a sale that isn't held is released at once. The held part is rounded down to a cent.
 - A reserve's end doesn't release what it held. Each order's money still waits until it's safe.
 - A lower reserve applies from the next day, and calls off any higher one that's still waiting for
@@ -51,6 +33,13 @@
 - Disputes and refunds don't raise the reserve. An order has at most one open dispute at a time.
 - Growth is measured on what buyers paid, before fees and refunds. Days before a shop's first sale
   aren't part of its baseline.
+- Growth is found only on a day whose window has at least `growth.min_orders` orders. Refunded
+  orders count, and so do free ones.
+- A shop is new until it has a full window of earlier trading to compare with, so for two windows
+  less a day from its first sale. On those days, growth is found only by `growth.new_shop_sales`,
+  and after them, only by the usual comparison.
+- A new shop's growth is the same cause as any other. If it goes on once the shop is no longer new,
+  the reserve stays as it is, with no second notice.
 - An order is late from the day after its date, and shipping or refunding it then doesn't undo
   that. One that's refunded in full by its date, unshipped, counts as neither late nor on time.
 - A delivery with no shipment counts as shipped that day. If either is repeated, the first counts.
