@@ -17,3 +17,6 @@ fern-pottery has 191.67 held
   and gets 22.44 on 2026-12-23
 oak-loom has 0.00 held
 END
+
+sed 's|^import earnings|import market/earnings|' "$library/test/caller.tests" > src/main.tests
+stet test src/main.tests

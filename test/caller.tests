@@ -1,0 +1,106 @@
+// Uses the library as another project does. Importing it by name shows only what's exported, and
+// library.sh runs these tests in a real second project too.
+import earnings {
+  Action, BadRow, Balance, Calendar, Day, Event, Growth, GrowthRule, History, LateShippingRule,
+  Lateness, Notice, Order, Release, ReleaseRule, Rules, Sale, Statement,
+}
+import json
+
+const rules = Rules {
+  base_percent: 10,
+  handling_days: 1,
+  notice_days: 1,
+  calm_days: 1,
+  release: ReleaseRule { days_after_delivery: 1, days_after_shipping: 9 },
+  growth: GrowthRule {
+    adds_percent: 20,
+    window_days: 1,
+    baseline_days: 1,
+    factor: 2,
+    min_sales: 0,
+  },
+  late_shipping: LateShippingRule {
+    adds_percent: 30,
+    window_days: 1,
+    min_orders: 1,
+    min_percent: 0,
+  },
+}
+
+const events: List<Event> = [
+  Event { day: 0, shop: "elm", order: "mug", kind: :ordered(Order { amount: 10 }) },
+  Event {
+    day: 2,
+    shop: "elm",
+    order: "urn",
+    kind: :ordered(Order { amount: 55, fee: 5, promised: 4 }),
+  },
+  Event { day: 2, shop: "elm", order: "urn", kind: :updated(:shipped) },
+]
+
+test "a caller can build rules and events, and read every part of a statement" {
+  statement = earnings.replay(rules, events, 2)[0]
+  expect statement == Statement {
+    shop: "elm",
+    as_of: 2,
+    balance: Balance { sold: 65, held: 6, released: 54, refunded: 0, fees: 5 },
+    reserve_percent: 60,
+    notices: [
+      Notice {
+        told_on: 2,
+        change: :starts,
+        percent: 60,
+        applies_from: 3,
+        reasons: [
+          :sudden_growth(Growth { days: 1, sold: 55, usual: 0 }),
+          :late_shipping(Lateness { days: 1, due: 1, late: 1 }),
+        ],
+      },
+    ],
+    outlook: [
+      Notice {
+        told_on: 3,
+        change: :ends,
+        percent: 10,
+        applies_from: 4,
+        reasons: [:growth_settled, :shipping_recovered],
+      },
+    ],
+    calendar: Calendar {
+      releases: [Release { day: 11, order: "urn", amount: 5 }],
+      unshipped: 1,
+      disputed: 0,
+    },
+    actions: [
+      Action { order: "urn", step: :confirm_delivery, amount: 5, released_on: 4, instead_of: 11 },
+      Action { order: "mug", step: :ship, amount: 1, released_on: 12, instead_of: none },
+    ],
+    orders: statement.orders,
+  }
+
+  expect statement.orders["mug"].is_late(2)
+  expect statement.orders["urn"] is Sale {
+    sold_on: 2,
+    amount: 55,
+    reserve_percent: 10,
+    held: 5,
+    released: 45,
+    refunded: 0,
+    fee: 5,
+    promised: some(4),
+    ship_by: 4,
+    shipped_on: some(2),
+    delivered_on: none,
+    canceled_on: none,
+    is_disputed: false,
+    dispute_closed_on: none,
+    released_on: none,
+  }
+}
+
+test "a caller can read and write text, and tell why it was refused" {
+  expect Rules.parse(json.encode(rules)) == rules
+  expect Rules.parse("[]") fails json.Error { .. }
+  expect History.parse("") fails BadRow { line: 1, .. }
+  expect Day.read("1970-01-03")?.plus(1).text() == "1970-01-04"
+}
