@@ -6,8 +6,8 @@ explain its reserve, a release calendar and the actions that would free money so
 
 ## Running it
 
-    stet build
-    tmp/main example/rules.json example/history.csv
+    stet build src/earnings/main.stet -o tmp/earnings
+    tmp/earnings example/rules.json example/history.csv
 
 Part of what that prints ([all of it](example/statement.txt), with `--orders`):
 
@@ -35,26 +35,34 @@ wrong option or a file that can't be read.
 
 ## The library
 
-`earnings.replay` takes plain values and uses no files or clock. From a module in src/:
+In another Stet project, add it by the path of this folder:
+
+    stet add PATH market/earnings
+
+`earnings.replay` takes plain values, and uses no files or clock. With the example's two files
+beside it, this src/main.stet prints that fern-pottery has 191.67 held, and gets 22.44 on
+2026-12-23:
 
 ```stet
-import ./earnings
-import ./history { History }
-import ./rules { Rules }
-import ./units { HistoryDay }
+import market/earnings { Day, History, HistoryDay, Rules }
 
-fn print_calendars(rules_json: Str, history_csv: Str, as_of: HistoryDay) {
+const rules_json: Str = embed "rules.json"
+const history_csv: Str = embed "history.csv"
+
+fn main() {
+  day = Day.read("2026-12-14") else panic("that's a date")
   events = History.parse(history_csv).events
-  for statement in earnings.replay(Rules.parse(rules_json), events, as_of) {
+  for statement in earnings.replay(Rules.parse(rules_json), events, HistoryDay(day)) {
+    Console.print("{statement.shop} has {statement.balance.held} held")
     for release in statement.calendar.releases {
-      Console.print("{statement.shop} gets {release.amount} on {release.day}")
+      Console.print("  and gets {release.amount} on {release.day}")
     }
   }
 }
 ```
 
-You can also build `Rules` and `earnings.Event` values yourself. src/statement.stet has what comes
-back.
+You can also build `Rules` and `Event` values yourself. [test/caller.tests](test/caller.tests) does
+that, and reads every part of a statement. [earnings.stet](earnings.stet) lists all the types.
 
 ## The rules
 
@@ -103,7 +111,7 @@ Proved of `earnings.replay`, whenever it returns statements, for any rules and a
   listed if it would free money sooner. Confirming delivery isn't a next step while an order is
   unshipped or disputed, though doing that as well may beat the date that's shown.
 
-The claims are in src/earnings.stet, in the terms of src/guarantees.stet and of `is_consistent` in
+The claims are in earnings.stet, in the terms of src/guarantees.stet and of `is_consistent` in
 src/statement.stet. They'd also hold of a replay that refused every history, never raised a reserve,
 never lifted one, or blamed growth that didn't happen. Nor do they rule out a panic, or an action
 that's listed twice. The tests cover those.

@@ -1,6 +1,6 @@
 // Reads a history from CSV.
 import csv
-import ./earnings { Event, EventKind }
+import ../earnings { Event, EventKind }
 import ./sale { Order }
 import ./units { Amount, HistoryDay }
 
@@ -29,7 +29,7 @@ data Row {
 
 Row is csv.Csv
 
-pub fn History.parse(text: Str) -> History {
+pub fn History.parse(text: Str) -> History fails BadRow | csv.ParseError | csv.RecordError {
   var history = History { events: [], lines: [] }
   var reader = csv.named_reader(text, ',')
   if csv.column_names<Row>().first_where(name => not reader.names.has(name)) is some(missing) {

@@ -2,7 +2,7 @@
 // library's code.
 import ./actions { Action, Step }
 import ./activity { Growth, Lateness }
-import ./earnings { Event, RefusedEvent, replay }
+import ../earnings { Event, RefusedEvent, replay }
 import ./reserve { Change, Notice, Reason }
 import ./rules { Rules }
 import ./sale { Order, Refusal, Update }

@@ -1,5 +1,5 @@
 // Checks that what a statement says of the future comes true, by replaying that future.
-import ./earnings { Event, replay }
+import ../earnings { Event, replay }
 import ./sale { Update }
 import ./samples { Case, random_case, updates_for }
 import ./statement { Statement }

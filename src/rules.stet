@@ -42,4 +42,4 @@ pub data LateShippingRule {
 pub Rules is Json
 
 // An unknown name is refused, since a misspelled rule would otherwise be silently left out.
-pub fn Rules.parse(source: [u8]) -> Rules { json.decode_strict<Rules>(source) }
+pub fn Rules.parse(source: [u8]) -> Rules fails json.Error { json.decode_strict<Rules>(source) }

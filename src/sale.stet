@@ -89,7 +89,12 @@ pub spec fn is_sale_of(sale: Sale, order: Order, day: Day, handling_days: Days) 
 }
 
 // Takes the fee, holds the reserve's share of the rest, and releases what's left at once.
-pub fn Sale.new(order: Order, day: Day, reserve_percent: Percent, handling_days: Days) -> Sale {
+internal fn Sale.new(
+  order: Order,
+  day: Day,
+  reserve_percent: Percent,
+  handling_days: Days,
+) -> Sale {
   claim fails == (order.fee > order.amount or (order.promised is some(date) and date < day))
   claim if succeeds {
     is_sale_of(result, order, day, handling_days)
@@ -143,7 +148,7 @@ spec fn first_day(earlier: Day?, has_happened: Bool, day: Day) -> Day? {
   if earlier is none and has_happened { day } else { earlier }
 }
 
-pub fn Sale.update(edit self, update: Update, day: Day) {
+internal fn Sale.update(edit self, update: Update, day: Day) {
   claim if succeeds {
     records_update(self, old self, update, day)
   } else {
@@ -252,7 +257,7 @@ pub spec fn is_untouched(sale: Sale) -> Bool {
 }
 
 // Releases what's held, if the order has proved safe by the end of `day`.
-pub fn Sale.release_if_safe(edit self, day: Day, rule: ReleaseRule) {
+internal fn Sale.release_if_safe(edit self, day: Day, rule: ReleaseRule) {
   claim if is_safe(old self, day, rule) {
     @held == 0 and @released == old @released + old @held
   } else {

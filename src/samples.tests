@@ -1,7 +1,7 @@
 // Values that several modules' tests share.
 import random
 import ./actions { Step }
-import ./earnings { Event, EventKind }
+import ../earnings { Event, EventKind }
 import ./rules { GrowthRule, LateShippingRule, ReleaseRule, Rules }
 import ./sale { Order, Update }
 import ./units { Amount, Day, Hundredths, Money }

@@ -90,7 +90,7 @@ spec fn adds_up(statement: Statement) -> Bool {
 }
 
 // Reports on the days that have ended, so the shop shouldn't have had any events today.
-pub fn Statement.new(name: Str, take shop: Shop) -> Statement {
+pub fn make_statement(name: Str, take shop: Shop) -> Statement {
   spec rules = (old shop).reserve.rules
 
   claim result.shop == name and result.as_of == (old shop).today - 1

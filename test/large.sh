@@ -1,7 +1,10 @@
 #!/bin/sh
 # Replays a large history of the largest sales, and then the longest periods on the last date.
 set -eu
-example=$(dirname "$0")/../example
+example=$PWD/example
+scratch=$(mktemp -d)
+trap 'rm -rf "$scratch"' EXIT
+cd "$scratch"
 header=date,shop,order,event,amount,fee,promised
 
 # One shop has 200,000 orders, and 1,000 others have 100 each. Half of them ship late.

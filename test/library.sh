@@ -1,7 +1,7 @@
 #!/bin/sh
 # Adds the library to a new project, and runs README.md's example there.
 set -eu
-library=$(cd "$(dirname "$0")/.." && pwd)
+library=$PWD
 scratch=$(mktemp -d)
 trap 'rm -rf "$scratch"' EXIT
 

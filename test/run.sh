@@ -1,7 +1,10 @@
 #!/bin/sh
 # Runs the built program, $PROGRAM, on the example.
 set -eu
-example=$(dirname "$0")/../example
+example=$PWD/example
+scratch=$(mktemp -d)
+trap 'rm -rf "$scratch"' EXIT
+cd "$scratch"
 
 "$PROGRAM" "$example/rules.json" "$example/history.csv" --orders > out
 diff "$example/statement.txt" out

@@ -1,4 +1,4 @@
-import ./samples { example_rules }
+import ./src/samples { example_rules }
 
 fn sold(day: HistoryDay, order: Str, shop: Str = "pottery") -> Event {
   Event { day, shop, order, kind: :ordered(Order { amount: 100 }) }

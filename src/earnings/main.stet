@@ -1,14 +1,10 @@
 // The command that drives the library. Only this module reads files or prints.
 import cli
+import earnings { History, HistoryDay, Rules, Statement }
 import io
 import json
 import system
-import ./earnings
-import ./history { History }
 import ./report
-import ./rules { Rules }
-import ./statement { Statement }
-import ./units { HistoryDay }
 
 // Replays shops' orders into held and released earnings.
 data Options {

@@ -1,10 +1,10 @@
-import ./activity { Lateness }
-import ./earnings { Event, replay }
-import ./rules { Rules }
-import ./sale { Order }
-import ./samples { example_rules }
-import ./statement { Release }
-import ./units { HistoryDay }
+import ../activity { Lateness }
+import ../../earnings { Event, replay }
+import ../rules { Rules }
+import ../sale { Order }
+import ../samples { example_rules }
+import ../statement { Release }
+import ../units { HistoryDay }
 
 test "a reserve that ends says what is still held from each sale" {
   notice = Notice { told_on: 0, change: :ends, percent: 7.5, applies_from: 1, reasons: [] }

@@ -1,14 +1,59 @@
 // The library's entry point, which replays a marketplace's history into a statement for each shop.
-part guarantees, proofs/earnings
+pub module
 
-import ./rules { ReleaseRule, Rules }
-import ./sale {
-  Order, Refusal, Sale, Update, is_by, is_safe, is_sale_of, is_untouched, keeps_progress,
-  keeps_terms, records_release, records_update,
+part src/guarantees, src/proofs/earnings
+
+import ./src/actions
+import ./src/activity
+import ./src/history
+import ./src/reserve
+import ./src/rules
+import ./src/sale {
+  is_by, is_safe, is_sale_of, is_untouched, keeps_progress, keeps_terms, records_release,
+  records_update,
 }
-import ./shop { Shop, is_settled, keeps_other_sales }
-import ./statement { Statement, is_consistent }
-import ./units { Amount, Day, HistoryDay }
+import ./src/shop { Shop, is_settled, keeps_other_sales }
+import ./src/statement { is_consistent, make_statement }
+import ./src/units
+
+// Money, percentages and days.
+pub type Money = units.Money
+pub type Amount = units.Amount
+pub type Hundredths = units.Hundredths
+pub type Percent = units.Percent
+pub type Day = units.Day
+pub type HistoryDay = units.HistoryDay
+pub type Days = units.Days
+pub type PositiveDays = units.PositiveDays
+
+// The rules, which `Rules.parse` reads from JSON.
+pub type Rules = rules.Rules
+pub type ReleaseRule = rules.ReleaseRule
+pub type GrowthRule = rules.GrowthRule
+pub type LateShippingRule = rules.LateShippingRule
+pub type Factor = rules.Factor
+pub type Count = rules.Count
+
+// The events, which `History.parse` reads from CSV.
+pub type History = history.History
+pub type BadRow = history.BadRow
+pub type Order = sale.Order
+pub type Update = sale.Update
+pub type Refusal = sale.Refusal
+
+// A statement and its parts.
+pub type Statement = statement.Statement
+pub type Balance = statement.Balance
+pub type Calendar = statement.Calendar
+pub type Release = statement.Release
+pub type Notice = reserve.Notice
+pub type Change = reserve.Change
+pub type Reason = reserve.Reason
+pub type Growth = activity.Growth
+pub type Lateness = activity.Lateness
+pub type Action = actions.Action
+pub type Step = actions.Step
+pub type Sale = sale.Sale
 
 // An order's id only has to be unique within its shop.
 pub data Event { day: HistoryDay, shop: Text, order: Text, kind: EventKind }
@@ -21,7 +66,8 @@ pub data RefusedEvent { index: Size, refusal: Refusal }
 // Returns each shop's statement at the end of `as_of`, in order of name. Later events are left out.
 //
 // The events needn't be sorted. Within a day, orders come first, and the rest keep their order.
-pub fn replay(rules: Rules, events: [Event], as_of: HistoryDay) -> List<Statement> {
+pub fn replay(rules: Rules, events: [Event], as_of: HistoryDay) -> List<Statement>
+    fails RefusedEvent {
   spec known = events.filter(event => event.day <= as_of)
 
   // Each shop in the history has one statement.
@@ -137,7 +183,7 @@ fn statement_of(
   spec last_event_on = shop.today
   shop.advance_to(as_of + 1)
   proof orders_stay_true(before, name, known, last_event_on, as_of + 1, rules)
-  statement = Statement(name, shop)
+  statement = make_statement(name, shop)
   proof settled_orders_are_true(statement.orders, before, name, known, as_of + 1, rules)
   proof true_orders_release_on_time(statement, known, as_of, rules)
   statement

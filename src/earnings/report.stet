@@ -1,11 +1,7 @@
 // Puts a statement into words for the maker.
+import earnings { Action, Calendar, Day, Money, Notice, Percent, Reason, Sale, Statement }
 import printf
 import unicode
-import ./actions { Action }
-import ./reserve { Notice, Reason }
-import ./sale { Sale }
-import ./statement { Calendar, Statement }
-import ./units { Day, Money, Percent }
 
 pub fn text(statement: Statement, lists_orders: Bool = false) -> Text {
   var text = heading(statement)

@@ -1,9 +1,9 @@
 // These tests run the real main on a simulated machine.
 import server/scenarios { CommandResult, run_command }
 
-const example_rules: [u8] = embed "../example/rules.json"
-const example_history: [u8] = embed "../example/history.csv"
-const example_statement: Str = embed "../example/statement.txt"
+const example_rules: [u8] = embed "../../example/rules.json"
+const example_history: [u8] = embed "../../example/history.csv"
+const example_statement: Str = embed "../../example/statement.txt"
 const latin1_history: [u8] = [0xe9]
 const header = "date,shop,order,event,amount,fee,promised\n"
 
