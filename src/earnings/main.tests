@@ -78,3 +78,25 @@ test "input that can't be used is reported" with scenarios {
       == failure(1, "-: line 3: the shop has no order with that id by that date")
   })
 }
+
+test "no statement is printed without its date" with scenarios {
+  with_tool(() => {
+    result = run_command("rules.json history.csv")
+    expect result.stdout == "" and result.stderr.contains("--as-of") and result.exit_code == 2
+  })
+}
+
+test "a mistyped year doesn't make another shop's orders late" with scenarios {
+  history = header + """
+    2026-03-01,oak,a,ordered,80,,2026-05-01
+    2026-03-01,oak,b,ordered,80,,2026-05-01
+    2062-03-02,elm,a,ordered,50,,
+    """
+  with_tool(() => {
+    output = run_command(
+      each("rules.json - --orders", "rules.json - --orders --as-of 2026-03-02"),
+      input: history,
+    ).stdout
+    expect not output.contains("late") and not output.contains("elm")
+  })
+}
