@@ -100,3 +100,16 @@ test "a mistyped year doesn't make another shop's orders late" with scenarios {
     expect not output.contains("late") and not output.contains("elm")
   })
 }
+
+// Each choice of options is tried, so that none can take its default from other shops' rows.
+test "another shop's order, on any date, changes nothing that a shop is shown" (day: HistoryDay)
+    with scenarios {
+  command = "rules.json - --shop oak-loom"
+    + each("", " --as-of 2026-12-14")
+    + each("", " --orders", " --json")
+  history = example_history.utf8_lossy()
+  with_tool(() => {
+    expect run_command(command, input: history + "{day},elm,rug-1,ordered,5000,,")
+      == run_command(command, input: history)
+  })
+}
