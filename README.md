@@ -7,7 +7,7 @@ explain its reserve, a release calendar and the actions that would free money so
 ## Running it
 
     stet build src/earnings/main.stet -o tmp/earnings
-    tmp/earnings example/rules.json example/history.csv
+    tmp/earnings example/rules.json example/history.csv --as-of 2026-12-14
 
 Part of what that prints ([all of it](example/statement.txt), with `--orders`):
 
@@ -28,10 +28,10 @@ Part of what that prints ([all of it](example/statement.txt), with `--orders`):
       Ship bowl-9 (was due 2026-12-13)  33.66  on 2026-12-29
       Confirm delivery of mug-7         22.44  on 2026-12-18, not 2026-12-23
 
-`--as-of DATE` reports at the end of another day than the history's last, `--shop NAME` picks one
+`--as-of DATE` is required, and the statements are for the end of that day. `--shop NAME` picks one
 shop, `--orders` lists each order and `--json` prints each whole statement as a line of JSON. The
 history may be `-`, for standard input. The exit code is 1 if the input is refused, and 2 for a
-wrong option or a file that can't be read.
+wrong or missing option or a file that can't be read.
 
 ## The library
 
@@ -87,6 +87,11 @@ A CSV file with the columns `date,shop,order,event,amount,fee,promised`, in any 
 | `ordered` | `amount`, an optional `fee` that comes out of it, and a `promised` date if it's made to order |
 | `shipped`, `delivered`, `disputed`, `dispute_won` | None |
 | `refunded`, `dispute_lost` | `amount`, or none for all that's left of the sale |
+
+Some mistakes give no warning:
+- Events have no ids, so a repeated partial refund counts twice.
+- Other columns, including a currency, are ignored.
+- A row that's misdated beyond the statement's date is left out.
 
 ## What's proved, and what's tested
 

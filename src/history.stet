@@ -49,8 +49,6 @@ pub fn History.parse(text: Str) -> History fails BadRow | csv.ParseError | csv.R
   history
 }
 
-pub fn History.last_day(self) -> HistoryDay? { @events.max_by(event => event.day)?.day }
-
 // A cell that its event has no use for is refused, since it may be money that would go uncounted.
 fn Row.kind(self, line: Size) -> EventKind {
   if @event is not :ordered and (@fee is not none or @promised is not none) {

@@ -30,10 +30,10 @@ test "every kind of event is read" {
     :updated(:dispute_won),
     :updated(:dispute_lost(none)),
   ]
-  expect history.lines == [2, 3, 5, 6, 7, 8, 9] and history.last_day() == 8
+  expect history.lines == [2, 3, 5, 6, 7, 8, 9]
 }
 
-expect History.parse(header).last_day() is none
+expect History.parse(header).events.is_empty()
 
 expect History.parse(each("", "not a history")) fails BadRow {
   line: 1,

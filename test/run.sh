@@ -6,6 +6,6 @@ scratch=$(mktemp -d)
 trap 'rm -rf "$scratch"' EXIT
 cd "$scratch"
 
-"$PROGRAM" "$example/rules.json" "$example/history.csv" --orders > out
+"$PROGRAM" "$example/rules.json" "$example/history.csv" --as-of 2026-12-14 --orders > out
 diff "$example/statement.txt" out
 "$PROGRAM" --help | grep -q usage

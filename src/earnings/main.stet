@@ -10,7 +10,7 @@ import ./report
 data Options {
   rules: cli.File,          // the marketplace's reserve rules, as JSON
   history: cli.FileOrDash,  // the shops' events, as CSV
-  as_of: HistoryDay?,       // report at the end of this day, and not the history's last
+  as_of: HistoryDay,        // report at the end of this day
   shop: Text?,              // show only this shop
   orders: Bool,             // also list each order
   json: Bool,               // print each shop's whole statement as a line of JSON
@@ -37,8 +37,7 @@ fn read_history(file: cli.FileOrDash) -> History {
 fn read_statements(options: Options) -> List<Statement> {
   rules = read_rules(options.rules)
   history = read_history(options.history)
-  as_of = options.as_of else history.last_day() else return []
-  earnings.replay(rules, history.events, as_of) catch e {
+  earnings.replay(rules, history.events, options.as_of) catch e {
     fail Failure.refused("{options.history}: line {history.lines[e.index]}: {e.refusal.message}")
   }
 }

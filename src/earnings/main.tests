@@ -17,21 +17,26 @@ fn with_tool(scene: fn()) {
   scenarios.run(main, autostart: false, files: files, scene)
 }
 
+fn run_on(as_of: Str, arguments: Str, input: Str = "") -> CommandResult {
+  run_command("{arguments} --as-of {as_of}", input: input)
+}
+
 fn failure(exit_code: u8, message: Str) -> CommandResult {
   CommandResult { exit_code, stderr: "earnings: {message}\n" }
 }
 
 test "the example is put into words" with scenarios {
   with_tool(() => {
-    expect run_command("rules.json history.csv --orders")
+    expect run_on("2026-12-14", "rules.json history.csv --orders")
       == CommandResult { stdout: example_statement }
-    expect not run_command("rules.json history.csv").stdout.contains("Orders")
+    expect not run_on("2026-12-14", "rules.json history.csv").stdout.contains("Orders")
   })
 }
 
 test "names can't send control characters to the terminal" with scenarios {
   with_tool(() => {
-    output = run_command(
+    output = run_on(
+      "2027-01-01",
       "rules.json - --orders",
       input: header + "2027-01-01,a\u{1b},b\u{1b},ordered,5,,",
     ).stdout
@@ -41,7 +46,8 @@ test "names can't send control characters to the terminal" with scenarios {
 
 test "each shop's statement is a line of JSON" with scenarios {
   with_tool(() => {
-    lines = run_command("rules.json history.csv --json").stdout.lines().map(line => Text(line))
+    lines =
+      run_on("2026-12-14", "rules.json history.csv --json").stdout.lines().map(line => Text(line))
     expect lines.map(line => json.decode<Statement>(line).shop) == ["fern-pottery", "oak-loom"]
     expect lines[0].contains(
       `"balance":{"sold":970.00,"held":191.67,"released":695.28,"refunded":20.00,"fees":63.05}`
@@ -58,23 +64,23 @@ test "a statement can be for one shop, on another day" with scenarios {
 
 test "a history with no events has no statements" with scenarios {
   with_tool(() => {
-    expect run_command("rules.json -", input: header) == CommandResult {}
+    expect run_on("2027-01-01", "rules.json -", input: header) == CommandResult {}
   })
 }
 
 test "input that can't be used is reported" with scenarios {
   with_tool(() => {
-    expect run_command("empty.json history.csv")
+    expect run_on("2027-01-01", "empty.json history.csv")
       == failure(1, `empty.json: "handling_days": is needed`)
-    expect run_command("x history.csv") == failure(2, `"x": no such file or folder`)
-    expect run_command("rules.json x") == failure(2, `"x": no such file or folder`)
-    expect run_command("rules.json latin1.csv") == failure(1, "latin1.csv: it isn't UTF-8")
-    expect run_command("rules.json -", input: header + "2027-01-01,elm,1,ordered,,,")
+    expect run_on("2027-01-01", "x history.csv") == failure(2, `"x": no such file or folder`)
+    expect run_on("2027-01-01", "rules.json x") == failure(2, `"x": no such file or folder`)
+    expect run_on("2027-01-01", "rules.json latin1.csv") == failure(1, "latin1.csv: it isn't UTF-8")
+    expect run_on("2027-01-01", "rules.json -", input: header + "2027-01-01,elm,1,ordered,,,")
       == failure(1, "-: line 2: an order needs an amount")
-    expect run_command("rules.json history.csv --shop elm")
+    expect run_on("2027-01-01", "rules.json history.csv --shop elm")
       == failure(1, "elm has no orders by that date")
-    expect run_command("rules.json history.csv --as-of 9000-01-01").exit_code == 2
-    expect run_command("rules.json -", input: header + "\n2027-01-01,elm,1,shipped,,,")
+    expect run_on("9000-01-01", "rules.json history.csv").exit_code == 2
+    expect run_on("2027-01-01", "rules.json -", input: header + "\n2027-01-01,elm,1,shipped,,,")
       == failure(1, "-: line 3: the shop has no order with that id by that date")
   })
 }
