@@ -119,3 +119,75 @@ test "another shop's order, on any date, changes nothing that a shop is shown" (
       == run_command(command, input: history)
   })
 }
+
+// Elm loses a dispute over an order that it has already refunded.
+const chargeback = header + """
+  2026-03-01,elm,a,ordered,50,,
+  2026-03-01,oak,b,ordered,80,5,
+  2026-03-02,elm,a,refunded,,,
+  2026-03-03,elm,a,disputed,,,
+  2026-03-04,elm,a,dispute_lost,50,,
+  """
+
+const elm_refusal = "earnings: -: line 6: elm: that would refund more than the buyer paid\n"
+
+const oak_statement = """
+  oak, at the end of 2026-03-04
+    80.00 sold: 75.00 released, 0.00 held, 0.00 refunded, 5.00 in fees.
+    The reserve on a sale the next day is 0%.
+  """
+  + "\n\n"
+
+test "an impossible event refuses only its own shop" with scenarios {
+  with_tool(() => {
+    expect run_on("2026-03-04", "rules.json -", input: chargeback)
+      == CommandResult { exit_code: 1, stdout: oak_statement, stderr: elm_refusal }
+
+    result = run_on("2026-03-04", "rules.json - --json", input: chargeback)
+    expect result.exit_code == 1 and result.stderr == elm_refusal
+    expect json.decode<Statement>(result.stdout).shop == "oak"
+  })
+}
+
+test "a shop that's picked hears only of its own impossible event" with scenarios {
+  with_tool(() => {
+    expect run_on("2026-03-04", "rules.json - --shop oak", input: chargeback)
+      == CommandResult { stdout: oak_statement }
+    expect run_on("2026-03-04", "rules.json - --shop elm", input: chargeback)
+      == CommandResult { exit_code: 1, stderr: elm_refusal }
+    expect run_on("2026-03-04", "rules.json - --shop yew", input: chargeback)
+      == failure(1, "yew has no orders by that date")
+  })
+}
+
+test "an impossible event refuses nothing before its date" with scenarios {
+  with_tool(() => {
+    result = run_on("2026-03-03", "rules.json - --json", input: chargeback)
+    expect result.exit_code == 0 and result.stderr == ""
+    expect result.stdout.lines().map(line => json.decode<Statement>(line).shop) == ["elm", "oak"]
+  })
+}
+
+test "each refused shop has one line, in order of name" with scenarios {
+  history = header + """
+    2026-03-02,yew,a,shipped,,,
+    2026-03-01,yew,a,delivered,,,
+    2026-03-03,"ash
+    tree",a,ordered,5,6,
+    """
+  with_tool(() => {
+    expect run_on("2026-03-04", "rules.json -", input: history) == CommandResult {
+      exit_code: 1,
+      stderr: "earnings: -: line 4: ash\\ntree: the fee is more than the sale\n"
+        + "earnings: -: line 3: yew: the shop has no order with that id by that date\n",
+    }
+  })
+}
+
+test "a malformed row still refuses every shop" with scenarios {
+  history = chargeback + "\n2099-01-01,elm,c,ordered,,,"
+  with_tool(() => {
+    expect run_on("2026-03-04", each("rules.json -", "rules.json - --shop oak"), input: history)
+      == failure(1, "-: line 7: an order needs an amount")
+  })
+}
