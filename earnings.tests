@@ -1,4 +1,4 @@
-import ./src/samples { example_rules }
+import ./src/samples { Case, example_rules, random_market }
 
 fn sold(day: HistoryDay, order: Str, shop: Str = "pottery") -> Event {
   Event { day, shop, order, kind: :ordered(Order { amount: 100 }) }
@@ -55,4 +55,24 @@ test "nothing is held from a sale that's made after the reserve has ended" {
   statement = replay(Rules { ..example_rules(), notice_days: 30 }, events, 90)[0]
   expect statement.notices.map(notice => notice.change) == [:starts, :grows, :shrinks, :ends]
   expect statement.orders["bowl"].held == 0
+}
+
+// A refusal is given by its event, since an index depends on the other shops' events.
+type Answer = statement(Statement) | refusal(Event, Refusal)
+
+fn answers_for(shop: Str, case: Case) -> List<Answer> {
+  statements = replay(case.rules, case.events, case.as_of) catch refused {
+    return [:refusal(case.events[refused.index], refused.refusal)]
+  }
+
+  statements.filter(it => it.shop == shop).map(it => Answer.statement(it))
+}
+
+test "each shop gets one answer, which is the one that it would get alone" (seed: u64) {
+  market = random_market(seed)
+  for shop, events in market.events.group_by(event => event.shop) {
+    answers = answers_for(shop, market)
+    expect answers == answers_for(shop, Case { ..market, events })
+    expect answers.size == Int(events.any(event => event.day <= market.as_of))
+  }
 }
