@@ -48,7 +48,7 @@
 - An order has at most one action, which is its next step. Confirming delivery is only suggested
   once it has shipped and isn't disputed.
 - Money for an order that's both unshipped and disputed is shown as in dispute.
-- An event that can't have happened refuses the whole history, and its line is named. Events after
-  the statement's date only have to be well formed.
+- An event that can't have happened refuses its own shop, and the first one in the order of the
+  replay is named. Events after the statement's date only have to be well formed.
 - All amounts are in one currency with two decimal places. A sale is at most 1,000,000,000, dates
   are in the years 1970 to 8999, and a rule's period is at most 36,500 days.

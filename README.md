@@ -30,8 +30,15 @@ Part of what that prints ([all of it](example/statement.txt), with `--orders`):
 
 `--as-of DATE` is required, and the statements are for the end of that day. `--shop NAME` picks one
 shop, `--orders` lists each order and `--json` prints each whole statement as a line of JSON. The
-history may be `-`, for standard input. The exit code is 1 if the input is refused, and 2 for a
-wrong or missing option or a file that can't be read.
+history may be `-`, for standard input.
+
+A shop with an event that can't have happened is refused, and the others still get their statements.
+Each refused shop has a line on standard error, unless `--shop` picks another:
+
+    earnings: history.csv: line 6: elm: that would refund more than the buyer paid
+
+Malformed rules or a malformed row refuse everything. The exit code is 1 after either kind of
+refusal, and 2 for a wrong or missing option or a file that can't be read.
 
 ## The library
 
@@ -52,7 +59,12 @@ const history_csv: Str = embed "history.csv"
 fn main() {
   day = Day.read("2026-12-14") else panic("that's a date")
   events = History.parse(history_csv).events
-  for statement in earnings.replay(Rules.parse(rules_json), events, HistoryDay(day)) {
+  outcome = earnings.replay(Rules.parse(rules_json), events, HistoryDay(day))
+  for refused in outcome.refused {
+    Log.line("{refused.shop} has no statement: {refused.refusal.message}")
+  }
+
+  for statement in outcome.statements {
     Console.print("{statement.shop} has {statement.balance.held} held")
     for release in statement.calendar.releases {
       Console.print("  and gets {release.amount} on {release.day}")
@@ -60,6 +72,9 @@ fn main() {
   }
 }
 ```
+
+A refused shop's `index` is the position of its first impossible event, and `History` has the `lines`
+that go with its `events`.
 
 You can also build `Rules` and `Event` values yourself. [test/caller.tests](test/caller.tests) does
 that, and reads every part of a statement. [earnings.stet](earnings.stet) lists all the types.
@@ -95,9 +110,10 @@ Some mistakes give no warning:
 
 ## What's proved, and what's tested
 
-Proved of `earnings.replay`, whenever it returns statements, for any rules and any history:
-- Each shop in the history has one statement. It has each of that shop's orders up to its date and
-  no other, with the amount, fee, dates and refunds that the order's own events give it.
+Proved of `earnings.replay`, for any rules and any history, even if some shops are refused:
+- Each shop with an event by the date has one statement or one refusal, and never both.
+- A statement has each of its shop's orders up to its date and no other, with the amount, fee, dates
+  and refunds that the order's own events give it.
 - Every cent of a sale is held, released, refunded or a fee, and the balance is the total of the
   sales.
 - A sale's whole reserve, less refunds, is held until the first day on which the history shows its
@@ -117,7 +133,7 @@ Proved of `earnings.replay`, whenever it returns statements, for any rules and a
   unshipped or disputed, though doing that as well may beat the date that's shown.
 
 The claims are in earnings.stet, in the terms of src/guarantees.stet and of `is_consistent` in
-src/statement.stet. They'd also hold of a replay that refused every history, never raised a reserve,
+src/statement.stet. They'd also hold of a replay that refused every shop, never raised a reserve,
 never lifted one, or blamed growth that didn't happen. Nor do they rule out a panic, or an action
 that's listed twice. The tests cover those.
 
@@ -129,7 +145,7 @@ Also proved:
 
 Only tested:
 - On which days a cause is found and lifted, a notice's kind, and the figures for growth.
-- Which histories are refused, at which event and why, and the order of one day's events.
+- Which shops are refused, at which event and why, and the order of one day's events.
 - The order of the calendar and of the actions.
 - That calendars, actions and the forecast of a reserve's end come true, by replaying that future.
   Nothing about the forecast is proved.

@@ -60,79 +60,108 @@ pub data Event { day: HistoryDay, shop: Text, order: Text, kind: EventKind }
 
 pub type EventKind = ordered(Order) | updated(Update)
 
-// `index` is the event's position in the list that was given.
-pub data RefusedEvent { index: Size, refusal: Refusal }
+// Each list is in order of name.
+pub data Outcome { statements: List<Statement>, refused: List<RefusedShop> }
 
-// Returns each shop's statement at the end of `as_of`, in order of name. Later events are left out.
+// `index` is the position of the shop's first impossible event, in the list that was given.
+pub data RefusedShop { shop: Text, index: Size, refusal: Refusal }
+
+// Returns each shop's statement at the end of `as_of`, or refuses the shop if one of its events
+// can't have happened. Later events are left out.
 //
 // The events needn't be sorted. Within a day, orders come first, and the rest keep their order.
-pub fn replay(rules: Rules, events: [Event], as_of: HistoryDay) -> List<Statement>
-    fails RefusedEvent {
+pub fn replay(rules: Rules, events: [Event], as_of: HistoryDay) -> Outcome {
   spec known = events.filter(event => event.day <= as_of)
 
-  // Each shop in the history has one statement.
-  claim if succeeds {
-    every event in known {
-      any statement in result { statement.shop == event.shop }
-    }
+  // Each shop in the history has one statement or one refusal, and never both.
+  claim every event in known {
+    result.statements.any(it => it.shop == event.shop)
+      != result.refused.any(it => it.shop == event.shop)
   }
 
-  claim if succeeds {
-    every at in 1..result.size { result[at - 1].shop < result[at].shop }
+  claim every at in 1..result.statements.size {
+    result.statements[at - 1].shop < result.statements[at].shop
   }
 
-  claim if succeeds {
-    every statement in result {
-      statement.as_of == as_of
-        and is_consistent(statement, rules)
-        and has_true_orders(statement.orders, statement.shop, known, as_of + 1, rules)
-    }
+  claim every at in 1..result.refused.size { result.refused[at - 1].shop < result.refused[at].shop }
+
+  claim every statement in result.statements {
+    statement.as_of == as_of
+      and is_consistent(statement, rules)
+      and has_true_orders(statement.orders, statement.shop, known, as_of + 1, rules)
   }
 
   // Held money is released when its order proves safe: not before, and not later.
-  claim if succeeds {
-    every statement in result { releases_on_time(statement, known, rules.release) }
+  claim every statement in result.statements { releases_on_time(statement, known, rules.release) }
+
+  var outcome = Outcome { statements: [], refused: [] }
+  shops = indexes_by_shop(events, as_of)
+  names = shops.keys().sorted()
+  prove every j in 0..names.size {
+    every i in 0..j { names[i] < names[j] }
   }
 
-  shops = shops_after(rules, events, as_of)
-  var statements = List<Statement>()
-  for name, shop in shops {
-    statements.push(statement_of(name, shop, as_of, proof_only(known)))
+  for done, name in names {
+    invariant answers_each_once(outcome, names[..done])
+
+    indexes = shops[name]
+    match replay_shop(name, indexes.map(index => events[index]), rules, as_of) {
+      :accepted(statement) => {
+        proof statement_ignores_other_shops(statement, events, rules, as_of)
+        outcome.statements.push(statement)
+      }
+      :refused(at, refusal) =>
+        outcome.refused.push(RefusedShop { shop: name, index: indexes[at], refusal })
+    }
   }
 
-  statements.sort_by(statement => statement.shop[..])
-  statements
+  outcome
 }
 
-// Returns each shop as it is after its last event up to `as_of`.
-fn shops_after(rules: Rules, events: [Event], as_of: HistoryDay) -> Map<Text, Shop> {
-  claim if succeeds {
-    are_true_shops(result, events.filter(event => event.day <= as_of), rules)
+// Returns the positions of each shop's events up to `as_of`.
+fn indexes_by_shop(events: [Event], as_of: HistoryDay) -> Map<Text, List<Size>> {
+  claim are_indexes_of(result, events, events.size, as_of)
+
+  var shops = Map<Text, List<Size>>()
+  for index, event in events {
+    invariant are_indexes_of(shops, events, index, as_of)
+
+    if event.day <= as_of { shops.get_or_insert(event.shop, []).push(index) }
   }
 
-  var shops = Map<Text, Shop>()
+  shops
+}
+
+type Verdict = accepted(Statement) | refused(index: Size, Refusal)
+
+// This is given only the shop's own events, so that no other shop's can affect it.
+fn replay_shop(name: Str, events: [Event], rules: Rules, as_of: HistoryDay) -> Verdict {
+  proved require every event in events { event.shop == name and event.day <= as_of }
+
+  claim match result {
+    :accepted(statement) =>
+      statement.shop == name and is_true_statement(statement, events, rules, as_of)
+    :refused(index, _) => index < events.size
+  }
+
+  var shop = Shop(rules, 0)
   indexes = replay_order(events)
   spec in_order = indexes.map(index => events[index])
   spec var done = in_order[..0]
   for at, index in indexes {
-    invariant done == in_order[..at] and every event in done { event.day <= as_of }
+    // The shop is what its events so far make it. The lemmas are in src/proofs/earnings.stet.
+    invariant done == in_order[..at] and shop.reserve.rules == rules
+    invariant has_true_orders(shop.sales, name, done, shop.today, rules)
 
-    // The shops are what the events so far make them. The lemmas are in proofs/earnings.stet.
-    invariant are_true_shops(shops, done, rules)
-
-    event = events[index]
-    if event.day > as_of { break }
-
-    apply(event, edit shops, rules, proof_only(done)) catch refusal {
-      fail RefusedEvent { index, refusal }
+    apply(events[index], edit shop, proof_only(done)) catch refusal {
+      return :refused(index, refusal)
     }
 
-    spec done = done + [event]
+    spec done = done + [events[index]]
   }
 
-  prove done == in_order.filter(event => event.day <= as_of)
-  proof shops_ignore_order(shops, done, events.filter(event => event.day <= as_of), rules)
-  shops
+  proof orders_ignore_order(shop.sales, name, done, events, shop.today, rules)
+  :accepted(statement_of(name, shop, as_of, proof_only(events)))
 }
 
 fn replay_order(events: [Event]) -> List<Size> {
@@ -147,12 +176,16 @@ fn replay_order(events: [Event]) -> List<Size> {
   indexes
 }
 
-fn apply(event: Event, edit shops: Map<Text, Shop>, rules: Rules, done: ProofOnly<[Event]>) {
-  proved require are_true_shops(shops, done, rules)
+fn apply(event: Event, edit shop: Shop, done: ProofOnly<[Event]>) {
+  spec rules = (old shop).reserve.rules
 
-  claim if succeeds { are_true_shops(shops, done + [event], rules) }
+  proved require has_true_orders(shop.sales, event.shop, done, shop.today, shop.reserve.rules)
 
-  edit shop = shops.get_or_insert_by(event.shop, () => Shop(rules, event.day))
+  claim shop.reserve.rules == rules
+  claim if succeeds {
+    has_true_orders(shop.sales, event.shop, done + [event], shop.today, rules)
+  }
+
   spec before = shop.sales
   spec last_event_on = shop.today
   shop.advance_to(event.day)

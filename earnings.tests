@@ -8,7 +8,7 @@ fn updated(day: HistoryDay, order: Str, update: Update) -> Event {
   Event { day, shop: "pottery", order, kind: :updated(update) }
 }
 
-expect replay(example_rules(), [], 0).is_empty()
+expect replay(example_rules(), [], 0) == Outcome { statements: [], refused: [] }
 
 test "one shop's late orders don't raise another's reserve" {
   events = [
@@ -18,7 +18,7 @@ test "one shop's late orders don't raise another's reserve" {
     sold(6, "3"),
     sold(6, "3", "weaving"),
   ]
-  expect replay(example_rules(), events, 6).map(it => "{it.shop} {it.balance.held}")
+  expect replay(example_rules(), events, 6).statements.map(it => "{it.shop} {it.balance.held}")
     == ["pottery 30.00", "weaving 0.00"]
 }
 
@@ -29,16 +29,20 @@ test "events needn't be sorted, and later ones are left out" {
     sold(1, "1"),
     sold(9, "1", "new"),
   ]
-  statements = replay(example_rules(), events, 8)
+  statements = replay(example_rules(), events, 8).statements
   expect statements.size == 1 and statements[0].balance.refunded == 0
   expect statements[0].orders["1"].shipped_on == 1
 }
 
-test "a refusal says which event it was" {
-  expect replay(example_rules(), [sold(2, "1"), updated(1, "1", :shipped)], 9) fails RefusedEvent {
-    index: 1,
-    refusal: :unknown_order,
-  }
+test "a refusal gives the shop's first impossible event, in the order of the replay" {
+  events = [
+    sold(0, "1", "weaving"),
+    updated(2, "1", :dispute_won),
+    sold(2, "1"),
+    updated(1, "1", :shipped),
+  ]
+  expect replay(example_rules(), events, 9).refused
+    == [RefusedShop { shop: "pottery", index: 3, refusal: :unknown_order }]
 }
 
 // Three orders are sudden growth on day 59, and late on day 63. Both causes are lifted by day
@@ -52,7 +56,7 @@ test "nothing is held from a sale that's made after the reserve has ended" {
     sold(59, "vase"),
     sold(90, "bowl"),
   ]
-  statement = replay(Rules { ..example_rules(), notice_days: 30 }, events, 90)[0]
+  statement = replay(Rules { ..example_rules(), notice_days: 30 }, events, 90).statements[0]
   expect statement.notices.map(notice => notice.change) == [:starts, :grows, :shrinks, :ends]
   expect statement.orders["bowl"].held == 0
 }
@@ -61,11 +65,11 @@ test "nothing is held from a sale that's made after the reserve has ended" {
 type Answer = statement(Statement) | refusal(Event, Refusal)
 
 fn answers_for(shop: Str, case: Case) -> List<Answer> {
-  statements = replay(case.rules, case.events, case.as_of) catch refused {
-    return [:refusal(case.events[refused.index], refused.refusal)]
-  }
-
-  statements.filter(it => it.shop == shop).map(it => Answer.statement(it))
+  outcome = replay(case.rules, case.events, case.as_of)
+  statements = outcome.statements.filter(it => it.shop == shop)
+  refused = outcome.refused.filter(it => it.shop == shop)
+  statements.map(it => Answer.statement(it))
+    + refused.map(it => Answer.refusal(case.events[it.index], it.refusal))
 }
 
 test "each shop gets one answer, which is the one that it would get alone" (seed: u64) {

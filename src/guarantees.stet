@@ -1,6 +1,10 @@
 // The terms in which `earnings.replay` says what it guarantees. None of this is run.
 part of earnings
 
+spec fn shop_events(events: [Event], shop: Str, as_of: Day) -> [Event] {
+  events.filter(event => event.shop == shop and event.day <= as_of)
+}
+
 // `sales` has each of the shop's orders, and no other.
 spec fn has_true_orders(
   sales: Map<Text, Sale>,

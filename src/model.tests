@@ -2,7 +2,7 @@
 // library's code.
 import ./actions { Action, Step }
 import ./activity { Growth, Lateness }
-import ../earnings { Event, RefusedEvent, replay }
+import ../earnings { Event, RefusedShop, replay }
 import ./reserve { Change, Notice, Reason }
 import ./rules { Rules }
 import ./sale { Order, Refusal, Update }
@@ -29,9 +29,10 @@ data Model {
   notices: List<Notice> = [],
   growth_days: List<Int> = [],
   late_days: List<Int> = [],
+  refused: RefusedShop? = none,
 }
 
-// Returns each shop at the end of `as_of`, or fails at the first event that can't have happened.
+// Returns each shop at the end of `as_of`. A shop takes no more events once one has been refused.
 fn run_model(case: Case) -> Map<Text, Model> {
   var shops = Map<Text, Model>()
   for day in 0..=Int(case.as_of) {
@@ -40,7 +41,12 @@ fn run_model(case: Case) -> Map<Text, Model> {
         if Int(event.day) != day or (event.kind is :ordered(_)) != takes_orders { continue }
 
         edit model = shops.get_or_insert(event.shop, Model { rules: case.rules })
-        if model.refusal(event) is some(refusal) { fail RefusedEvent { index, refusal } }
+        if model.refused is none and model.refusal(event) is some(refusal) {
+          model.refused = RefusedShop { shop: event.shop, index, refusal }
+        }
+
+        if model.refused is not none { continue }
+
         match event.kind {
           :ordered(order) => model.sell(event.order, order, day)
           :updated(update) => model.orders[event.order].update(update, day)
@@ -291,20 +297,14 @@ fn check_statement(statement: Statement, model: Model, as_of: Int) {
   }
 }
 
-fn refusal_of(case: Case) -> RefusedEvent? {
-  _ = replay(case.rules, case.events, case.as_of) catch refused { return refused }
-  none
-}
-
 fn check_replay(case: Case) {
-  models = run_model(case) catch refused {
-    expect refusal_of(case) == refused
-    return
-  }
-
-  statements = replay(case.rules, case.events, case.as_of)
-  expect statements.map(statement => statement.shop) == models.keys().sorted()
-  for statement in statements {
+  models = run_model(case)
+  names = models.keys().sorted()
+  outcome = replay(case.rules, case.events, case.as_of)
+  expect outcome.refused == names.filter_map(name => models[name].refused)
+  expect outcome.statements.map(statement => statement.shop)
+    == names.filter(name => models[name].refused is none)
+  for statement in outcome.statements {
     check_statement(statement, models[statement.shop], Int(case.as_of))
   }
 }
@@ -317,20 +317,22 @@ test "so does a replay of several shops, whose events are unsorted or impossible
 
 // Otherwise a change to the generators could leave the tests above with little to compare.
 test "the random histories reach every refusal and every kind of notice" {
-  var refusals = Set<Refusal>(), changes = Set<Change>(), accepted = 0
+  var refusals = Set<Refusal>(), changes = Set<Change>(), accepted = 0, partly_refused = 0
   for seed in 0..300 {
     case = random_market(u64(seed))
-    statements = replay(case.rules, case.events, case.as_of) catch refused {
-      refusals.add(refused.refusal)
-      continue
+    outcome = replay(case.rules, case.events, case.as_of)
+    refusals.extend(outcome.refused.map(refused => refused.refusal))
+    if outcome.refused.is_empty() {
+      accepted += 1
+    } else if not outcome.statements.is_empty() {
+      partly_refused += 1
     }
 
-    accepted += 1
-    for statement in statements {
+    for statement in outcome.statements {
       changes.extend(statement.notices.map(notice => notice.change))
     }
   }
 
   expect refusals == Set.of(Refusal.all) and changes == Set.of(Change.all)
-  expect accepted > 150
+  expect accepted > 150 and partly_refused > 30
 }

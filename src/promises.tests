@@ -8,7 +8,7 @@ import ./units { Day }
 // Replays the case up to its `as_of`, and then with these events in place of the rest.
 fn statement_on(day: Day, case: Case, later_events: [Event] = []) -> Statement? {
   events = case.events.filter(event => event.day <= case.as_of) + later_events
-  replay(case.rules, events, day).first()
+  replay(case.rules, events, day).statements.first()
 }
 
 fn event(day: Day, order: Str, update: Update) -> Event {

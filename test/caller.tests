@@ -2,7 +2,7 @@
 // library.sh runs these tests in a real second project too.
 import earnings {
   Action, BadRow, Balance, Calendar, Day, Event, Growth, GrowthRule, History, LateShippingRule,
-  Lateness, Notice, Order, Release, ReleaseRule, Rules, Sale, Statement,
+  Lateness, Notice, Order, RefusedShop, Release, ReleaseRule, Rules, Sale, Statement,
 }
 import json
 
@@ -39,7 +39,7 @@ const events: List<Event> = [
 ]
 
 test "a caller can build rules and events, and read every part of a statement" {
-  statement = earnings.replay(rules, events, 2)[0]
+  statement = earnings.replay(rules, events, 2).statements[0]
   expect statement == Statement {
     shop: "elm",
     as_of: 2,
@@ -96,6 +96,12 @@ test "a caller can build rules and events, and read every part of a statement" {
     dispute_closed_on: none,
     released_on: none,
   }
+}
+
+test "a caller is told which shops were refused, and why" {
+  outcome = earnings.replay(rules, events + [Event { ..events[2], shop: "oak" }], 2)
+  expect outcome.statements.map(statement => statement.shop) == ["elm"]
+  expect outcome.refused == [RefusedShop { shop: "oak", index: 3, refusal: :unknown_order }]
 }
 
 test "a caller can read and write text, and tell why it was refused" {

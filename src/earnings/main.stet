@@ -1,6 +1,6 @@
 // The command that drives the library. Only this module reads files or prints.
 import cli
-import earnings { History, HistoryDay, Rules, Statement }
+import earnings { History, HistoryDay, Rules }
 import io
 import json
 import system
@@ -34,26 +34,32 @@ fn read_history(file: cli.FileOrDash) -> History {
   History.parse(text) catch e { fail Failure.refused("{file}: {e}") }
 }
 
-fn read_statements(options: Options) -> List<Statement> {
+// Returns the exit code.
+fn run(options: Options) -> u8 {
   rules = read_rules(options.rules)
   history = read_history(options.history)
-  earnings.replay(rules, history.events, options.as_of) catch e {
-    fail Failure.refused("{options.history}: line {history.lines[e.index]}: {e.refusal.message}")
-  }
-}
-
-fn run(options: Options) {
-  var statements = read_statements(options)
+  var outcome = earnings.replay(rules, history.events, options.as_of)
   if options.shop is some(name) {
-    statements.retain(statement => statement.shop == name)
-    if statements.is_empty() { fail Failure.refused("{name} has no orders by that date") }
+    outcome.statements.retain(statement => statement.shop == name)
+    outcome.refused.retain(refused => refused.shop == name)
+    if outcome.statements.is_empty() and outcome.refused.is_empty() {
+      fail Failure.refused("{name} has no orders by that date")
+    }
   }
 
-  for statement in statements {
+  for statement in outcome.statements {
     Console.print(
       if options.json { json.encode(statement) } else { report.text(statement, options.orders) }
     )
   }
+
+  var exit_code: u8 = 0
+  for refused in outcome.refused {
+    place = "{options.history}: line {history.lines[refused.index]}"
+    exit_code = report_error(1, "{place}: {refused.shop}: {refused.refusal.message}")
+  }
+
+  exit_code
 }
 
 fn report_error(exit_code: u8, message: Str) -> u8 {
@@ -63,11 +69,9 @@ fn report_error(exit_code: u8, message: Str) -> u8 {
 fn main() -> u8 {
   options = cli.read<Options>("earnings") catch e { return cli.report(e) }
   run(options) catch failure {
-    return match failure {
+    match failure {
       :refused(message) => report_error(1, message)
       :unreadable(message) => report_error(2, message)
     }
   }
-
-  0
 }

@@ -1,4 +1,5 @@
 // These tests run the real main on a simulated machine.
+import earnings { Statement }
 import server/scenarios { CommandResult, run_command }
 
 const example_rules: [u8] = embed "../../example/rules.json"
@@ -81,7 +82,7 @@ test "input that can't be used is reported" with scenarios {
       == failure(1, "elm has no orders by that date")
     expect run_on("9000-01-01", "rules.json history.csv").exit_code == 2
     expect run_on("2027-01-01", "rules.json -", input: header + "\n2027-01-01,elm,1,shipped,,,")
-      == failure(1, "-: line 3: the shop has no order with that id by that date")
+      == failure(1, "-: line 3: elm: the shop has no order with that id by that date")
   })
 }
 
@@ -178,7 +179,7 @@ test "each refused shop has one line, in order of name" with scenarios {
   with_tool(() => {
     expect run_on("2026-03-04", "rules.json -", input: history) == CommandResult {
       exit_code: 1,
-      stderr: "earnings: -: line 4: ash\\ntree: the fee is more than the sale\n"
+      stderr: "earnings: -: line 4: ash\\x0atree: the fee is more than the sale\n"
         + "earnings: -: line 3: yew: the shop has no order with that id by that date\n",
     }
   })

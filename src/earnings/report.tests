@@ -45,7 +45,10 @@ fn quilt_text(as_of: HistoryDay, is_disputed: Bool = false) -> Text {
 
   var events: List<Event> = [sold]
   if is_disputed { events.push(Event { ..sold, kind: :updated(:disputed) }) }
-  text(replay(Rules { ..example_rules(), base_percent: 10 }, events, as_of)[0], lists_orders: true)
+  text(
+    replay(Rules { ..example_rules(), base_percent: 10 }, events, as_of).statements[0],
+    lists_orders: true,
+  )
 }
 
 test "an order is listed as late only after its promised date" {

@@ -1,24 +1,77 @@
 // Why a replay keeps each shop true to the events so far.
 part of earnings
 
-spec fn are_true_shops(shops: Map<Text, Shop>, events: [Event], rules: Rules) -> Bool {
-  has_each_shop = every event in events { shops.has(event.shop) }
-  has_each_shop and every name, shop in shops {
-    shop.reserve.rules == rules and has_true_orders(shop.sales, name, events, shop.today, rules)
+// The outcome answers each of those shops in one way, in order of name, and no other shop.
+spec fn answers_each_once(outcome: Outcome, names: [Text]) -> Bool {
+  statements = outcome.statements
+  refused = outcome.refused
+  every name in names {
+    statements.any(it => it.shop == name) != refused.any(it => it.shop == name)
   }
+    and every statement in statements { names.has(statement.shop) }
+    and every shop in refused { names.has(shop.shop) }
+    and every at in 1..statements.size { statements[at - 1].shop < statements[at].shop }
+    and every at in 1..refused.size { refused[at - 1].shop < refused[at].shop }
+}
+
+// A shop's own events say all that the whole history does about it.
+
+// `shops` has the positions of each shop's events, among the first `count`.
+spec fn are_indexes_of(
+  shops: Map<Text, List<Size>>,
+  events: [Event],
+  count: Int,
+  as_of: Day,
+) -> Bool {
+  0 <= count <= events.size
+    and every event in events[..count] {
+      if event.day <= as_of { shops.has(event.shop) }
+    }
+    and every name, indexes in shops {
+      not indexes.is_empty()
+        and every index in indexes { index < count }
+        and indexes.map(index => events[index]) == shop_events(events[..count], name, as_of)
+    }
+}
+
+spec fn is_true_statement(
+  statement: Statement,
+  events: [Event],
+  rules: Rules,
+  as_of: HistoryDay,
+) -> Bool {
+  opaque
+  statement.as_of == as_of
+    and is_consistent(statement, rules)
+    and has_true_orders(statement.orders, statement.shop, events, as_of + 1, rules)
+    and releases_on_time(statement, events, rules.release)
+}
+
+proof fn statement_ignores_other_shops(
+  statement: Statement,
+  events: [Event],
+  rules: Rules,
+  as_of: HistoryDay,
+) {
+  require is_true_statement(statement, shop_events(events, statement.shop, as_of), rules, as_of)
+
+  claim is_true_statement(statement, events.filter(event => event.day <= as_of), rules, as_of)
+
+  own = shop_events(events, statement.shop, as_of)
+  known = events.filter(event => event.day <= as_of)
+  prove every order, _ in statement.orders {
+    events_of(own, statement.shop, order) == events_of(known, statement.shop, order)
+  } by {
+    order_ignores_other_shops(events, statement.shop, order, as_of)
+  }
+}
+
+proof fn order_ignores_other_shops(events: [Event], shop: Str, order: Str, as_of: Day) {
+  claim events_of(shop_events(events, shop, as_of), shop, order)
+    == events_of(events.filter(event => event.day <= as_of), shop, order)
 }
 
 // Sorting the events changes nothing.
-
-proof fn shops_ignore_order(shops: Map<Text, Shop>, a: [Event], b: [Event], rules: Rules) {
-  require is_permutation(a, b), are_true_shops(shops, a, rules)
-
-  claim are_true_shops(shops, b, rules)
-
-  prove every name, shop in shops { has_true_orders(shop.sales, name, b, shop.today, rules) } by {
-    orders_ignore_order(shop.sales, name, a, b, shop.today, rules)
-  }
-}
 
 proof fn orders_ignore_order(
   sales: Map<Text, Sale>,
