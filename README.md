@@ -112,6 +112,8 @@ Some mistakes give no warning:
 
 Proved of `earnings.replay`, for any rules and any history, even if some shops are refused:
 - Each shop with an event by the date has one statement or one refusal, and never both.
+- That statement or refusal is the one that the shop's own events give it, so no other shop's events
+  can change it.
 - A statement has each of its shop's orders up to its date and no other, with the amount, fee, dates
   and refunds that the order's own events give it.
 - Every cent of a sale is held, released, refunded or a fee, and the balance is the total of the

@@ -85,6 +85,10 @@ pub fn replay(rules: Rules, events: [Event], as_of: HistoryDay) -> Outcome {
 
   claim every at in 1..result.refused.size { result.refused[at - 1].shop < result.refused[at].shop }
 
+  // Either one is what the shop's own events give it, so no other shop's can change it.
+  claim every statement in result.statements { is_own_statement(statement, events, rules, as_of) }
+  claim every refused in result.refused { is_own_refusal(refused, events, rules, as_of) }
+
   claim every statement in result.statements {
     statement.as_of == as_of
       and is_consistent(statement, rules)
@@ -107,11 +111,15 @@ pub fn replay(rules: Rules, events: [Event], as_of: HistoryDay) -> Outcome {
     indexes = shops[name]
     match replay_shop(name, indexes.map(index => events[index]), rules, as_of) {
       :accepted(statement) => {
+        prove is_own_statement(statement, events, rules, as_of)
         proof statement_ignores_other_shops(statement, events, rules, as_of)
         outcome.statements.push(statement)
       }
-      :refused(at, refusal) =>
-        outcome.refused.push(RefusedShop { shop: name, index: indexes[at], refusal })
+      :refused(at, refusal) => {
+        refused = RefusedShop { shop: name, index: indexes[at], refusal }
+        prove is_own_refusal(refused, events, rules, as_of)
+        outcome.refused.push(refused)
+      }
     }
   }
 

@@ -5,6 +5,35 @@ spec fn shop_events(events: [Event], shop: Str, as_of: Day) -> [Event] {
   events.filter(event => event.shop == shop and event.day <= as_of)
 }
 
+// The statement is the one that its shop would get if there were no other.
+spec fn is_own_statement(
+  statement: Statement,
+  events: [Event],
+  rules: Rules,
+  as_of: HistoryDay,
+) -> Bool {
+  opaque
+  own = shop_events(events, statement.shop, as_of)
+  not own.is_empty()
+    and replay_shop(statement.shop, own, rules, as_of) is :accepted(alone)
+    and identical(statement, alone)
+}
+
+// The shop would be refused if there were no other, at the same event and for the same reason.
+spec fn is_own_refusal(
+  refused: RefusedShop,
+  events: [Event],
+  rules: Rules,
+  as_of: HistoryDay,
+) -> Bool {
+  opaque
+  own = shop_events(events, refused.shop, as_of)
+  replay_shop(refused.shop, own, rules, as_of) is :refused(at, refusal)
+    and refused.refusal == refusal
+    and at < own.size
+    and events.get(refused.index) == own[at]
+}
+
 // `sales` has each of the shop's orders, and no other.
 spec fn has_true_orders(
   sales: Map<Text, Sale>,
