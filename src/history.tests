@@ -33,6 +33,13 @@ test "every kind of event is read" {
   expect history.lines == [2, 3, 5, 6, 7, 8, 9]
 }
 
+test "spaces at either end of a name are ignored, and the rest of it is kept" {
+  name = each("elm", "Elm", "old  elm", "\telm\t", "elm\u{a0}")
+  cell = " ".repeat(each(0..3)) + name + " ".repeat(each(0..3))
+  event = History.parse(header + "2027-01-01,{cell},\"{cell}\",shipped,,,").events[0]
+  expect event.shop == name and event.order == name
+}
+
 expect History.parse(header).events.is_empty()
 
 expect History.parse(each("", "not a history")) fails BadRow {
@@ -56,6 +63,7 @@ test "a bad row is refused with its line" {
       "2027-02-30,loom,1,ordered,5,,",
       "1969-12-31,loom,1,ordered,5,,",
       "2027-01-01,,1,ordered,5,,",
+      "2027-01-01,loom,  ,ordered,5,,",
       "2027-01-01,loom,1,lost,,,",
       "2027-01-01,loom,1,shipped,5,,",
       "2027-01-01,loom,1,refunded,5,1,",

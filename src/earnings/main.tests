@@ -1,5 +1,5 @@
 // These tests run the real main on a simulated machine.
-import earnings { Statement }
+import earnings { Balance, Statement }
 import server/scenarios { CommandResult, run_command }
 
 const example_rules: [u8] = embed "../../example/rules.json"
@@ -190,5 +190,22 @@ test "a malformed row still refuses every shop" with scenarios {
   with_tool(() => {
     expect run_on("2026-03-04", each("rules.json -", "rules.json - --shop oak"), input: history)
       == failure(1, "-: line 7: an order needs an amount")
+  })
+}
+
+test "a space beside a name doesn't make a second shop or order" with scenarios {
+  history = header + """
+    2026-03-01,elm,a,ordered,50,,
+    2026-03-01,elm ,b,ordered,80,5,
+    2026-03-02,elm, a,refunded,10,,
+    2026-03-02,elm,a,refunded,10,,
+    """
+  with_tool(() => {
+    result = run_on("2026-03-02", "rules.json - --json", input: history)
+    expect result.exit_code == 0 and result.stdout.lines().size == 1
+
+    statement = json.decode<Statement>(result.stdout)
+    expect statement.shop == "elm"
+    expect statement.balance == Balance { sold: 130, held: 0, released: 105, refunded: 20, fees: 5 }
   })
 }
