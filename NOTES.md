@@ -50,5 +50,7 @@
 - Money for an order that's both unshipped and disputed is shown as in dispute.
 - An event that can't have happened refuses its own shop, and the first one in the order of the
   replay is named. Events after the statement's date only have to be well formed.
+- Only plain spaces are trimmed from a name, and only in the history file. A tab or a no-break space
+  is part of the name, and `--shop` and events that are built as values are taken as they're given.
 - All amounts are in one currency with two decimal places. A sale is at most 1,000,000,000, dates
   are in the years 1970 to 8999, and a rule's period is at most 36,500 days.

@@ -96,6 +96,8 @@ See [example/rules.json](example/rules.json). All but `base_percent` are require
 ## The history
 
 A CSV file with the columns `date,shop,order,event,amount,fee,promised`, in any order of dates.
+Spaces at either end of a shop's or an order's name are ignored. Otherwise names are compared
+exactly.
 
 | `event` | Other cells |
 |-|-|

@@ -42,7 +42,13 @@ pub fn History.parse(text: Str) -> History fails BadRow | csv.ParseError | csv.R
 
     row = reader.decode<Row>()
     kind = row.kind(reader.line)
-    history.events.push(Event { day: row.date, shop: row.shop, order: row.order, kind })
+    history.events.push(Event {
+      day: row.date,
+      shop: row.shop.trim_chars(" "),
+      order: row.order.trim_chars(" "),
+      kind,
+    })
+
     history.lines.push(reader.line)
   }
 
