@@ -11,7 +11,7 @@ pub data Growth { days: Int, sold: Money, usual: Money }
 pub data Lateness { days: Int, due: Int, late: Int }
 
 // An order counts in `due` and `late` on the day after its date, when its outcome is known.
-pub type Activity { cents_sold: DayTotals, due: DayTotals, late: DayTotals }
+pub type Activity { orders: DayTotals, cents_sold: DayTotals, due: DayTotals, late: DayTotals }
 
 pub type Figure = due | late
 
@@ -51,10 +51,13 @@ pub fn Activity.new() -> Activity {
     }
   }
 
-  Activity { cents_sold: DayTotals(), due: DayTotals(), late: DayTotals() }
+  Activity { orders: DayTotals(), cents_sold: DayTotals(), due: DayTotals(), late: DayTotals() }
 }
 
-pub fn Activity.add_sale(edit self, day: Day, amount: Amount) { @cents_sold.add(day, amount.units) }
+pub fn Activity.add_sale(edit self, day: Day, amount: Amount) {
+  @orders.add(day, 1)
+  @cents_sold.add(day, amount.units)
+}
 
 pub fn Activity.add_due_order(edit self, day: Day, is_late: Bool) {
   claim every figure: Figure {
@@ -81,7 +84,9 @@ pub fn Activity.sudden_growth(self, day: Day, rule: GrowthRule) -> Growth? {
   if baseline_days < rule.window_days { return none }
 
   sold = @cents_sold.total(rule.window_days, day)
-  if sold < rule.min_sales.units { return none }
+  if sold < rule.min_sales.units or @orders.total(rule.window_days, day) < rule.min_orders {
+    return none
+  }
 
   // The two daily rates are compared without dividing, so that rounding can't decide.
   baseline = i128(@cents_sold.total(baseline_days, baseline_end)) * rule.window_days

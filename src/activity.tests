@@ -13,10 +13,10 @@ const late_rule = LateShippingRule {
   min_percent: 25,
 }
 
-fn growth_on(day: Day, sales: [(Day, Amount)]) -> Growth? {
+fn growth_on(day: Day, sales: [(Day, Amount)], rule: GrowthRule = growth_rule) -> Growth? {
   var activity = Activity()
   for (sold_on, amount) in sales { activity.add_sale(sold_on, amount) }
-  activity.sudden_growth(day, growth_rule)
+  activity.sudden_growth(day, rule)
 }
 
 test "growth is sudden above the factor, and for as long as it's in the window" {
@@ -36,6 +36,12 @@ test "a young shop is compared only with the days that it has traded" {
   expect growth_on(12, [(0, 5), (12, 500)]) is none
   expect growth_on(13, [(0, 5), (13, 500)]) == Growth { days: 7, sold: 500, usual: 5 }
   expect growth_on(13, []) is none
+}
+
+test "growth takes enough orders in the window, whatever their size" {
+  rule = GrowthRule { ..growth_rule, min_orders: 2 }
+  expect growth_on(99, [(0, 5), (92, 5), (99, 400)], rule) is none
+  expect growth_on(99, [(0, 5), (Day(each(93, 99)), 0), (99, 400)], rule) is not none
 }
 
 fn lateness_on(day: Day, late: Int, due: Int) -> Lateness? {

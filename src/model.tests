@@ -150,6 +150,7 @@ fn Model.growth(self, day: Int) -> Growth? {
 
   is_sudden = earlier_days >= rule.window_days
     and recent >= rule.min_sales.units
+    and @orders.count((_, order) => day - order.day < rule.window_days) >= rule.min_orders
     and recent * earlier_days * 100 > earlier * rule.window_days * rule.factor.units
   if not is_sudden { return none }
 

@@ -20,14 +20,15 @@ pub data ReleaseRule { days_after_delivery: Days, days_after_shipping: Days }
 pub type Factor = Hundredths where 1 <= it <= 1_000_000
 pub type Count = Int where it >= 1
 
-// Growth is sudden if sales in the window are at least `min_sales`, and more than `factor` times
-// what was usual in the `baseline_days` before it.
+// Growth is sudden if the window has at least `min_orders` and `min_sales`, and its sales are more
+// than `factor` times what was usual in the `baseline_days` before it.
 pub data GrowthRule {
   adds_percent: Percent,
   window_days: PositiveDays,
   baseline_days: PositiveDays,
   factor: Factor,
   min_sales: Amount,
+  min_orders: Count = 1,
 } where baseline_days >= window_days, "baseline_days must be at least window_days"
 
 // Shipping is late if, of the orders that came due in the window, at least `min_orders` and at

@@ -11,10 +11,17 @@ test "the example is read" {
   expect rules.growth.adds_percent == 20 and rules.release.days_after_shipping == 14
 }
 
+test "the optional growth settings may be left out" {
+  rule = Rules.parse(example.replace(",\n    \"min_orders\": 2\n", "")).growth
+  expect rule.min_orders == 1
+}
+
 test "rules that make no sense are refused" {
   expect complaint(`"base_percent": 0`, `"base_percent": 50`) == "nothing"
   expect complaint(`"base_percent": 0`, `"base_percent": 50.01`).contains("at most 100")
   expect complaint(`"notice_days": 2`, `"notice_days": 0`).contains("notice_days")
   expect complaint(`"baseline_days": 28`, `"baseline_days": 6`).contains("at least window_days")
+  expect complaint("\"min_orders\": 2\n", each(`"min_orders": 0`, `"min_orders": 1.5`))
+    .contains("min_orders")
   expect complaint("base_percent", "base_precent").contains("base_precent")
 }

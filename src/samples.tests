@@ -120,6 +120,7 @@ fn random_rules(edit rng: random.Rng) -> Rules {
       baseline_days: growth_window + rng.below(8),
       factor: Hundredths.units(100 + rng.below(4) * 50),
       min_sales: Money(rng.below(4) * 10),
+      min_orders: max(1, rng.below(4)),
     },
     late_shipping: LateShippingRule {
       adds_percent: Hundredths(rng.below(4) * 15),

@@ -1,10 +1,5 @@
-import ../activity { Lateness }
-import ../../earnings { Event, replay }
-import ../rules { Rules }
-import ../sale { Order }
+import earnings { Event, History, HistoryDay, Lateness, Order, Release, Rules, replay }
 import ../samples { example_rules }
-import ../statement { Release }
-import ../units { HistoryDay }
 
 test "a reserve that ends says what is still held from each sale" {
   notice = Notice { told_on: 0, change: :ends, percent: 7.5, applies_from: 1, reasons: [] }
@@ -62,4 +57,31 @@ test "an action says that an order was due only once its last day has ended" {
   expect quilt_text(9).contains("Ship quilt (was due 1970-01-10)  ")
   expect quilt_text(8, is_disputed: true)
     .contains("Ship quilt (due 1970-01-10) and win its dispute")
+}
+
+// The words of one shop's notices, with a line for each announcement and each reason.
+fn notices_by(as_of: Str, rows: Str, rules: Rules = example_rules()) -> List<Text> {
+  notice_rows(statement_by(as_of, rows, rules).notices).map(row => Text(row.join(" ").trim()))
+}
+
+fn statement_by(as_of: Str, rows: Str, rules: Rules = example_rules()) -> Statement {
+  events = History.parse("date,shop,order,event,amount,fee,promised\n" + rows).events
+  day = Day.read(as_of) else panic("that's a date")
+  replay(rules, events, HistoryDay(day)).statements[0]
+}
+
+const rare_sales = """
+  2026-01-01,elm,a,ordered,400,,2026-06-01
+  2026-02-12,elm,b,ordered,400,,2026-06-01
+  """
+
+test "a rare, large sale is growth only with a second order in its window" {
+  second = "\n2026-02-18,elm,c,ordered,10,,2026-06-01"
+  refund = each("", "\n2026-02-13,elm,b,refunded,,,")
+  expect notices_by("2026-02-20", rare_sales).is_empty()
+  expect notices_by("2026-02-20", rare_sales + second + refund) == [
+    "2026-02-18 The reserve starts at 20% for sales from 2026-02-20.",
+    "Sales jumped to 410.00 in 7 days, from a usual 0.00.",
+  ]
+  expect notices_by("2026-02-20", rare_sales + second.replace("02-18", "02-19")).is_empty()
 }
