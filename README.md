@@ -81,8 +81,8 @@ that, and reads every part of a statement. [earnings.stet](earnings.stet) lists 
 
 ## The rules
 
-See [example/rules.json](example/rules.json). All are required but `base_percent` and
-`growth.min_orders`.
+See [example/rules.json](example/rules.json). All are required but `base_percent`,
+`growth.min_orders` and `growth.new_shop_sales`.
 
 | Rule | Meaning |
 |-|-|
@@ -93,6 +93,7 @@ See [example/rules.json](example/rules.json). All are required but `base_percent
 | `release` | An order is safe `days_after_delivery` or `days_after_shipping`, whichever is sooner, but not while it's disputed |
 | `growth` | Adds `adds_percent` if sales in the last `window_days` are at least `min_sales`, and more than `factor` times the rate in the `baseline_days` before |
 | `growth.min_orders` | Growth is found only if the window has at least this many orders, refunded ones included. By default 1 |
+| `growth.new_shop_sales` | While a shop has no full window of earlier trading to compare with, growth is found if the window's sales are at least this, and `min_sales` and `min_orders` are met. Without it, none is found on those days |
 | `late_shipping` | Adds `adds_percent` if, of the orders due in the last `window_days`, at least `min_orders` and at least `min_percent` were late |
 
 ## The history

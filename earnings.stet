@@ -50,6 +50,7 @@ pub type Notice = reserve.Notice
 pub type Change = reserve.Change
 pub type Reason = reserve.Reason
 pub type Growth = activity.Growth
+pub type NewShopSales = activity.NewShopSales
 pub type Lateness = activity.Lateness
 pub type Action = actions.Action
 pub type Step = actions.Step

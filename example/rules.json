@@ -10,7 +10,8 @@
     "baseline_days": 28,
     "factor": 3,
     "min_sales": 300,
-    "min_orders": 2
+    "min_orders": 2,
+    "new_shop_sales": 1000
   },
   "late_shipping": { "adds_percent": 30, "window_days": 14, "min_orders": 2, "min_percent": 25 }
 }

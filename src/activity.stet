@@ -7,6 +7,12 @@ import ./sale { Sale, is_by }
 // `usual` is what the shop used to sell in that many days, rounded down to a cent.
 pub data Growth { days: Int, sold: Money, usual: Money }
 
+// What a shop sold in that many days, when it had too little earlier trading to compare with.
+pub data NewShopSales { days: Int, sold: Money }
+
+// The two ways in which growth is found, which are one cause for a reserve.
+pub type Surge = above_usual(Growth) | new_shop(NewShopSales)
+
 // Of the orders that came due in that many days, `late` missed their date.
 pub data Lateness { days: Int, due: Int, late: Int }
 
@@ -74,29 +80,32 @@ pub fn Activity.add_due_order(edit self, day: Day, is_late: Bool) {
 }
 
 // Returns the figures, if growth is sudden at the end of `day`.
-pub fn Activity.sudden_growth(self, day: Day, rule: GrowthRule) -> Growth? {
+pub fn Activity.sudden_growth(self, day: Day, rule: GrowthRule) -> Surge? {
   if rule.adds_percent == 0 { return none }
-
-  // The days before a shop's first sale aren't part of its baseline, or steady sales would look
-  // like growth in every young shop.
-  baseline_end = day.plus(-rule.window_days)
-  baseline_days = min(rule.baseline_days, Int(baseline_end - try @cents_sold.first_day()) + 1)
-  if baseline_days < rule.window_days { return none }
 
   sold = @cents_sold.total(rule.window_days, day)
   if sold < rule.min_sales.units or @orders.total(rule.window_days, day) < rule.min_orders {
     return none
   }
 
+  // The days before a shop's first sale aren't part of its baseline, or steady sales would look
+  // like growth in every young shop.
+  baseline_end = day.plus(-rule.window_days)
+  baseline_days = min(rule.baseline_days, Int(baseline_end - try @cents_sold.first_day()) + 1)
+  if baseline_days < rule.window_days {
+    if sold < (try rule.new_shop_sales).units { return none }
+    return :new_shop(NewShopSales { days: rule.window_days, sold: Money.units(sold) })
+  }
+
   // The two daily rates are compared without dividing, so that rounding can't decide.
   baseline = i128(@cents_sold.total(baseline_days, baseline_end)) * rule.window_days
   if i128(sold) * baseline_days * 100 <= baseline * rule.factor.units { return none }
 
-  Growth {
+  :above_usual(Growth {
     days: rule.window_days,
     sold: Money.units(sold),
     usual: Money.units(Int(baseline / baseline_days)),
-  }
+  })
 }
 
 // Returns the figures, if too many orders are late at the end of `day`.
@@ -120,6 +129,6 @@ pub fn Activity.late_shipping(self, day: Day, rule: LateShippingRule) -> Latenes
 
 // If this is true, there can be no cause for a reserve until a sale is made or an order comes due.
 pub fn Activity.is_quiet(self, day: Day, rules: Rules) -> Bool {
-  @cents_sold.total(rules.growth.window_days, day) == 0
+  @orders.total(rules.growth.window_days, day) == 0
     and @late.total(rules.late_shipping.window_days, day) == 0
 }

@@ -13,7 +13,7 @@ const late_rule = LateShippingRule {
   min_percent: 25,
 }
 
-fn growth_on(day: Day, sales: [(Day, Amount)], rule: GrowthRule = growth_rule) -> Growth? {
+fn growth_on(day: Day, sales: [(Day, Amount)], rule: GrowthRule = growth_rule) -> Surge? {
   var activity = Activity()
   for (sold_on, amount) in sales { activity.add_sale(sold_on, amount) }
   activity.sudden_growth(day, rule)
@@ -21,20 +21,21 @@ fn growth_on(day: Day, sales: [(Day, Amount)], rule: GrowthRule = growth_rule) -
 
 test "growth is sudden above the factor, and for as long as it's in the window" {
   expect growth_on(34, [(0, 400), (34, 300)]) is none
-  expect growth_on(34, [(0, 400), (34, 300.01)]) == Growth { days: 7, sold: 300.01, usual: 100 }
+  expect growth_on(34, [(0, 400), (34, 300.01)])
+    == :above_usual(Growth { days: 7, sold: 300.01, usual: 100 })
   expect growth_on(40, [(0, 400), (34, 300.01)]) is not none
   expect growth_on(41, [(0, 400), (34, 300.01)]) is none
 }
 
 test "small sales aren't sudden growth, even from nothing" {
   expect growth_on(99, [(0, 5), (99, 299.99)]) is none
-  expect growth_on(99, [(0, 5), (99, 300)]) == Growth { days: 7, sold: 300, usual: 0 }
+  expect growth_on(99, [(0, 5), (99, 300)]) == :above_usual(Growth { days: 7, sold: 300, usual: 0 })
 }
 
 test "a young shop is compared only with the days that it has traded" {
   expect growth_on(13, [(0, 500), (13, 500)]) is none
   expect growth_on(12, [(0, 5), (12, 500)]) is none
-  expect growth_on(13, [(0, 5), (13, 500)]) == Growth { days: 7, sold: 500, usual: 5 }
+  expect growth_on(13, [(0, 5), (13, 500)]) == :above_usual(Growth { days: 7, sold: 500, usual: 5 })
   expect growth_on(13, []) is none
 }
 
@@ -42,6 +43,22 @@ test "growth takes enough orders in the window, whatever their size" {
   rule = GrowthRule { ..growth_rule, min_orders: 2 }
   expect growth_on(99, [(0, 5), (92, 5), (99, 400)], rule) is none
   expect growth_on(99, [(0, 5), (Day(each(93, 99)), 0), (99, 400)], rule) is not none
+}
+
+const new_shop_rule = GrowthRule { ..growth_rule, new_shop_sales: 1000 }
+
+test "a shop is new until it has a full window of earlier trading" {
+  expect growth_on(12, [(0, 5000), (12, 1000)], new_shop_rule)
+    == :new_shop(NewShopSales { days: 7, sold: 1000 })
+  expect growth_on(12, [(0, 5), (12, 999.99)], new_shop_rule) is none
+  expect growth_on(13, [(0, 5000), (13, 1000)], new_shop_rule) is none
+}
+
+test "a new shop has to meet the rule's other limits too" {
+  expect growth_on(0, [(0, 1000)], new_shop_rule) is not none
+  expect growth_on(0, [(0, 1000)], GrowthRule { ..new_shop_rule, min_orders: 2 }) is none
+  expect growth_on(0, [(0, 1000)], GrowthRule { ..new_shop_rule, min_sales: 1000.01 }) is none
+  expect growth_on(0, [(0, 1000)], GrowthRule { ..new_shop_rule, adds_percent: 0 }) is none
 }
 
 fn lateness_on(day: Day, late: Int, due: Int) -> Lateness? {

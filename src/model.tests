@@ -1,7 +1,7 @@
 // A slow, plain version of the rules. It visits every order on every day, and calls none of the
 // library's code.
 import ./actions { Action, Step }
-import ./activity { Growth, Lateness }
+import ./activity { Growth, Lateness, NewShopSales }
 import ../earnings { Event, RefusedShop, replay }
 import ./reserve { Change, Notice, Reason }
 import ./rules { Rules }
@@ -136,7 +136,7 @@ fn Model.sold_on(self, day: Int) -> Int {
   @orders.values().sum(order => if order.day == day { order.amount } else { 0 })
 }
 
-fn Model.growth(self, day: Int) -> Growth? {
+fn Model.growth(self, day: Int) -> Reason? {
   rule = @rules.growth
   var recent = 0, earlier = 0, earlier_days = 0
   for ago in 0..rule.window_days + rule.baseline_days {
@@ -148,14 +148,25 @@ fn Model.growth(self, day: Int) -> Growth? {
     }
   }
 
-  is_sudden = earlier_days >= rule.window_days
+  is_new = earlier_days < rule.window_days
+  is_high = if is_new {
+    rule.new_shop_sales is some(limit) and recent >= limit.units
+  } else {
+    recent * earlier_days * 100 > earlier * rule.window_days * rule.factor.units
+  }
+
+  is_sudden = is_high
     and recent >= rule.min_sales.units
     and @orders.count((_, order) => day - order.day < rule.window_days) >= rule.min_orders
-    and recent * earlier_days * 100 > earlier * rule.window_days * rule.factor.units
   if not is_sudden { return none }
 
-  usual = earlier * rule.window_days / earlier_days
-  Growth { days: rule.window_days, sold: Money.units(recent), usual: Money.units(usual) }
+  sold = Money.units(recent)
+  if is_new {
+    return :new_shop(NewShopSales { days: rule.window_days, sold })
+  }
+
+  usual = Money.units(earlier * rule.window_days / earlier_days)
+  :sudden_growth(Growth { days: rule.window_days, sold, usual })
 }
 
 fn Model.lateness(self, day: Int) -> Lateness? {
@@ -194,7 +205,7 @@ fn Model.review(edit self, day: Int) {
   if now == before { return }
 
   var reasons = List<Reason>()
-  if now.0 > before.0 and @growth(day) is some(figures) { reasons.push(:sudden_growth(figures)) }
+  if now.0 > before.0 and @growth(day) is some(reason) { reasons.push(reason) }
   if now.0 < before.0 { reasons.push(:growth_settled) }
   if now.1 > before.1 and @lateness(day) is some(figures) { reasons.push(:late_shipping(figures)) }
   if now.1 < before.1 { reasons.push(:shipping_recovered) }
@@ -319,6 +330,7 @@ test "so does a replay of several shops, whose events are unsorted or impossible
 // Otherwise a change to the generators could leave the tests above with little to compare.
 test "the random histories reach every refusal and every kind of notice" {
   var refusals = Set<Refusal>(), changes = Set<Change>(), accepted = 0, partly_refused = 0
+  var reasons = List<Reason>()
   for seed in 0..300 {
     case = random_market(u64(seed))
     outcome = replay(case.rules, case.events, case.as_of)
@@ -331,9 +343,12 @@ test "the random histories reach every refusal and every kind of notice" {
 
     for statement in outcome.statements {
       changes.extend(statement.notices.map(notice => notice.change))
+      reasons.extend(statement.notices.flat_map(notice => notice.reasons))
     }
   }
 
   expect refusals == Set.of(Refusal.all) and changes == Set.of(Change.all)
   expect accepted > 150 and partly_refused > 30
+  expect reasons.count(reason => reason is :new_shop(_)) > 30
+  expect reasons.count(reason => reason is :sudden_growth(_)) > 30
 }

@@ -1,6 +1,6 @@
 // A shop's reserve. It changes only by notices, and the notices are the only record of it.
 import json { Json }
-import ./activity { Growth, Lateness }
+import ./activity { Growth, Lateness, NewShopSales, Surge }
 import ./rules { Rules }
 import ./units { Day, Percent }
 
@@ -8,6 +8,7 @@ pub type Change = starts | grows | shrinks | continues | ends
 
 pub type Reason =
   | sudden_growth(Growth)
+  | new_shop(NewShopSales)
   | late_shipping(Lateness)
   | growth_settled
   | shipping_recovered
@@ -60,7 +61,7 @@ pub spec fn are_explained(notices: [Notice], rules: Rules) -> Bool {
 spec fn blames_growth(notices: [Notice]) -> Bool {
   last = notices.last() else return false
   if last.reasons.has(:growth_settled) { return false }
-  last.reasons.any(reason => reason is :sudden_growth(_))
+  last.reasons.any(reason => reason is :sudden_growth(_) | :new_shop(_))
     or blames_growth(notices[..notices.size - 1])
 }
 
@@ -126,7 +127,7 @@ pub fn Reserve.is_raised(self) -> Bool { not @causes.is_empty() }
 
 // Takes what was found at the end of `day`, and gives notice if a cause has come or gone. Days have
 // to be reviewed in order, and once each.
-pub fn Reserve.review(edit self, day: Day, growth: Growth?, lateness: Lateness?) {
+pub fn Reserve.review(edit self, day: Day, growth: Surge?, lateness: Lateness?) {
   require if @notices.last() is some(last) { last.told_on < day }
 
   // Nothing changes for the sales that have been made.
@@ -148,8 +149,8 @@ pub fn Reserve.review(edit self, day: Day, growth: Growth?, lateness: Lateness?)
       })
 
   var causes = @causes, reasons = List<Reason>()
-  if growth is some(figures) {
-    if causes.growth_seen_on is none { reasons.push(:sudden_growth(figures)) }
+  if growth is some(surge) {
+    if causes.growth_seen_on is none { reasons.push(reason_for(surge)) }
     causes.growth_seen_on = day
   } else if @has_calmed(causes.growth_seen_on, day) {
     reasons.push(:growth_settled)
@@ -166,6 +167,13 @@ pub fn Reserve.review(edit self, day: Day, growth: Growth?, lateness: Lateness?)
 
   if not reasons.is_empty() { @notices.push(@next_notice(day, causes, reasons)) }
   @causes = causes
+}
+
+fn reason_for(surge: Surge) -> Reason {
+  match surge {
+    :above_usual(figures) => :sudden_growth(figures)
+    :new_shop(figures) => :new_shop(figures)
+  }
 }
 
 fn Reserve.has_calmed(self, seen_on: Day?, day: Day) -> Bool {

@@ -4,8 +4,8 @@ import ./samples { example_rules }
 fn reviewed(growth_days: [Int], late_days: [Int], rules: Rules = example_rules()) -> Reserve {
   var reserve = Reserve(rules)
   for day in 0..40 {
-    growth: Growth? = if growth_days.has(day) {
-      Growth { days: 7, sold: 9, usual: 1 }
+    growth: Surge? = if growth_days.has(day) {
+      :above_usual(Growth { days: 7, sold: 9, usual: 1 })
     } else {
       none
     }

@@ -21,7 +21,8 @@ pub type Factor = Hundredths where 1 <= it <= 1_000_000
 pub type Count = Int where it >= 1
 
 // Growth is sudden if the window has at least `min_orders` and `min_sales`, and its sales are more
-// than `factor` times what was usual in the `baseline_days` before it.
+// than `factor` times what was usual in the `baseline_days` before it. A shop that's too new to
+// compare has to reach `new_shop_sales` instead, if that's set.
 pub data GrowthRule {
   adds_percent: Percent,
   window_days: PositiveDays,
@@ -29,6 +30,7 @@ pub data GrowthRule {
   factor: Factor,
   min_sales: Amount,
   min_orders: Count = 1,
+  new_shop_sales: Amount? = none,
 } where baseline_days >= window_days, "baseline_days must be at least window_days"
 
 // Shipping is late if, of the orders that came due in the window, at least `min_orders` and at

@@ -12,8 +12,9 @@ test "the example is read" {
 }
 
 test "the optional growth settings may be left out" {
-  rule = Rules.parse(example.replace(",\n    \"min_orders\": 2\n", "")).growth
-  expect rule.min_orders == 1
+  settings = ",\n    \"min_orders\": 2,\n    \"new_shop_sales\": 1000"
+  rule = Rules.parse(example.replace(settings, "")).growth
+  expect rule.min_orders == 1 and rule.new_shop_sales is none
 }
 
 test "rules that make no sense are refused" {
@@ -21,7 +22,7 @@ test "rules that make no sense are refused" {
   expect complaint(`"base_percent": 0`, `"base_percent": 50.01`).contains("at most 100")
   expect complaint(`"notice_days": 2`, `"notice_days": 0`).contains("notice_days")
   expect complaint(`"baseline_days": 28`, `"baseline_days": 6`).contains("at least window_days")
-  expect complaint("\"min_orders\": 2\n", each(`"min_orders": 0`, `"min_orders": 1.5`))
-    .contains("min_orders")
+  expect complaint("2,\n    \"new_shop", each("0", "1.5") + `, "new_shop`).contains("min_orders")
+  expect complaint("1000", each("-1", "0.001")).contains("new_shop_sales")
   expect complaint("base_percent", "base_precent").contains("base_precent")
 }

@@ -121,6 +121,7 @@ fn random_rules(edit rng: random.Rng) -> Rules {
       factor: Hundredths.units(100 + rng.below(4) * 50),
       min_sales: Money(rng.below(4) * 10),
       min_orders: max(1, rng.below(4)),
+      new_shop_sales: if rng.below(3) == 0 { none } else { Money(rng.below(6) * 10) },
     },
     late_shipping: LateShippingRule {
       adds_percent: Hundredths(rng.below(4) * 15),

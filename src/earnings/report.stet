@@ -68,6 +68,7 @@ fn explanation(reason: Reason) -> Text {
   match reason {
     :sudden_growth(growth) => "Sales jumped to {money(growth.sold)} in {days(growth.days)}, "
       + "from a usual {money(growth.usual)}."
+    :new_shop(sales) => "Sales reached {money(sales.sold)} in {days(sales.days)}, in a new shop."
     :late_shipping(lateness) => "{lateness.late} of {lateness.due.with_noun("order", "orders")} "
       + "due in the last {days(lateness.days)} didn't ship in time."
     :growth_settled => "Sales have settled."

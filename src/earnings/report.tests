@@ -1,4 +1,5 @@
 import earnings { Event, History, HistoryDay, Lateness, Order, Release, Rules, replay }
+import json
 import ../samples { example_rules }
 
 test "a reserve that ends says what is still held from each sale" {
@@ -84,4 +85,46 @@ test "a rare, large sale is growth only with a second order in its window" {
     "Sales jumped to 410.00 in 7 days, from a usual 0.00.",
   ]
   expect notices_by("2026-02-20", rare_sales + second.replace("02-18", "02-19")).is_empty()
+}
+
+const first_rush = """
+  2026-01-01,elm,a,ordered,20,,2026-06-01
+  2026-01-05,elm,b,ordered,980,,2026-06-01
+  2026-01-06,elm,c,ordered,100,,2026-06-01
+  2026-01-07,elm,d,ordered,100,,2026-06-01
+  """
+
+test "a new shop's rush starts a reserve, for sales after the notice period" {
+  expect notices_by("2026-02-01", first_rush) == [
+    "2026-01-05 The reserve starts at 20% for sales from 2026-01-07.",
+    "Sales reached 1,000.00 in 7 days, in a new shop.",
+    "2026-01-18 The reserve ends for sales from 2026-01-19.",
+    "Sales have settled.",
+  ]
+
+  statement = statement_by("2026-02-01", first_rush)
+  expect statement.orders.values().map(sale => sale.held) == [0, 0, 0, 20]
+  expect json.encode(statement).contains(`"reasons":[{"type":"new_shop","days":7,"sold":1000.00}]`)
+}
+
+test "a cent less puts the notice off until the next sale" {
+  rows = first_rush.replace("980", "979.99")
+  expect notices_by("2026-02-01", rows)[..2] == [
+    "2026-01-06 The reserve starts at 20% for sales from 2026-01-08.",
+    "Sales reached 1,099.99 in 7 days, in a new shop.",
+  ]
+  expect statement_by("2026-02-01", rows).balance.held == 0
+}
+
+test "without new_shop_sales, a new shop's rush gives no notice" {
+  var rules = example_rules()
+  rules.growth.new_shop_sales = none
+  expect notices_by("2026-02-01", first_rush, rules).is_empty()
+}
+
+test "growth that goes on once a shop is no longer new adds no second share" {
+  rows = first_rush
+    + "\n2026-01-14,elm,e,ordered,9000,,2026-06-01\n2026-01-14,elm,f,ordered,5,,2026-06-01"
+  statement = statement_by("2026-01-26", rows)
+  expect statement.notices.size == 1 and statement.reserve_percent == 20
 }
