@@ -158,8 +158,9 @@ fn replay_shop(name: Str, events: [Event], rules: Rules, as_of: HistoryDay) -> V
   spec in_order = indexes.map(index => events[index])
   spec var done = in_order[..0]
   for at, index in indexes {
-    // The shop is what its events so far make it. The lemmas are in src/proofs/earnings.stet.
     invariant done == in_order[..at] and shop.reserve.rules == rules
+
+    // The shop is what its events so far make it. The lemmas are in src/proofs/earnings.stet.
     invariant has_true_orders(shop.sales, name, done, shop.today, rules)
 
     apply(events[index], edit shop, proof_only(done)) catch refusal {
