@@ -46,9 +46,9 @@ In another Stet project, add it by the path of this folder:
 
     stet add PATH market/earnings
 
-`earnings.replay` takes plain values, and uses no files or clock. With the example's two files
-beside it, this src/main.stet prints that fern-pottery has 191.67 held, and gets 22.44 on
-2026-12-23:
+`earnings.replay` takes plain values, and uses no files or clock. With the example's rules.json and
+history.csv beside it, this src/main.stet prints that fern-pottery has 191.67 held, and gets 22.44
+on 2026-12-23:
 
 ```stet
 import market/earnings { Day, History, HistoryDay, Rules }
@@ -73,8 +73,8 @@ fn main() {
 }
 ```
 
-A refused shop's `index` is the position of its first impossible event, and `History` has the `lines`
-that go with its `events`.
+A refused shop's `index` is the position of its first impossible event, and `History` has the
+`lines` that go with its `events`.
 
 You can also build `Rules` and `Event` values yourself. [test/caller.tests](test/caller.tests) does
 that, and reads every part of a statement. [earnings.stet](earnings.stet) lists all the types.
@@ -117,8 +117,8 @@ Some mistakes give no warning:
 
 Proved of `earnings.replay`, for any rules and any history, even if some shops are refused:
 - Each shop with an event by the date has one statement or one refusal, and never both.
-- That statement or refusal is the one that the shop's own events give it, so no other shop's events
-  can change it.
+- That statement or refusal is the one that the shop would get alone, so no other shop's events can
+  change it.
 - A statement has each of its shop's orders up to its date and no other, with the amount, fee, dates
   and refunds that the order's own events give it.
 - Every cent of a sale is held, released, refunded or a fee, and the balance is the total of the
@@ -151,16 +151,19 @@ Also proved:
   and laying the rows out as text, are only tested.
 
 Only tested:
-- On which days a cause is found and lifted, a notice's kind, and the figures for growth.
+- On which days a cause is found and lifted, a notice's kind, and the figures for growth. That
+  includes `growth.min_orders` and `growth.new_shop_sales`.
 - Which shops are refused, at which event and why, and the order of one day's events.
 - The order of the calendar and of the actions.
 - That calendars, actions and the forecast of a reserve's end come true, by replaying that future.
   Nothing about the forecast is proved.
-- Reading the files, the command's options, and the JSON.
+- Reading the files, the command's options and error lines, and the JSON.
+- That another project can add the library, and run the example above.
 
 The first three are compared with a slow, plain version, on random histories of up to three shops
 that may be unsorted or impossible.
 
 The ranges of amounts, dates and periods are checked as they're read. Totals are checked for
-overflow as the program runs, and would stop it with a panic. A history is kept in memory: a million
-orders in three million rows took 3 to 7 seconds and about 1 GB.
+overflow as the program runs, and would stop it with a panic, for every shop. That takes some 90
+million of the largest sales in one shop. A history is kept in memory: a million orders in three
+million rows took 1 to 2 seconds and 0.6 to 1.1 GB.
