@@ -1,5 +1,10 @@
 # Notes
 
+## Open questions
+- Should a payout have an upper limit? It has none but what's available, because a shop can have
+  more than one sale's 1,000,000,000, and an expected payout has to be accepted when it's recorded.
+  A repayment and the schedule's `minimum` have a sale's limit.
+
 ## Rules that must always hold
 1. Every cent of a sale is held, released, refunded or taken as a fee, and none of those is ever
    negative.
@@ -14,10 +19,19 @@
 7. An action frees what it says it will, and sooner than doing nothing.
 8. Every shop with an event by the statement's date gets either a statement or a refusal, never
    both. No other shop's well-formed events change which, or what its statement says.
+9. No payout, recorded or expected, takes more than is available, so held money is never paid out.
+   A day's payouts together take at most what the previous day's statement had available.
+10. Released plus repaid plus owed always equals paid out plus available. Money that's released
+    later clears a debt first, and a debt never takes held money.
+11. Expected payouts come true: recording them, with nothing else happening, is accepted and leaves
+    what the statement said.
+12. In a shop that isn't refused, payouts, returns and repayments change no sale, notice, release or
+    action.
 
 ## Other rules that a user would notice
-- Time goes by whole days. A day's orders come first, then its other events in the order given, and
-  then its releases and its notice. So a dispute opened on the day of a release still stops it.
+- Time goes by whole days. A day's payouts come first, then its orders, then its other events, each
+  in the order given, and then its releases and its notice. So a dispute opened on the day of a
+  release still stops it, and money that's released, returned or repaid can't be paid out that day.
 - A shop is told on its notice's date. The marketplace has to send each notice on that date, or set
   `notice_days` high enough to cover its delay.
 - The promised date is the last day to ship.
@@ -48,9 +62,19 @@
 - An order has at most one action, which is its next step. Confirming delivery is only suggested
   once it has shipped and isn't disputed.
 - Money for an order that's both unshipped and disputed is shown as in dispute.
+- A payout can be returned on its own day, or long after it was due to arrive. Its id stays used.
+- A payout with a reused id is refused for that, whatever its amount. The return of a repayment's id
+  is the return of an unknown payout.
+- A shop with a repayment and no orders gets a statement. Its growth is still measured from its
+  first sale.
+- A payout on a Saturday or a Sunday has Monday as its first working day.
+- A weekday that's listed twice in the schedule counts once.
+- The JSON always has `available`, `owed`, `paid_out`, `repaid`, `payouts` and `repayments`, even
+  for a shop whose printed statement leaves them out.
 - An event that can't have happened refuses its own shop, and the first one in the order of the
   replay is named. Events after the statement's date only have to be well formed.
 - Only plain spaces are trimmed from a name, and only in the history file. A tab or a no-break space
   is part of the name, and `--shop` and events that are built as values are taken as they're given.
-- All amounts are in one currency with two decimal places. A sale is at most 1,000,000,000, dates
-  are in the years 1970 to 8999, and a rule's period is at most 36,500 days.
+- All amounts are in one currency with two decimal places. A sale or a repayment is at most
+  1,000,000,000, a history's dates are in the years 1970 to 8999, and a rule's period, including
+  `bank_days`, is at most 36,500 days. A payout that's expected after 8999 can't be recorded.
