@@ -3,6 +3,7 @@
 part proofs/shop
 
 import ./activity { Activity, Figure, belongs_in, is_true_lateness }
+import ./released { Released }
 import ./reserve { Notice, Reserve, percent_told }
 import ./rules { LateShippingRule, ReleaseRule, Rules }
 import ./sale {
@@ -17,6 +18,7 @@ pub type Shop {
 
   // By order id. A release is only carried out when its sale is next updated, or by `settle`.
   pub readonly sales: Map<Text, Sale> = Map(),
+  pub readonly released: Released,
   activity: Activity,
   deadlines: Heap<Deadline> = Heap(),  // the orders that haven't come due
 }
@@ -58,7 +60,7 @@ type Deadline { ship_by: Day, order_id: Text }
 fn is_sooner(a: Deadline, b: Deadline) -> Bool { a.ship_by < b.ship_by }
 
 pub fn Shop.new(rules: Rules, today: HistoryDay) -> Shop {
-  Shop { today, reserve: Reserve(rules), activity: Activity() }
+  Shop { today, reserve: Reserve(rules), released: Released(today), activity: Activity() }
 }
 
 pub spec fn keeps_other_sales(
@@ -85,6 +87,7 @@ pub fn Shop.sell(edit self, order_id: Str, order: Order) {
   sale = Sale(order, @today, @reserve.percent_on(@today), @reserve.rules.handling_days)
   @activity.add_sale(@today, sale.amount)
   @deadlines.push(Deadline { ship_by: sale.ship_by, order_id }, is_sooner)
+  @released.add(sale, @reserve.rules.release)
   @sales[order_id] = sale
   proof deadline_is_added(
     @deadlines.items(),
@@ -109,7 +112,10 @@ pub fn Shop.update(edit self, order_id: Str, update: Update) {
 
   edit sale = @sales.get(order_id) else fail Refusal.unknown_order
   sale.release_if_safe(@today - 1, @reserve.rules.release)
+  earlier = sale
   sale.update(update, @today)
+  @released.remove(earlier, @reserve.rules.release)
+  @released.add(sale, @reserve.rules.release)
 }
 
 // Ends each day before `day`.
@@ -121,6 +127,7 @@ pub fn Shop.advance_to(edit self, day: Day) {
   while @today < day {
     @review_reserve()
     @today = max(@today + 1, min(day, @next_eventful_day() else day))
+    @released.advance_to(@today)
   }
 }
 

@@ -1,4 +1,4 @@
-import ./samples { example_rules }
+import ./samples { example_rules, random_case }
 
 fn Shop.sell_on(edit self, day: Day, order_id: Str, order: Order = Order { amount: 100 }) {
   @advance_to(day)
@@ -72,4 +72,32 @@ test "orders that ship in time end a reserve sooner" {
   var shop = shop_with_two_orders()
   for order in 0..7 { shop.sell_on(5, "{order}", Order { amount: 1 }) }
   expect shop.outlook_on(6) == ["ends on day 15"]
+}
+
+test "the running total counts a release once its day has ended, unless a dispute stops it" {
+  var shop = Shop(Rules { ..example_rules(), base_percent: 10 }, 0)
+  for order_id in ["a", "b"] {
+    shop.sell(order_id, Order { amount: 100 })
+    shop.update(order_id, :shipped)
+  }
+
+  shop.update_on(14, "b", :disputed)
+  expect shop.released.total == 180
+  shop.advance_to(Day(each(15, 2_000_000)))
+  expect shop.released.total == 190
+  shop.update("a", :refunded(30))
+  expect shop.released.total == 160
+}
+
+test "the running total is always what a visit to every sale would find" (seed: u64) {
+  case = random_case(seed)
+  var shop = Shop(case.rules, 0)
+  for event in case.events {
+    if event.kind is :ordered(order) { shop.sell_on(event.day, event.order, order) }
+    if event.kind is :updated(update) { shop.update_on(event.day, event.order, update) }
+
+    var settled = copy shop
+    settled.settle()
+    expect shop.released.total == settled.sales.values().sum(sale => sale.released)
+  }
 }
