@@ -3,6 +3,7 @@ pub module
 
 part src/guarantees, src/proofs/earnings
 
+import ./src/account { Account }
 import ./src/actions
 import ./src/activity
 import ./src/history
@@ -19,6 +20,7 @@ import ./src/units
 // Money, percentages and days.
 pub type Money = units.Money
 pub type Amount = units.Amount
+pub type PayoutAmount = units.PayoutAmount
 pub type Hundredths = units.Hundredths
 pub type Percent = units.Percent
 pub type Day = units.Day
@@ -39,6 +41,7 @@ pub type History = history.History
 pub type BadRow = history.BadRow
 pub type Order = sale.Order
 pub type Update = sale.Update
+pub type Transfer = account.Transfer
 pub type Refusal = sale.Refusal
 
 // A statement and its parts.
@@ -55,11 +58,14 @@ pub type Lateness = activity.Lateness
 pub type Action = actions.Action
 pub type Step = actions.Step
 pub type Sale = sale.Sale
+pub type Payout = account.Payout
+pub type Repayment = account.Repayment
 
-// An order's id only has to be unique within its shop.
+// An order's id only has to be unique within its shop. For a transfer, `order` is the id of the
+// payout or the repayment, and those are separate from the orders' ids.
 pub data Event { day: HistoryDay, shop: Text, order: Text, kind: EventKind }
 
-pub type EventKind = ordered(Order) | updated(Update)
+pub type EventKind = ordered(Order) | updated(Update) | transferred(Transfer)
 
 // Each list is in order of name.
 pub data Outcome { statements: List<Statement>, refused: List<RefusedShop> }
@@ -70,7 +76,8 @@ pub data RefusedShop { shop: Text, index: Size, refusal: Refusal }
 // Returns each shop's statement at the end of `as_of`, or refuses the shop if one of its events
 // can't have happened. Later events are left out.
 //
-// The events needn't be sorted. Within a day, orders come first, and the rest keep their order.
+// The events needn't be sorted. Within a day, payouts come first, then orders, and then the rest.
+// Each of those keeps its order.
 pub fn replay(rules: Rules, events: [Event], as_of: HistoryDay) -> Outcome {
   spec known = events.filter(event => event.day <= as_of)
 
@@ -153,7 +160,7 @@ fn replay_shop(name: Str, events: [Event], rules: Rules, as_of: HistoryDay) -> V
     :refused(index, _) => index < events.size
   }
 
-  var shop = Shop(rules, 0)
+  var shop = Shop(rules, 0), account = Account()
   indexes = replay_order(events)
   spec in_order = indexes.map(index => events[index])
   spec var done = in_order[..0]
@@ -163,7 +170,7 @@ fn replay_shop(name: Str, events: [Event], rules: Rules, as_of: HistoryDay) -> V
     // The shop is what its events so far make it. The lemmas are in src/proofs/earnings.stet.
     invariant has_true_orders(shop.sales, name, done, shop.today, rules)
 
-    apply(events[index], edit shop, proof_only(done)) catch refusal {
+    apply(events[index], edit shop, edit account, proof_only(done)) catch refusal {
       return :refused(index, refusal)
     }
 
@@ -171,7 +178,7 @@ fn replay_shop(name: Str, events: [Event], rules: Rules, as_of: HistoryDay) -> V
   }
 
   proof orders_ignore_order(shop.sales, name, done, events, shop.today, rules)
-  :accepted(statement_of(name, shop, as_of, proof_only(events)))
+  :accepted(statement_of(name, shop, account, as_of, proof_only(events)))
 }
 
 fn replay_order(events: [Event]) -> List<Size> {
@@ -182,11 +189,19 @@ fn replay_order(events: [Event]) -> List<Size> {
   }
 
   var indexes = List<Size>.filled_by(events.size, index => index)
-  indexes.sort_by(index => (events[index].day, events[index].kind is :updated(_)))
+  indexes.sort_by(index => (events[index].day, turn_in_day(events[index].kind)))
   indexes
 }
 
-fn apply(event: Event, edit shop: Shop, done: ProofOnly<[Event]>) {
+fn turn_in_day(kind: EventKind) -> u8 {
+  match kind {
+    :transferred(:paid_out(_)) => 0
+    :ordered(_) => 1
+    :updated(_) | :transferred(:payout_returned | :repaid(_)) => 2
+  }
+}
+
+fn apply(event: Event, edit shop: Shop, edit account: Account, done: ProofOnly<[Event]>) {
   spec rules = (old shop).reserve.rules
 
   proved require has_true_orders(shop.sales, event.shop, done, shop.today, shop.reserve.rules)
@@ -203,6 +218,7 @@ fn apply(event: Event, edit shop: Shop, done: ProofOnly<[Event]>) {
   match event.kind {
     :ordered(order) => shop.sell(event.order, order)
     :updated(update) => shop.update(event.order, update)
+    :transferred(transfer) => account.record(event.order, transfer, event.day, shop.released.total)
   }
 
   proof orders_follow_event(shop.sales, before, done, event, rules)
@@ -211,6 +227,7 @@ fn apply(event: Event, edit shop: Shop, done: ProofOnly<[Event]>) {
 fn statement_of(
   name: Str,
   take shop: Shop,
+  account: Account,
   as_of: HistoryDay,
   known: ProofOnly<[Event]>,
 ) -> Statement {
@@ -226,7 +243,7 @@ fn statement_of(
   spec last_event_on = shop.today
   shop.advance_to(as_of + 1)
   proof orders_stay_true(before, name, known, last_event_on, as_of + 1, rules)
-  statement = make_statement(name, shop)
+  statement = make_statement(name, shop, account)
   proof settled_orders_are_true(statement.orders, before, name, known, as_of + 1, rules)
   proof true_orders_release_on_time(statement, known, as_of, rules)
   statement

@@ -1,8 +1,9 @@
 // A slow, plain version of the rules. It visits every order on every day, and calls none of the
 // library's code.
+import ./account { Payout, Repayment, Transfer }
 import ./actions { Action, Step }
 import ./activity { Growth, Lateness, NewShopSales }
-import ../earnings { Event, RefusedShop, replay }
+import ../earnings { Event, EventKind, RefusedShop, replay }
 import ./reserve { Change, Notice, Reason }
 import ./rules { Rules }
 import ./sale { Order, Refusal, Update }
@@ -29,16 +30,25 @@ data Model {
   notices: List<Notice> = [],
   growth_days: List<Int> = [],
   late_days: List<Int> = [],
+  payouts: List<Payout> = [],
+  repayments: List<Repayment> = [],
   refused: RefusedShop? = none,
+}
+
+type Turn = payouts | orders | others
+
+fn turn_of(kind: EventKind) -> Turn {
+  if kind is :transferred(:paid_out(_)) { return :payouts }
+  if kind is :ordered(_) { :orders } else { :others }
 }
 
 // Returns each shop at the end of `as_of`. A shop takes no more events once one has been refused.
 fn run_model(case: Case) -> Map<Text, Model> {
   var shops = Map<Text, Model>()
   for day in 0..=Int(case.as_of) {
-    for takes_orders in [true, false] {
+    for turn in Turn.all {
       for index, event in case.events {
-        if Int(event.day) != day or (event.kind is :ordered(_)) != takes_orders { continue }
+        if Int(event.day) != day or turn_of(event.kind) != turn { continue }
 
         edit model = shops.get_or_insert(event.shop, Model { rules: case.rules })
         if model.refused is none and model.refusal(event) is some(refusal) {
@@ -50,6 +60,7 @@ fn run_model(case: Case) -> Map<Text, Model> {
         match event.kind {
           :ordered(order) => model.sell(event.order, order, day)
           :updated(update) => model.orders[event.order].update(update, day)
+          :transferred(transfer) => model.transfer(event.order, transfer, day)
         }
       }
     }
@@ -70,7 +81,43 @@ fn Model.refusal(self, event: Event) -> Refusal? {
     :ordered(order) if (order.promised else event.day) < event.day => :promised_too_early
     :ordered(_) => none
     :updated(update) => (@orders.get(event.order) else return :unknown_order).refusal(update)
+    :transferred(transfer) => @transfer_refusal(event.order, transfer)
   }
+}
+
+fn Model.transfer_refusal(self, id: Str, transfer: Transfer) -> Refusal? {
+  is_payout = @payouts.any(it => it.id == id)
+  match transfer {
+    :payout_returned if not is_payout => :unknown_payout
+    :payout_returned if @payouts.any(it => it.id == id and it.returned_on is not none) =>
+      :already_returned
+    :payout_returned => none
+    _ if is_payout or @repayments.any(it => it.id == id) => :duplicate_transfer
+    :paid_out(amount) if amount == 0 => :zero_transfer
+    :repaid(amount) if amount == 0 => :zero_transfer
+    :paid_out(amount) if amount.units > @funds() => :payout_too_large
+    else => none
+  }
+}
+
+fn Model.transfer(edit self, id: Str, transfer: Transfer, day: Int) {
+  match transfer {
+    :paid_out(amount) => @payouts.push(Payout { id, day: Day(day), amount })
+    :repaid(amount) => @repayments.push(Repayment { id, day: Day(day), amount })
+    :payout_returned => for edit payout in @payouts {
+      if payout.id == id { payout.returned_on = Day(day) }
+    }
+  }
+}
+
+fn Model.paid_out(self) -> Int {
+  @payouts.filter(it => it.returned_on is none).sum(it => it.amount.units)
+}
+
+fn Model.repaid(self) -> Int { @repayments.sum(it => it.amount.units) }
+
+fn Model.funds(self) -> Int {
+  @orders.values().sum(order => order.cents.released) + @repaid() - @paid_out()
 }
 
 fn ModelOrder.refusal(self, update: Update) -> Refusal? {
@@ -298,6 +345,12 @@ fn check_statement(statement: Statement, model: Model, as_of: Int) {
   expect statement.actions == model.actions(as_of)
   expect statement.balance.fees.units == model.orders.values().sum(order => order.cents.fee)
 
+  expect statement.payouts == model.payouts and statement.repayments == model.repayments
+  expect statement.balance.paid_out.units == model.paid_out()
+  expect statement.balance.repaid.units == model.repaid()
+  expect statement.balance.available.units == max(0, model.funds())
+  expect statement.balance.owed.units == max(0, -model.funds())
+
   expect statement.orders.keys() == model.orders.keys()
   for id, sale in statement.orders {
     expect model.orders[id].cents == Cents {
@@ -330,7 +383,7 @@ test "so does a replay of several shops, whose events are unsorted or impossible
 // Otherwise a change to the generators could leave the tests above with little to compare.
 test "the random histories reach every refusal and every kind of notice" {
   var refusals = Set<Refusal>(), changes = Set<Change>(), accepted = 0, partly_refused = 0
-  var reasons = List<Reason>()
+  var reasons = List<Reason>(), payouts = List<Payout>(), in_debt = 0
   for seed in 0..300 {
     case = random_market(u64(seed))
     outcome = replay(case.rules, case.events, case.as_of)
@@ -344,6 +397,8 @@ test "the random histories reach every refusal and every kind of notice" {
     for statement in outcome.statements {
       changes.extend(statement.notices.map(notice => notice.change))
       reasons.extend(statement.notices.flat_map(notice => notice.reasons))
+      payouts.extend(statement.payouts)
+      if statement.balance.owed > 0 { in_debt += 1 }
     }
   }
 
@@ -351,4 +406,6 @@ test "the random histories reach every refusal and every kind of notice" {
   expect accepted > 150 and partly_refused > 30
   expect reasons.count(reason => reason is :new_shop(_)) > 30
   expect reasons.count(reason => reason is :sudden_growth(_)) > 30
+  expect payouts.size > 300 and payouts.count(it => it.returned_on is not none) > 30
+  expect in_debt > 5
 }

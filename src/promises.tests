@@ -3,7 +3,7 @@ import ../earnings { Event, replay }
 import ./sale { Update }
 import ./samples { Case, random_case, updates_for }
 import ./statement { Statement }
-import ./units { Day }
+import ./units { Day, Money }
 
 // Replays the case up to its `as_of`, and then with these events in place of the rest.
 fn statement_on(day: Day, case: Case, later_events: [Event] = []) -> Statement? {
@@ -13,6 +13,10 @@ fn statement_on(day: Day, case: Case, later_events: [Event] = []) -> Statement? 
 
 fn event(day: Day, order: Str, update: Update) -> Event {
   Event { day, shop: "shop", order, kind: :updated(update) }
+}
+
+fn payout(day: Day, amount: Money) -> Event {
+  Event { day, shop: "shop", order: "on {day}", kind: :transferred(:paid_out(amount)) }
 }
 
 test "the calendar comes true if nothing else happens" (seed: u64) {
@@ -49,6 +53,26 @@ test "the outlook comes true even if each open order ships on its last day" (see
   later = statement_on(case.as_of + 999, case, shipments) else panic("the shop is still there")
   expect later.notices == now.notices + now.outlook
   expect later.reserve_percent == case.rules.base_percent
+}
+
+test "a payout can take just what the previous day's statement had available" (seed: u64) {
+  case = random_case(seed)
+  now = statement_on(case.as_of, case) else return
+  day = case.as_of + 1
+  others = case.events.filter(it => it.day == day and it.kind is not :transferred(:paid_out(_)))
+  available = now.balance.available
+  expect statement_on(day, case, others + [payout(day, available + 0.01)]) is none
+  expect (statement_on(day, case, [payout(day, available)]) is not none) == (available > 0)
+}
+
+test "payouts, returns and repayments change no sale, notice, release or action" (seed: u64) {
+  case = random_case(seed)
+  events = case.events.filter(event => event.kind is not :transferred(_))
+  without = statement_on(case.as_of, Case { ..case, events }) else return
+  now = statement_on(case.as_of, case) else panic("the history is valid")
+  expect now.orders == without.orders and now.reserve_percent == without.reserve_percent
+  expect now.notices == without.notices and now.outlook == without.outlook
+  expect now.calendar == without.calendar and now.actions == without.actions
 }
 
 test "the order of a history's days makes no difference" (seed: u64) {

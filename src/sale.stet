@@ -23,6 +23,11 @@ pub table Refusal    | message: Str {
   refund_too_large   | "that would refund more than the buyer paid"
   already_disputed   | "the order already has an open dispute"
   not_disputed       | "the order has no open dispute"
+  duplicate_transfer | "the shop already has a payout or a repayment with that id"
+  zero_transfer      | "a payout or a repayment can't be for 0"
+  payout_too_large   | "that would pay out more than is available"
+  unknown_payout     | "the shop has no payout with that id by that date"
+  already_returned   | "the payout has already been returned"
 }
 
 pub type Sale {

@@ -1,7 +1,8 @@
 // Values that several modules' tests share.
 import random
+import ./account { Transfer }
 import ./actions { Step }
-import ../earnings { Event, EventKind }
+import ../earnings { Event, EventKind, replay }
 import ./rules { GrowthRule, LateShippingRule, ReleaseRule, Rules }
 import ./sale { Order, Update }
 import ./units { Amount, Day, Hundredths, Money }
@@ -28,7 +29,7 @@ pub data Case { rules: Rules, events: List<Event>, as_of: Day }
 pub fn random_case(seed: u64) -> Case {
   var rng = random.new(seed)
   rules = random_rules(edit rng)
-  events = random_events("shop", edit rng)
+  events = random_history("shop", rules, edit rng)
   Case { rules, events, as_of: random_as_of(events, edit rng) }
 }
 
@@ -39,7 +40,7 @@ pub fn random_market(seed: u64) -> Case {
   rules = random_rules(edit rng)
   var events = List<Event>()
   for shop in ["oak", "elm", "yew"].first_items(1 + rng.below(3)) {
-    events.append(random_events(shop, edit rng))
+    events.append(random_history(shop, rules, edit rng))
   }
 
   if not events.is_empty() and rng.below(2) == 0 {
@@ -49,6 +50,42 @@ pub fn random_market(seed: u64) -> Case {
   }
 
   Case { rules, as_of: random_as_of(events, edit rng), events: scrambled(events, edit rng) }
+}
+
+// Adds transfers to a shop's random orders, after each day's other events. They reuse the orders'
+// ids, and most payouts take all that the previous day's statement had available.
+fn random_history(shop: Str, rules: Rules, edit rng: random.Rng) -> List<Event> {
+  var events = random_events(shop, edit rng), unreturned = List<Text>()
+  if rng.below(4) == 0 { return events }
+
+  for day in 0..Int(events.last()?.day else 0) + 10 {
+    var transfers = List<(Text, Transfer)>()
+    if day > 0 and rng.below(5) == 0 {
+      var cents =
+        replay(rules, events, Day(day - 1)).statements.first()?.balance.available.units else 0
+      while cents > 0 and rng.below(6) > 0 {
+        part = if rng.below(3) == 0 { 1 + rng.below(cents) } else { cents }
+        id = "{day + transfers.size * 10_000}"
+        transfers.push((id, :paid_out(Money.units(part))))
+        unreturned.push(id)
+        cents -= part
+      }
+    }
+
+    if rng.below(25) == 0 {
+      transfers.push(("r{day}", :repaid(Money(1 + rng.below(30)))))
+    }
+
+    if rng.below(25) == 0 and unreturned.pop() is some(id) {
+      transfers.push((id, :payout_returned))
+    }
+
+    for (order, transfer) in transfers {
+      events.push(Event { day: Day(day), shop, order, kind: :transferred(transfer) })
+    }
+  }
+
+  events.sorted_by(event => event.day)
 }
 
 // The periods are short and most amounts are round, so that reserves come and go, and ties happen.
@@ -78,6 +115,17 @@ fn random_as_of(events: [Event], edit rng: random.Rng) -> Day {
 fn stray_event(near: Event, edit rng: random.Rng) -> Event {
   day = max(0, near.day.plus(rng.below(3) - 1))
   shop: Text = if rng.below(10) == 0 { "ash" } else { near.shop }
+  if near.kind is :transferred(_) {
+    transfer: Transfer = match rng.below(4) {
+      0 => :payout_returned
+      1 => :repaid(Money.units(rng.below(2)))
+      else => :paid_out(Money.units(rng.below(3)))
+    }
+
+    id: Text = if transfer is :payout_returned or rng.below(3) == 0 { near.order } else { "new" }
+    return Event { day, shop, order: id, kind: :transferred(transfer) }
+  }
+
   if rng.below(3) > 0 {
     var unknown = OpenOrder { cents_left: 4000, is_disputed: rng.below(2) == 0 }
     return Event { day, shop, order: near.order, kind: random_update(edit unknown, edit rng) }

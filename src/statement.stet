@@ -1,5 +1,6 @@
 // What a shop is shown: where its money is, why, and when the rest will be released.
 import json { Json }
+import ./account { Account, Payout, Repayment }
 import ./actions { Action, is_full_advice }
 import ./reserve { Notice, are_explained, are_fair, percent_told, was_warned }
 import ./rules { ReleaseRule, Rules }
@@ -18,11 +19,24 @@ pub data Statement {
   calendar: Calendar,
   actions: List<Action>,  // what could be done on the next day
   orders: Map<Text, Sale>,
+  payouts: List<Payout>,  // these two are in the order of the replay
+  repayments: List<Repayment>,
 }
 
 pub Statement is Json
 
-pub data Balance { sold: Money, held: Money, released: Money, refunded: Money, fees: Money }
+// `available` is what the maker can spend now. If that's above 0, nothing is `owed`.
+pub data Balance {
+  sold: Money,
+  held: Money,
+  released: Money,
+  refunded: Money,
+  fees: Money,
+  available: Money,
+  owed: Money,
+  paid_out: Money,
+  repaid: Money,
+}
 
 // All the money that's held. An order that's both unshipped and disputed counts as disputed.
 pub data Calendar { releases: List<Release>, unshipped: Money, disputed: Money }
@@ -90,7 +104,7 @@ spec fn adds_up(statement: Statement) -> Bool {
 }
 
 // Reports on the days that have ended, so the shop shouldn't have had any events today.
-pub fn make_statement(name: Str, take shop: Shop) -> Statement {
+pub fn make_statement(name: Str, take shop: Shop, account: Account) -> Statement {
   spec rules = (old shop).reserve.rules
 
   claim result.shop == name and result.as_of == (old shop).today - 1
@@ -104,33 +118,46 @@ pub fn make_statement(name: Str, take shop: Shop) -> Statement {
   Statement {
     shop: name,
     as_of: shop.today - 1,
-    balance: balance_of(shop.sales),
+    balance: balance_of(shop.sales, account),
     reserve_percent: shop.reserve.percent_on(shop.today),
     notices: shop.reserve.notices,
     outlook: shop.outlook(),
     calendar: calendar_of(shop.sales, shop.reserve.rules.release),
     actions: actions.list(shop.sales, shop.today, shop.reserve.rules.release),
     orders: shop.sales,
+    payouts: account.payouts.values(),
+    repayments: account.repayments.values(),
   }
 }
 
-fn balance_of(sales: Map<Text, Sale>) -> Balance {
+fn balance_of(sales: Map<Text, Sale>, account: Account) -> Balance {
   claim result.sold == result.held + result.released + result.refunded + result.fees
   claim result.sold.units == sales.values().sum(sale => sale.amount.units)
   claim result.held.units == sales.values().sum(sale => sale.held.units)
   claim result.released.units == sales.values().sum(sale => sale.released.units)
   claim result.refunded.units == sales.values().sum(sale => sale.refunded.units)
 
-  var balance = Balance { sold: 0, held: 0, released: 0, refunded: 0, fees: 0 }
+  var sold = Money(0), held = Money(0), released = Money(0), refunded = Money(0), fees = Money(0)
   for _, sale in sales {
-    balance.sold += sale.amount
-    balance.held += sale.held
-    balance.released += sale.released
-    balance.refunded += sale.refunded
-    balance.fees += sale.fee
+    sold += sale.amount
+    held += sale.held
+    released += sale.released
+    refunded += sale.refunded
+    fees += sale.fee
   }
 
-  balance
+  funds = account.funds(released)
+  Balance {
+    sold,
+    held,
+    released,
+    refunded,
+    fees,
+    available: max(funds, 0),
+    owed: max(-funds, 0),
+    paid_out: account.paid_out,
+    repaid: account.repaid,
+  }
 }
 
 fn calendar_of(sales: Map<Text, Sale>, rule: ReleaseRule) -> Calendar {

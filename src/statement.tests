@@ -11,7 +11,7 @@ fn statement_of(orders: [(Str, List<Update>)], as_of: Day) -> Statement {
   }
 
   shop.advance_to(as_of + 1)
-  make_statement("pottery", shop)
+  make_statement("pottery", shop, Account())
 }
 
 fn mixed_statement(as_of: Day) -> Statement {
@@ -29,8 +29,18 @@ fn mixed_statement(as_of: Day) -> Statement {
 
 test "the calendar dates what it can, soonest first, and says what the rest waits for" {
   statement = mixed_statement(as_of: 2)
-  expect statement.balance
-    == Balance { sold: 525, held: 36, released: 360, refunded: 109, fees: 20 }
+  expect statement.balance == Balance {
+    sold: 525,
+    held: 36,
+    released: 360,
+    refunded: 109,
+    fees: 20,
+    available: 360,
+    owed: 0,
+    paid_out: 0,
+    repaid: 0,
+  }
+
   expect statement.calendar == Calendar {
     releases: [
       Release { day: 3, order: "bowl", amount: 6 },

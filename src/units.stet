@@ -6,6 +6,9 @@ pub type Money = Decimal(2)
 // The most that one sale can be for is a billion.
 pub type Amount = Money where 0 <= it <= 1_000_000_000
 
+// A payout may be for many sales, so only what's available limits it.
+pub type PayoutAmount = Money where it >= 0
+
 pub type Hundredths = Decimal(2)
 pub type Percent = Hundredths where 0 <= it <= 100
 

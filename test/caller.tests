@@ -43,7 +43,17 @@ test "a caller can build rules and events, and read every part of a statement" {
   expect statement == Statement {
     shop: "elm",
     as_of: 2,
-    balance: Balance { sold: 65, held: 6, released: 54, refunded: 0, fees: 5 },
+    balance: Balance {
+      sold: 65,
+      held: 6,
+      released: 54,
+      refunded: 0,
+      fees: 5,
+      available: 54,
+      owed: 0,
+      paid_out: 0,
+      repaid: 0,
+    },
     reserve_percent: 60,
     notices: [
       Notice {
@@ -76,6 +86,8 @@ test "a caller can build rules and events, and read every part of a statement" {
       Action { order: "mug", step: :ship, amount: 1, released_on: 12, instead_of: none },
     ],
     orders: statement.orders,
+    payouts: [],
+    repayments: [],
   }
 
   expect statement.orders["mug"].is_late(2)

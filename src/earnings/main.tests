@@ -51,7 +51,8 @@ test "each shop's statement is a line of JSON" with scenarios {
       run_on("2026-12-14", "rules.json history.csv --json").stdout.lines().map(line => Text(line))
     expect lines.map(line => json.decode<Statement>(line).shop) == ["fern-pottery", "oak-loom"]
     expect lines[0].contains(
-      `"balance":{"sold":970.00,"held":191.67,"released":695.28,"refunded":20.00,"fees":63.05}`
+      `"balance":{"sold":970.00,"held":191.67,"released":695.28,"refunded":20.00,"fees":63.05,`
+        + `"available":695.28,"owed":0.00,"paid_out":0.00,"repaid":0.00}`
     )
   })
 }
@@ -206,6 +207,16 @@ test "a space beside a name doesn't make a second shop or order" with scenarios 
 
     statement = json.decode<Statement>(result.stdout)
     expect statement.shop == "elm"
-    expect statement.balance == Balance { sold: 130, held: 0, released: 105, refunded: 20, fees: 5 }
+    expect statement.balance == Balance {
+      sold: 130,
+      held: 0,
+      released: 105,
+      refunded: 20,
+      fees: 5,
+      available: 105,
+      owed: 0,
+      paid_out: 0,
+      repaid: 0,
+    }
   })
 }

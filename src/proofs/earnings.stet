@@ -164,6 +164,7 @@ proof fn orders_follow_event(
       and is_untouched(sale)
     :updated(update) => before.get(event.order) is some(earlier)
       and follows_update(sale, earlier, update, event.day, rules.release)
+    :transferred(_) => false
   }
 
   claim has_true_orders(sales, event.shop, events + [event], event.day, rules)

@@ -1,0 +1,50 @@
+// The money that has passed between the marketplace and a maker. It knows nothing of her sales.
+import ./sale { Refusal }
+import ./units { Amount, Day, Money, PayoutAmount }
+
+pub type Transfer = paid_out(PayoutAmount) | payout_returned | repaid(Amount)
+
+pub data Payout { id: Text, day: Day, amount: PayoutAmount, returned_on: Day? = none }
+
+pub data Repayment { id: Text, day: Day, amount: Amount }
+
+// Both maps are by id, in the order of the replay.
+pub type Account {
+  pub readonly payouts: Map<Text, Payout> = Map(),
+  pub readonly repayments: Map<Text, Repayment> = Map(),
+  pub readonly paid_out: Money = 0,  // this leaves out the payouts that were returned
+  pub readonly repaid: Money = 0,
+}
+
+pub fn Account.new() -> Account { Account {} }
+
+// Returns what's available, or a negative amount if the shop owes money.
+pub fn Account.funds(self, released: Money) -> Money { released + @repaid - @paid_out }
+
+// `released` is all that the shop's sales have released so far.
+pub fn Account.record(edit self, id: Str, transfer: Transfer, day: Day, released: Money) {
+  match transfer {
+    :paid_out(amount) => {
+      @check_new(id, amount)
+      if amount > @funds(released) { fail Refusal.payout_too_large }
+      @payouts[id] = Payout { id, day, amount }
+      @paid_out += amount
+    }
+    :payout_returned => {
+      edit payout = @payouts.get(id) else fail Refusal.unknown_payout
+      if payout.returned_on is not none { fail Refusal.already_returned }
+      payout.returned_on = day
+      @paid_out -= payout.amount
+    }
+    :repaid(amount) => {
+      @check_new(id, amount)
+      @repayments[id] = Repayment { id, day, amount }
+      @repaid += amount
+    }
+  }
+}
+
+fn Account.check_new(self, id: Str, amount: Money) {
+  if @payouts.has(id) or @repayments.has(id) { fail Refusal.duplicate_transfer }
+  if amount == 0 { fail Refusal.zero_transfer }
+}
