@@ -2,7 +2,7 @@
 import csv
 import ../earnings { Event, EventKind }
 import ./sale { Order }
-import ./units { Amount, HistoryDay }
+import ./units { Amount, HistoryDay, Money, PayoutAmount }
 
 // `lines` has the line on which each event starts.
 pub type History { pub readonly events: List<Event>, pub readonly lines: List<Size> }
@@ -15,14 +15,24 @@ pub BadRow is Shown {
 
 type Name = Text where not it.is_blank(), "can't be blank"
 
-type EventName = ordered | shipped | delivered | refunded | disputed | dispute_won | dispute_lost
+type EventName =
+  | ordered
+  | shipped
+  | delivered
+  | refunded
+  | disputed
+  | dispute_won
+  | dispute_lost
+  | paid_out
+  | payout_returned
+  | repaid
 
 data Row {
   date: HistoryDay,
   shop: Name,
   order: Name,
   event: EventName,
-  amount: Amount?,
+  amount: Money?,  // its range depends on the event
   fee: Amount?,
   promised: HistoryDay?,
 }
@@ -61,20 +71,42 @@ fn Row.kind(self, line: Size) -> EventKind {
     fail BadRow { line, message: "only an order has a fee or a promised date" }
   }
 
-  if @event is not :ordered | :refunded | :dispute_lost and @amount is not none {
-    fail BadRow { line, message: "only an order, a refund or a lost dispute has an amount" }
+  if @event is not :ordered | :refunded | :dispute_lost | :paid_out | :repaid
+      and @amount is not none {
+    fail BadRow {
+      line,
+      message: "only an order, a refund, a lost dispute, a payout or a repayment has an amount",
+    }
   }
 
   match @event {
     :ordered => {
-      amount = @amount else fail BadRow { line, message: "an order needs an amount" }
+      amount = @limited_amount(line) else fail BadRow { line, message: "an order needs an amount" }
       :ordered(Order { amount, fee: @fee else 0, promised: @promised })
     }
     :shipped => :updated(:shipped)
     :delivered => :updated(:delivered)
-    :refunded => :updated(:refunded(@amount))
+    :refunded => :updated(:refunded(@limited_amount(line)))
     :disputed => :updated(:disputed)
     :dispute_won => :updated(:dispute_won)
-    :dispute_lost => :updated(:dispute_lost(@amount))
+    :dispute_lost => :updated(:dispute_lost(@limited_amount(line)))
+    :paid_out => {
+      cell = @amount else fail BadRow { line, message: "a payout needs an amount" }
+      amount = PayoutAmount.of(cell)
+        else fail csv.RecordError { column: "amount", line, message: "can't be negative" }
+      :transferred(:paid_out(amount))
+    }
+    :payout_returned => :transferred(:payout_returned)
+    :repaid => {
+      amount = @limited_amount(line)
+        else fail BadRow { line, message: "a repayment needs an amount" }
+      :transferred(:repaid(amount))
+    }
   }
+}
+
+// Every amount but a payout's has a sale's limit.
+fn Row.limited_amount(self, line: Size) -> Amount? {
+  Amount.of(try @amount)
+    else fail csv.RecordError { column: "amount", line, message: "must be 0 to 1000000000" }
 }

@@ -11,6 +11,9 @@ const every_event = """
   1970-01-04,loom,1,disputed,,,
   1970-01-04,loom,1,dispute_won,,,
   1970-01-04,loom,1,dispute_lost,,,
+  1970-01-05,loom,p,paid_out,20,,
+  1970-01-06,loom,p,payout_returned,,,
+  1970-01-07,loom,r,repaid,0.50,,
   """
 
 test "every kind of event is read" {
@@ -29,8 +32,11 @@ test "every kind of event is read" {
     :updated(:disputed),
     :updated(:dispute_won),
     :updated(:dispute_lost(none)),
+    :transferred(:paid_out(20)),
+    :transferred(:payout_returned),
+    :transferred(:repaid(0.5)),
   ]
-  expect history.lines == [2, 3, 5, 6, 7, 8, 9]
+  expect history.lines == [2, 3, 5, 6, 7, 8, 9, 10, 11, 12]
 }
 
 test "spaces at either end of a name are ignored, and the rest of it is kept" {
@@ -70,6 +76,27 @@ test "a bad row is refused with its line" {
       "2027-01-01,loom,1,shipped",
     )
   ).contains("line 2")
+}
+
+test "a payout, a return or a repayment has just the cells that it needs" {
+  expect complaint("2027-01-01,loom,p,paid_out,,,") == "line 2: a payout needs an amount"
+  expect complaint("2027-01-01,loom,r,repaid,,,") == "line 2: a repayment needs an amount"
+  expect complaint("2027-01-01,loom,p,payout_returned,5,,").ends_with("a repayment has an amount")
+
+  event = each("paid_out,5", "payout_returned,", "repaid,5")
+  expect complaint("2027-01-01,loom,p,{event},{each("0,", ",2027-01-02")}")
+    == "line 2: only an order has a fee or a promised date"
+  expect complaint("2027-01-01,loom,,{event},,").contains("line 2")
+}
+
+test "only a payout can be for more than a sale can, and nothing can be negative" {
+  expect complaint("2027-01-01,loom,p,paid_out,1000000000.01,,") == "nothing"
+  expect complaint("2027-01-01,loom,p,paid_out,-0.01,,") == "amount: can't be negative, on line 2"
+
+  event = each("ordered", "refunded", "dispute_lost", "repaid")
+  expect complaint("2027-01-01,loom,1,{event},1000000000,,") == "nothing"
+  expect complaint("2027-01-01,loom,1,{event},{each("-0.01", "1000000000.01")},,")
+    == "amount: must be 0 to 1000000000, on line 2"
 }
 
 // Changes one byte of a valid history, or cuts it off there.
