@@ -12,7 +12,7 @@ data Options {
   history: cli.FileOrDash,  // the shops' events, as CSV
   as_of: HistoryDay,        // report at the end of this day
   shop: Text?,              // show only this shop
-  orders: Bool,             // also list each order
+  orders: Bool,             // also list each order, payout, return and repayment
   json: Bool,               // print each shop's whole statement as a line of JSON
 }
 

@@ -8,9 +8,11 @@ const example_statement: Str = embed "../../example/statement.txt"
 const latin1_history: [u8] = [0xe9]
 const header = "date,shop,order,event,amount,fee,promised\n"
 
-fn with_tool(scene: fn()) {
+fn with_tool(scene: fn()) { with_rules(example_rules, scene) }
+
+fn with_rules(rules: [u8], scene: fn()) {
   files = [
-    ("rules.json", example_rules),
+    ("rules.json", rules),
     ("history.csv", example_history),
     ("empty.json", `{}`.bytes),
     ("latin1.csv", latin1_history),
@@ -219,4 +221,88 @@ test "a space beside a name doesn't make a second shop or order" with scenarios 
       repaid: 0,
     }
   })
+}
+
+// Half of each sale is held, and elm refunds an order on the day that she's paid for it.
+const overpaid = header + """
+  2026-03-01,elm,a,ordered,100,,
+  2026-03-01,elm,a,shipped,,,
+  2026-03-01,elm,b,ordered,60,,
+  2026-03-02,elm,b,refunded,,,
+  2026-03-02,elm,p1,paid_out,80,,
+  """
+
+const returned = "\n2026-03-03,elm,p1,payout_returned,,,"
+const repaid = "\n2026-03-03,elm,r1,repaid,40,,"
+
+// Runs the command as of a Tuesday, with a base reserve of 50%.
+fn run_half_held(history: Str, options: Str = "") -> CommandResult {
+  var result = CommandResult {}
+  with_rules(json.encode(Rules { ..Rules.parse(example_rules), base_percent: 50 }), () => {
+    result = run_on("2026-03-03", "rules.json -" + options, input: history)
+  })
+
+  result
+}
+
+test "a refund after a payout leaves a debt, which doesn't take held money" with scenarios {
+  expect run_half_held(overpaid.replace("p1", each("p1", "a"))).stdout
+    == """
+      elm, at the end of 2026-03-03
+        160.00 sold: 50.00 released, 50.00 held, 60.00 refunded, 0.00 in fees.
+        0.00 available, 30.00 owed, 80.00 paid out, 0.00 repaid.
+        The reserve on a sale the next day is 50%.
+
+      Release calendar
+        2026-03-15  50.00  a
+
+      To free money sooner, on 2026-03-04
+        Confirm delivery of a  50.00  on 2026-03-07, not 2026-03-15
+      """
+      + "\n\n"
+}
+
+test "an impossible payout or return refuses only its own shop" with scenarios {
+  too_large = "line 6: elm: that would pay out more than is available"
+  (history, complaint) = each(
+    (overpaid.replace("80", "80.01"), too_large),
+    (overpaid.replace("02,elm,p1", "01,elm,p1"), too_large),
+    (overpaid.replace("80", "0"), "line 6: elm: a payout or a repayment can't be for 0"),
+    (overpaid + returned + returned, "line 8: elm: the payout has already been returned"),
+  )
+  result = run_half_held(history + "\n2026-03-01,oak,a,ordered,80,,", " --json")
+  expect result.exit_code == 1 and result.stderr == "earnings: -: {complaint}\n"
+  expect json.decode<Statement>(result.stdout).shop == "oak"
+}
+
+test "a payout with no amount refuses every shop" with scenarios {
+  expect run_half_held(overpaid.replace("80", "") + "\n2026-03-01,oak,a,ordered,80,,")
+    == failure(1, "-: line 6: a payout needs an amount")
+}
+
+test "a repayment, a new sale or a return clears a debt first" with scenarios {
+  expect run_half_held(overpaid + repaid).stdout
+    .contains("10.00 available, 0.00 owed, 80.00 paid out, 40.00 repaid.")
+  expect run_half_held(overpaid + returned).stdout
+    .contains("50.00 available, 0.00 owed, 0.00 paid out, 0.00 repaid.")
+  expect run_half_held(overpaid + "\n2026-03-03,elm,c,ordered,100,,").stdout
+    .contains("100.00 held, 60.00 refunded, 0.00 in fees.\n  20.00 available, 0.00 owed,")
+}
+
+test "a shop with only a repayment has it available" with scenarios {
+  expect run_half_held(header + repaid).stdout.contains("  40.00 available, 0.00 owed,")
+}
+
+test "every payout, return and repayment is listed with the orders, by date" with scenarios {
+  history = overpaid + repaid + returned + "\n2026-02-27,elm,r0,repaid,5,,"
+  expect run_half_held(history, " --orders").stdout.ends_with(
+    """
+      Payouts and repayments
+        r0  2026-02-27   5.00  repaid
+        p1  2026-03-02  80.00  paid out
+        p1  2026-03-03  80.00  returned
+        r1  2026-03-03  40.00  repaid
+      """
+      + "\n\n"
+  )
 }

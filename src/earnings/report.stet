@@ -18,6 +18,7 @@ pub fn text(statement: Statement, lists_orders: Bool = false) -> Text {
   )
   if lists_orders {
     text += section("Orders", order_rows(statement), [:left, :left] + [unicode.Align.right; 6])
+    text += section("Payouts and repayments", transfer_rows(statement), [:left, :left, :right])
   }
 
   text
@@ -29,7 +30,16 @@ fn heading(statement: Statement) -> Text {
     + "  {money(balance.sold)} sold: {money(balance.released)} released, "
     + "{money(balance.held)} held, {money(balance.refunded)} refunded, "
     + "{money(balance.fees)} in fees.\n"
+    + funds_line(statement)
     + "  The reserve on a sale the next day is {percent(statement.reserve_percent)}.\n"
+}
+
+fn funds_line(statement: Statement) -> Text {
+  if statement.payouts.is_empty() and statement.repayments.is_empty() { return "" }
+
+  balance = statement.balance
+  "  {money(balance.available)} available, {money(balance.owed)} owed, "
+    + "{money(balance.paid_out)} paid out, {money(balance.repaid)} repaid.\n"
 }
 
 // A section with no rows is left out.
@@ -152,6 +162,20 @@ fn order_rows(statement: Statement) -> List<List<Text>> {
   }
 
   rows
+}
+
+// A return has a row of its own, on the day that it happened.
+fn transfer_rows(statement: Statement) -> List<List<Text>> {
+  var rows = List<List<Text>>()
+  for it in statement.payouts { rows.push([it.id, "{it.day}", money(it.amount), "paid out"]) }
+  for it in statement.payouts {
+    if it.returned_on is some(day) { rows.push([it.id, "{day}", money(it.amount), "returned"]) }
+  }
+
+  for it in statement.repayments { rows.push([it.id, "{it.day}", money(it.amount), "repaid"]) }
+
+  // Every year has four digits, so dates sort as text.
+  rows.sorted_by(row => row[1][..])
 }
 
 fn status(sale: Sale, day: Day) -> Text {
