@@ -33,6 +33,9 @@ pub type Rules = rules.Rules
 pub type ReleaseRule = rules.ReleaseRule
 pub type GrowthRule = rules.GrowthRule
 pub type LateShippingRule = rules.LateShippingRule
+pub type Schedule = rules.Schedule
+pub type Weekday = rules.Weekday
+pub type Weekdays = rules.Weekdays
 pub type Factor = rules.Factor
 pub type Count = rules.Count
 
@@ -160,7 +163,7 @@ fn replay_shop(name: Str, events: [Event], rules: Rules, as_of: HistoryDay) -> V
     :refused(index, _) => index < events.size
   }
 
-  var shop = Shop(rules, 0), account = Account()
+  var shop = Shop(rules, 0), account = Account(rules.payouts)
   indexes = replay_order(events)
   spec in_order = indexes.map(index => events[index])
   spec var done = in_order[..0]

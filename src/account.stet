@@ -1,22 +1,35 @@
 // The money that has passed between the marketplace and a maker. It knows nothing of her sales.
+import ./rules { Schedule }
 import ./sale { Refusal }
+import ./schedule { arrival }
 import ./units { Amount, Day, Money, PayoutAmount }
 
 pub type Transfer = paid_out(PayoutAmount) | payout_returned | repaid(Amount)
 
-pub data Payout { id: Text, day: Day, amount: PayoutAmount, returned_on: Day? = none }
+pub data Payout {
+  id: Text,
+  day: Day,
+  amount: PayoutAmount,
+  arrives_on: Day?,  // none if the rules have no schedule
+  returned_on: Day? = none,
+}
+
+pub fn Payout.is_on_its_way(self, as_of: Day) -> Bool {
+  @returned_on is none and @arrives_on is some(day) and day > as_of
+}
 
 pub data Repayment { id: Text, day: Day, amount: Amount }
 
 // Both maps are by id, in the order of the replay.
 pub type Account {
+  pub readonly schedule: Schedule?,
   pub readonly payouts: Map<Text, Payout> = Map(),
   pub readonly repayments: Map<Text, Repayment> = Map(),
   pub readonly paid_out: Money = 0,  // this leaves out the payouts that were returned
   pub readonly repaid: Money = 0,
 }
 
-pub fn Account.new() -> Account { Account {} }
+pub fn Account.new(schedule: Schedule?) -> Account { Account { schedule } }
 
 // Returns what's available, or a negative amount if the shop owes money.
 pub fn Account.funds(self, released: Money) -> Money { released + @repaid - @paid_out }
@@ -27,7 +40,7 @@ pub fn Account.record(edit self, id: Str, transfer: Transfer, day: Day, released
     :paid_out(amount) => {
       @check_new(id, amount)
       if amount > @funds(released) { fail Refusal.payout_too_large }
-      @payouts[id] = Payout { id, day, amount }
+      @payouts[id] = Payout { id, day, amount, arrives_on: @schedule.map(it => arrival(day, it)) }
       @paid_out += amount
     }
     :payout_returned => {

@@ -1,6 +1,6 @@
 // 100 has been released, of which 60 was paid out, and 5 has been repaid.
 fn sample() -> Account {
-  var account = Account()
+  var account = Account(none)
   account.record("p", :paid_out(60), 1, 100)
   account.record("r", :repaid(5), 1, 100)
   account

@@ -1,5 +1,6 @@
 // A slow, plain version of the rules. It visits every order on every day, and calls none of the
 // library's code.
+import time
 import ./account { Payout, Repayment, Transfer }
 import ./actions { Action, Step }
 import ./activity { Growth, Lateness, NewShopSales }
@@ -102,12 +103,26 @@ fn Model.transfer_refusal(self, id: Str, transfer: Transfer) -> Refusal? {
 
 fn Model.transfer(edit self, id: Str, transfer: Transfer, day: Int) {
   match transfer {
-    :paid_out(amount) => @payouts.push(Payout { id, day: Day(day), amount })
+    :paid_out(amount) =>
+      @payouts.push(Payout { id, day: Day(day), amount, arrives_on: @arrival(day) })
     :repaid(amount) => @repayments.push(Repayment { id, day: Day(day), amount })
     :payout_returned => for edit payout in @payouts {
       if payout.id == id { payout.returned_on = Day(day) }
     }
   }
+}
+
+// Monday is 1.
+fn weekday_of(day: Int) -> Int { time.Date.from_day_number(day).weekday() }
+
+fn Model.arrival(self, paid_on: Int) -> Day? {
+  var day = paid_on, days_left: Int = (try @rules.payouts).bank_days
+  while days_left > 0 {
+    day += 1
+    if weekday_of(day) <= 5 { days_left -= 1 }
+  }
+
+  Day(day)
 }
 
 fn Model.paid_out(self) -> Int {

@@ -1,4 +1,4 @@
-// The marketplace's reserve rules.
+// The marketplace's reserve rules and payout schedule.
 import json { Json }
 import ./units { Amount, Days, Hundredths, Percent, PositiveDays }
 
@@ -10,6 +10,7 @@ pub data Rules {
   release: ReleaseRule,
   growth: GrowthRule,
   late_shipping: LateShippingRule,
+  payouts: Schedule? = none,
 }
   where base_percent + growth.adds_percent + late_shipping.adds_percent <= 100,
     "the percentages held must add up to at most 100"
@@ -41,6 +42,13 @@ pub data LateShippingRule {
   min_orders: Count,
   min_percent: Percent,
 }
+
+pub type Weekday = monday | tuesday | wednesday | thursday | friday | saturday | sunday
+pub type Weekdays = List<Weekday> where it.size > 0, "must have at least one day"
+
+// Each of the `weekdays` pays out all that's available, if that's at least `minimum`. The money
+// arrives `bank_days` working days later.
+pub data Schedule { weekdays: Weekdays, minimum: Amount, bank_days: Days }
 
 pub Rules is Json
 

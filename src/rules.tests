@@ -26,3 +26,32 @@ test "rules that make no sense are refused" {
   expect complaint("1000", each("-1", "0.001")).contains("new_shop_sales")
   expect complaint("base_percent", "base_precent").contains("base_precent")
 }
+
+// The example's rules, with this schedule.
+fn with_schedule(members: Str) -> List<u8> {
+  example.replace(`"base_percent"`, `"payouts": {` + members + `}, "base_percent"`)
+}
+
+test "a schedule needs all of its rules, and a real weekday" {
+  valid = `"weekdays": ["friday", "monday"], "minimum": 25, "bank_days": 0`
+  expect Rules.parse(with_schedule(valid)).payouts
+    == Schedule { weekdays: [:friday, :monday], minimum: 25, bank_days: 0 }
+
+  (text, replacement, culprit) = each(
+    (`"friday", "monday"`, "", "weekdays"),
+    ("monday", "mon", "weekdays"),
+    (`"weekdays": ["friday", "monday"],`, "", "weekdays"),
+    (`"minimum": 25,`, "", "minimum"),
+    ("25", "-1", "minimum"),
+    (`, "bank_days": 0`, "", "bank_days"),
+    (": 0", ": -1", "bank_days"),
+  )
+  message = {
+    _ = Rules.parse(with_schedule(valid.replace(text, replacement)))
+    Text("nothing")
+  } catch e {
+    "{e}"
+  }
+
+  expect message.contains("payouts.{culprit}")
+}

@@ -3,7 +3,7 @@ import random
 import ./account { Transfer }
 import ./actions { Step }
 import ../earnings { Event, EventKind, replay }
-import ./rules { GrowthRule, LateShippingRule, ReleaseRule, Rules }
+import ./rules { GrowthRule, LateShippingRule, ReleaseRule, Rules, Schedule, Weekday }
 import ./sale { Order, Update }
 import ./units { Amount, Day, Hundredths, Money }
 
@@ -177,7 +177,15 @@ fn random_rules(edit rng: random.Rng) -> Rules {
       min_orders: 1 + rng.below(2),
       min_percent: Hundredths(rng.below(5) * 25),
     },
+    payouts: if rng.below(4) == 0 { none } else { random_schedule(edit rng) },
   }
+}
+
+// The weekdays may be out of order, or repeated.
+fn random_schedule(edit rng: random.Rng) -> Schedule {
+  var weekdays = List<Weekday>()
+  for _ in 0..=rng.below(7) { weekdays.push(Weekday.all[rng.below(7)]) }
+  Schedule { weekdays, minimum: Money(rng.below(3) * rng.below(4) * 2), bank_days: rng.below(12) }
 }
 
 fn random_order(day: Day, edit rng: random.Rng) -> Order {

@@ -11,7 +11,7 @@ fn statement_of(orders: [(Str, List<Update>)], as_of: Day) -> Statement {
   }
 
   shop.advance_to(as_of + 1)
-  make_statement("pottery", shop, Account())
+  make_statement("pottery", shop, Account(none))
 }
 
 fn mixed_statement(as_of: Day) -> Statement {

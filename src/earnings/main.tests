@@ -1,5 +1,5 @@
 // These tests run the real main on a simulated machine.
-import earnings { Balance, Statement }
+import earnings { Balance, Schedule, Statement }
 import server/scenarios { CommandResult, run_command }
 
 const example_rules: [u8] = embed "../../example/rules.json"
@@ -235,10 +235,12 @@ const overpaid = header + """
 const returned = "\n2026-03-03,elm,p1,payout_returned,,,"
 const repaid = "\n2026-03-03,elm,r1,repaid,40,,"
 
+const mondays = Schedule { weekdays: [:monday], minimum: 25, bank_days: 2 }
+
 // Runs the command as of a Tuesday, with a base reserve of 50%.
-fn run_half_held(history: Str, options: Str = "") -> CommandResult {
+fn run_half_held(history: Str, options: Str = "", payouts: Schedule? = mondays) -> CommandResult {
   var result = CommandResult {}
-  with_rules(json.encode(Rules { ..Rules.parse(example_rules), base_percent: 50 }), () => {
+  with_rules(json.encode(Rules { ..Rules.parse(example_rules), base_percent: 50, payouts }), () => {
     result = run_on("2026-03-03", "rules.json -" + options, input: history)
   })
 
@@ -246,7 +248,7 @@ fn run_half_held(history: Str, options: Str = "") -> CommandResult {
 }
 
 test "a refund after a payout leaves a debt, which doesn't take held money" with scenarios {
-  expect run_half_held(overpaid.replace("p1", each("p1", "a"))).stdout
+  expect run_half_held(overpaid.replace("p1", each("p1", "a")), payouts: none).stdout
     == """
       elm, at the end of 2026-03-03
         160.00 sold: 50.00 released, 50.00 held, 60.00 refunded, 0.00 in fees.
@@ -305,4 +307,13 @@ test "every payout, return and repayment is listed with the orders, by date" wit
       """
       + "\n\n"
   )
+}
+
+test "a payout is on its way until the day that it arrives, unless it's returned" with scenarios {
+  expect run_half_held(overpaid).stdout
+    .contains("\nPayouts on their way\n  p1  2026-03-02  80.00  arrives 2026-03-04\n\n")
+  expect not run_half_held(overpaid + returned).stdout.contains("on their way")
+
+  quicker = Schedule { ..mondays, bank_days: each(0, 1) }
+  expect not run_half_held(overpaid, payouts: quicker).stdout.contains("on their way")
 }

@@ -5,6 +5,7 @@ import unicode
 
 pub fn text(statement: Statement, lists_orders: Bool = false) -> Text {
   var text = heading(statement)
+  text += section("Payouts on their way", on_their_way_rows(statement), [:left, :left, :right])
   text += section("Reserve notices", notice_rows(statement.notices))
   text += section(
     "Notices to expect, if open orders ship in time and nothing more is sold",
@@ -49,6 +50,17 @@ fn section(title: Str, rows: [List<Text>], alignments: [unicode.Align] = []) -> 
   var text = "\n{title}\n"
   for line in unicode.format_table(rows, alignments).lines() { text += "  {line}\n" }
   text
+}
+
+fn on_their_way_rows(statement: Statement) -> List<List<Text>> {
+  var rows = List<List<Text>>()
+  for payout in statement.payouts {
+    if payout.is_on_its_way(statement.as_of) and payout.arrives_on is some(day) {
+      rows.push([payout.id, "{payout.day}", money(payout.amount), "arrives {day}"])
+    }
+  }
+
+  rows
 }
 
 fn notice_rows(notices: [Notice]) -> List<List<Text>> {
