@@ -13,6 +13,7 @@ import ./src/sale {
   is_by, is_safe, is_sale_of, is_untouched, keeps_progress, keeps_terms, records_release,
   records_update,
 }
+import ./src/schedule
 import ./src/shop { Shop, is_settled, keeps_other_sales }
 import ./src/statement { is_consistent, make_statement }
 import ./src/units
@@ -63,6 +64,7 @@ pub type Step = actions.Step
 pub type Sale = sale.Sale
 pub type Payout = account.Payout
 pub type Repayment = account.Repayment
+pub type ExpectedPayout = schedule.ExpectedPayout
 
 // An order's id only has to be unique within its shop. For a transfer, `order` is the id of the
 // payout or the repayment, and those are separate from the orders' ids.

@@ -9,6 +9,7 @@ import ./reserve { Change, Notice, Reason }
 import ./rules { Rules }
 import ./sale { Order, Refusal, Update }
 import ./samples { Case, random_case, random_market, updates_for }
+import ./schedule { ExpectedPayout }
 import ./statement { Calendar, Release, Statement }
 import ./units { Day, Hundredths, Money }
 
@@ -353,6 +354,26 @@ fn Model.actions(self, as_of: Int) -> List<Action> {
   actions.sorted_by(action => -action.amount)
 }
 
+// Lives through the days after `as_of`, for longer than any random release and the week after it.
+fn Model.forecast(take self, as_of: Int) -> (List<ExpectedPayout>?, Money?) {
+  schedule = @rules.payouts else return (none, none)
+  names = ["monday", "tuesday", "wednesday", "thursday", "friday", "saturday", "sunday"]
+  var expected = List<ExpectedPayout>()
+  for day in as_of + 1..as_of + 30 {
+    is_scheduled = schedule.weekdays.any(it => it.name == names[weekday_of(day) - 1])
+    if is_scheduled and @funds() > 0 and @funds() >= schedule.minimum.units {
+      amount = Money.units(@funds())
+      arrives_on = @arrival(day) else panic("there's a schedule")
+      expected.push(ExpectedPayout { day: Day(day), amount, arrives_on })
+      @transfer("on {day}", :paid_out(amount), day)
+    }
+
+    for _, edit order in @orders { order.release(day, @rules) }
+  }
+
+  (expected, Money.units(@funds()))
+}
+
 fn check_statement(statement: Statement, model: Model, as_of: Int) {
   expect statement.reserve_percent.units == model.rate_on(as_of + 1)
   expect statement.notices == model.notices
@@ -365,6 +386,7 @@ fn check_statement(statement: Statement, model: Model, as_of: Int) {
   expect statement.balance.repaid.units == model.repaid()
   expect statement.balance.available.units == max(0, model.funds())
   expect statement.balance.owed.units == max(0, -model.funds())
+  expect (statement.expected_payouts, statement.left_over) == model.forecast(as_of)
 
   expect statement.orders.keys() == model.orders.keys()
   for id, sale in statement.orders {

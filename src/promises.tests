@@ -65,6 +65,24 @@ test "a payout can take just what the previous day's statement had available" (s
   expect (statement_on(day, case, [payout(day, available)]) is not none) == (available > 0)
 }
 
+test "expected payouts are accepted, and leave what the statement said" (seed: u64) {
+  case = random_case(seed)
+  now = statement_on(case.as_of, case) else return
+  expected = now.expected_payouts else return
+  recorded = expected.map(it => payout(it.day, it.amount))
+  for days in 1..20 {
+    day = case.as_of.plus(days)
+    then = statement_on(day, case, recorded) else panic("an expected payout was refused")
+    expect then.expected_payouts == expected.filter(it => it.day > day)
+    expect then.left_over == now.left_over
+  }
+
+  later = statement_on(case.as_of + 999, case, recorded) else panic("the shop is still there")
+  expect later.balance.available - later.balance.owed == now.left_over
+  expect later.payouts[now.payouts.size..].map(it => it.arrives_on)
+    == expected.map(it => some(it.arrives_on))
+}
+
 test "payouts, returns and repayments change no sale, notice, release or action" (seed: u64) {
   case = random_case(seed)
   events = case.events.filter(event => event.kind is not :transferred(_))

@@ -5,6 +5,7 @@ import ./actions { Action, is_full_advice }
 import ./reserve { Notice, are_explained, are_fair, percent_told, was_warned }
 import ./rules { ReleaseRule, Rules }
 import ./sale { Sale, is_safe }
+import ./schedule { ExpectedPayout, forecast }
 import ./shop { Shop, have_true_lateness, is_settled }
 import ./units { Amount, Day, Money, Percent }
 
@@ -21,6 +22,11 @@ pub data Statement {
   orders: Map<Text, Sale>,
   payouts: List<Payout>,  // these two are in the order of the replay
   repayments: List<Repayment>,
+
+  // These two are none if the rules have no schedule. They suppose that nothing else happens but
+  // the calendar's dated releases.
+  expected_payouts: List<ExpectedPayout>?,
+  left_over: Money?,  // what's left after those, which is negative if it's owed
 }
 
 pub Statement is Json
@@ -115,18 +121,25 @@ pub fn make_statement(name: Str, take shop: Shop, account: Account) -> Statement
   }
 
   shop.settle()
+  as_of = shop.today - 1
+  balance = balance_of(shop.sales, account)
+  calendar = calendar_of(shop.sales, shop.reserve.rules.release)
+  funds = balance.available - balance.owed
+  expected = account.schedule.map(schedule => forecast(funds, calendar.releases, as_of, schedule))
   Statement {
     shop: name,
-    as_of: shop.today - 1,
-    balance: balance_of(shop.sales, account),
+    as_of,
+    balance,
     reserve_percent: shop.reserve.percent_on(shop.today),
     notices: shop.reserve.notices,
     outlook: shop.outlook(),
-    calendar: calendar_of(shop.sales, shop.reserve.rules.release),
+    calendar,
     actions: actions.list(shop.sales, shop.today, shop.reserve.rules.release),
     orders: shop.sales,
     payouts: account.payouts.values(),
     repayments: account.repayments.values(),
+    expected_payouts: expected?.payouts,
+    left_over: expected?.left_over,
   }
 }
 

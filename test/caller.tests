@@ -88,6 +88,8 @@ test "a caller can build rules and events, and read every part of a statement" {
     orders: statement.orders,
     payouts: [],
     repayments: [],
+    expected_payouts: none,
+    left_over: none,
   }
 
   expect statement.orders["mug"].is_late(2)

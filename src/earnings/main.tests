@@ -317,3 +317,62 @@ test "a payout is on its way until the day that it arrives, unless it's returned
   quicker = Schedule { ..mondays, bank_days: each(0, 1) }
   expect not run_half_held(overpaid, payouts: quicker).stdout.contains("on their way")
 }
+
+// The rows under "Payouts to expect".
+fn to_expect(history: Str, payouts: Schedule = mondays) -> List<Text> {
+  output = run_half_held(history, payouts: payouts).stdout
+  rows = output.cut_text("\nPayouts to expect\n").1 else return []
+  rows.cut_text("\n\n").0.lines().map(row => Text(row.trim()))
+}
+
+test "a release pays off a debt, and the rest is expected if it meets the minimum" with scenarios {
+  expect to_expect(overpaid) == ["no date  20.00  left, under the minimum"]
+  expect to_expect(overpaid, Schedule { ..mondays, minimum: 20 })
+    == ["2026-03-16  20.00  arrives 2026-03-18"]
+}
+
+test "money that's released on a scheduled day waits for the next one" with scenarios {
+  history = overpaid.replace("01,elm,a,shipped", "02,elm,a,shipped")
+  expect to_expect(history, Schedule { ..mondays, minimum: 20 })
+    == ["2026-03-23  20.00  arrives 2026-03-25"]
+}
+
+test "held money with no date is never expected, and clears no debt" with scenarios {
+  history = overpaid.replace("2026-03-01,elm,a,shipped,,,\n", "")
+  expect to_expect(history, Schedule { ..mondays, minimum: 20 }) == ["no date  30.00  still owed"]
+  expect run_half_held(history).stdout.contains(" 50.00 held,")
+}
+
+test "an amount under the minimum joins a later payout" with scenarios {
+  expect to_expect(overpaid + repaid) == ["2026-03-16  60.00  arrives 2026-03-18"]
+  expect to_expect(overpaid + "\n2026-03-03,elm,c,ordered,100,,")
+    == ["2026-03-16  70.00  arrives 2026-03-18"]
+}
+
+test "a returned payout is expected again, from the day after the statement" with scenarios {
+  expect to_expect(overpaid + returned)
+    == ["2026-03-09  50.00  arrives 2026-03-11", "2026-03-16  50.00  arrives 2026-03-18"]
+  expect to_expect(overpaid + returned, Schedule { ..mondays, weekdays: [:tuesday, :friday] })
+    == ["2026-03-06  50.00  arrives 2026-03-10", "2026-03-17  50.00  arrives 2026-03-19"]
+}
+
+test "a schedule shows what's available even with nothing to pay" with scenarios {
+  history = header + "2026-03-01,elm,a,ordered,0,,"
+  output = run_half_held(history, payouts: Schedule { ..mondays, minimum: 0 }).stdout
+  expect output.contains("0.00 available,") and not output.contains("Payouts")
+}
+
+test "the JSON has arrivals and expected payouts only with a schedule" with scenarios {
+  history = overpaid + returned + repaid
+  payout = `"payouts":[{"id":"p1","day":"2026-03-02","amount":80.00,`
+  rest = `"returned_on":"2026-03-03"}],"repayments":[{"id":"r1","day":"2026-03-03","amount":40.00}]`
+  expect run_half_held(history, " --json", payouts: none).stdout.ends_with(payout + rest + "}\n")
+  expect run_half_held(history, " --json", Schedule { ..mondays, minimum: 60 }).stdout.ends_with(
+    payout
+      + `"arrives_on":"2026-03-04",`
+      + rest
+      + `,"expected_payouts":[{"day":"2026-03-09","amount":90.00,"arrives_on":"2026-03-11"}]`
+      + `,"left_over":50.00}`
+      + "\n"
+  )
+}

@@ -6,6 +6,7 @@ import unicode
 pub fn text(statement: Statement, lists_orders: Bool = false) -> Text {
   var text = heading(statement)
   text += section("Payouts on their way", on_their_way_rows(statement), [:left, :left, :right])
+  text += section("Payouts to expect", expected_rows(statement), [:left, :right])
   text += section("Reserve notices", notice_rows(statement.notices))
   text += section(
     "Notices to expect, if open orders ship in time and nothing more is sold",
@@ -36,7 +37,10 @@ fn heading(statement: Statement) -> Text {
 }
 
 fn funds_line(statement: Statement) -> Text {
-  if statement.payouts.is_empty() and statement.repayments.is_empty() { return "" }
+  has_schedule = statement.expected_payouts is not none
+  if not has_schedule and statement.payouts.is_empty() and statement.repayments.is_empty() {
+    return ""
+  }
 
   balance = statement.balance
   "  {money(balance.available)} available, {money(balance.owed)} owed, "
@@ -58,6 +62,23 @@ fn on_their_way_rows(statement: Statement) -> List<List<Text>> {
     if payout.is_on_its_way(statement.as_of) and payout.arrives_on is some(day) {
       rows.push([payout.id, "{payout.day}", money(payout.amount), "arrives {day}"])
     }
+  }
+
+  rows
+}
+
+fn expected_rows(statement: Statement) -> List<List<Text>> {
+  var rows = List<List<Text>>()
+  for payout in statement.expected_payouts else [] {
+    rows.push(["{payout.day}", money(payout.amount), "arrives {payout.arrives_on}"])
+  }
+
+  if statement.left_over is some(left) {
+    if left > 0 {
+      rows.push(["no date", money(left), "left, under the minimum"])
+    }
+
+    if left < 0 { rows.push(["no date", money(-left), "still owed"]) }
   }
 
   rows
