@@ -13,5 +13,6 @@
     "min_orders": 2,
     "new_shop_sales": 1000
   },
-  "late_shipping": { "adds_percent": 30, "window_days": 14, "min_orders": 2, "min_percent": 25 }
+  "late_shipping": { "adds_percent": 30, "window_days": 14, "min_orders": 2, "min_percent": 25 },
+  "payouts": { "weekdays": ["monday"], "minimum": 25, "bank_days": 2 }
 }

@@ -1,6 +1,13 @@
 fern-pottery, at the end of 2026-12-14
   970.00 sold: 695.28 released, 191.67 held, 20.00 refunded, 63.05 in fees.
+  0.00 available, 0.00 owed, 695.28 paid out, 0.00 repaid.
   The reserve on a sale the next day is 50%.
+
+Payouts on their way
+  pay-3  2026-12-14  194.12  arrives 2026-12-16
+
+Payouts to expect
+  no date  22.44  left, under the minimum
 
 Reserve notices
   2026-12-02  The reserve starts at 20% for sales from 2026-12-04.
@@ -37,9 +44,18 @@ Orders
   urn-8     2026-12-09  200.00      50%     93.50  93.50      0.00  13.00  due 2027-01-20
   bowl-9    2026-12-10   72.00      50%     33.66  33.66      0.00   4.68  due 2026-12-13, late
 
+Payouts and repayments
+  pay-1  2026-11-23  112.20  paid out
+  pay-2  2026-12-07  388.96  paid out
+  pay-3  2026-12-14  194.12  paid out
+
 oak-loom, at the end of 2026-12-14
   520.00 sold: 486.20 released, 0.00 held, 0.00 refunded, 33.80 in fees.
+  486.20 available, 0.00 owed, 0.00 paid out, 0.00 repaid.
   The reserve on a sale the next day is 0%.
+
+Payouts to expect
+  2026-12-21  486.20  arrives 2026-12-23
 
 Orders
   order  date          sold  reserve  released  held  refunded    fee  status

@@ -27,31 +27,18 @@ test "rules that make no sense are refused" {
   expect complaint("base_percent", "base_precent").contains("base_precent")
 }
 
-// The example's rules, with this schedule.
-fn with_schedule(members: Str) -> List<u8> {
-  example.replace(`"base_percent"`, `"payouts": {` + members + `}, "base_percent"`)
+test "the schedule may be left out" {
+  expect Rules.parse(example).payouts == Schedule { weekdays: [:monday], minimum: 25, bank_days: 2 }
+
+  schedule = ",\n  " + `"payouts": { "weekdays": ["monday"], "minimum": 25, "bank_days": 2 }`
+  expect Rules.parse(example.replace(schedule, "")).payouts is none
 }
 
 test "a schedule needs all of its rules, and a real weekday" {
-  valid = `"weekdays": ["friday", "monday"], "minimum": 25, "bank_days": 0`
-  expect Rules.parse(with_schedule(valid)).payouts
-    == Schedule { weekdays: [:friday, :monday], minimum: 25, bank_days: 0 }
-
-  (text, replacement, culprit) = each(
-    (`"friday", "monday"`, "", "weekdays"),
-    ("monday", "mon", "weekdays"),
-    (`"weekdays": ["friday", "monday"],`, "", "weekdays"),
-    (`"minimum": 25,`, "", "minimum"),
-    ("25", "-1", "minimum"),
-    (`, "bank_days": 0`, "", "bank_days"),
-    (": 0", ": -1", "bank_days"),
-  )
-  message = {
-    _ = Rules.parse(with_schedule(valid.replace(text, replacement)))
-    Text("nothing")
-  } catch e {
-    "{e}"
-  }
-
-  expect message.contains("payouts.{culprit}")
+  expect complaint(`"monday"`, `"sunday", "friday"`) == "nothing"
+  expect complaint(`"monday"`, each("", `"mon"`)).contains("payouts.weekdays")
+  expect complaint(`"weekdays": ["monday"],`, "").contains("payouts.weekdays")
+  expect complaint(`"minimum": 25,`, each("", `"minimum": -1,`)).contains("payouts.minimum")
+  expect complaint(`, "bank_days": 2`, `, "bank_days": 0`) == "nothing"
+  expect complaint(`, "bank_days": 2`, each("", `, "bank_days": -1`)).contains("payouts.bank_days")
 }

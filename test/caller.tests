@@ -1,8 +1,9 @@
 // Uses the library as another project does. Importing it by name shows only what's exported, and
 // library.sh runs these tests in a real second project too.
 import earnings {
-  Action, BadRow, Balance, Calendar, Day, Event, Growth, GrowthRule, History, LateShippingRule,
-  Lateness, Notice, Order, RefusedShop, Release, ReleaseRule, Rules, Sale, Statement,
+  Action, BadRow, Balance, Calendar, Day, Event, ExpectedPayout, Growth, GrowthRule, History,
+  LateShippingRule, Lateness, Notice, Order, Payout, RefusedShop, Release, ReleaseRule, Repayment,
+  Rules, Sale, Schedule, Statement,
 }
 import json
 
@@ -110,6 +111,21 @@ test "a caller can build rules and events, and read every part of a statement" {
     dispute_closed_on: none,
     released_on: none,
   }
+}
+
+test "a caller can schedule and record payouts, and read them back" {
+  scheduled = Rules { ..rules, payouts: Schedule { weekdays: [:monday], minimum: 6, bank_days: 1 } }
+  transfers: List<Event> = [
+    Event { day: 1, shop: "elm", order: "p", kind: :transferred(:paid_out(9)) },
+    Event { day: 2, shop: "elm", order: "r", kind: :transferred(:repaid(2)) },
+  ]
+  statement = earnings.replay(scheduled, events + transfers, 2).statements[0]
+  expect statement.balance is Balance { available: 47, owed: 0, paid_out: 9, repaid: 2, .. }
+  expect statement.payouts == [Payout { id: "p", day: 1, amount: 9, arrives_on: 4 }]
+  expect statement.payouts[0].is_on_its_way(statement.as_of)
+  expect statement.repayments == [Repayment { id: "r", day: 2, amount: 2 }]
+  expect statement.expected_payouts == [ExpectedPayout { day: 4, amount: 47, arrives_on: 5 }]
+  expect statement.left_over == 5
 }
 
 test "a caller is told which shops were refused, and why" {

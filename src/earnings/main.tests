@@ -54,7 +54,7 @@ test "each shop's statement is a line of JSON" with scenarios {
     expect lines.map(line => json.decode<Statement>(line).shop) == ["fern-pottery", "oak-loom"]
     expect lines[0].contains(
       `"balance":{"sold":970.00,"held":191.67,"released":695.28,"refunded":20.00,"fees":63.05,`
-        + `"available":695.28,"owed":0.00,"paid_out":0.00,"repaid":0.00}`
+        + `"available":0.00,"owed":0.00,"paid_out":695.28,"repaid":0.00}`
     )
   })
 }
@@ -135,6 +135,11 @@ const chargeback = header + """
 
 const elm_refusal = "earnings: -: line 6: elm: that would refund more than the buyer paid\n"
 
+// With these rules, a shop that has had no transfers is shown nothing about payouts.
+fn without_schedule() -> Text {
+  json.encode(Rules { ..Rules.parse(example_rules), payouts: none })
+}
+
 const oak_statement = """
   oak, at the end of 2026-03-04
     80.00 sold: 75.00 released, 0.00 held, 0.00 refunded, 5.00 in fees.
@@ -143,7 +148,7 @@ const oak_statement = """
   + "\n\n"
 
 test "an impossible event refuses only its own shop" with scenarios {
-  with_tool(() => {
+  with_rules(without_schedule(), () => {
     expect run_on("2026-03-04", "rules.json -", input: chargeback)
       == CommandResult { exit_code: 1, stdout: oak_statement, stderr: elm_refusal }
 
@@ -154,7 +159,7 @@ test "an impossible event refuses only its own shop" with scenarios {
 }
 
 test "a shop that's picked hears only of its own impossible event" with scenarios {
-  with_tool(() => {
+  with_rules(without_schedule(), () => {
     expect run_on("2026-03-04", "rules.json - --shop oak", input: chargeback)
       == CommandResult { stdout: oak_statement }
     expect run_on("2026-03-04", "rules.json - --shop elm", input: chargeback)
