@@ -193,12 +193,14 @@ fn replay_order(events: [Event]) -> List<Size> {
     every i in 0..j { events[result[i]].day <= events[result[j]].day }
   }
 
+  // Sorting a long history is quicker if it doesn't have to look at the events again.
+  turns = events.map(event => Int(event.day) * 3 + turn_in_day(event.kind))
   var indexes = List<Size>.filled_by(events.size, index => index)
-  indexes.sort_by(index => (events[index].day, turn_in_day(events[index].kind)))
+  indexes.sort_by_int(index => turns[index])
   indexes
 }
 
-fn turn_in_day(kind: EventKind) -> u8 {
+fn turn_in_day(kind: EventKind) -> Int {
   match kind {
     :transferred(:paid_out(_)) => 0
     :ordered(_) => 1
