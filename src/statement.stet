@@ -20,8 +20,8 @@ pub data Statement {
   calendar: Calendar,
   actions: List<Action>,  // what could be done on the next day
   orders: Map<Text, Sale>,
-  payouts: List<Payout>,  // these two are in the order of the replay
-  repayments: List<Repayment>,
+  payouts: List<Payout> = [],  // these two are in the order of the replay
+  repayments: List<Repayment> = [],
 
   // These two are none if the rules have no schedule. They suppose that nothing else happens but
   // the calendar's dated releases.
@@ -42,6 +42,33 @@ pub data Balance {
   owed: Money,
   paid_out: Money,
   repaid: Money,
+}
+
+// JSON from before there were payouts has only the first five figures. Nothing had been paid out,
+// so all that was released was available.
+pub data WrittenBalance {
+  sold: Money,
+  held: Money,
+  released: Money,
+  refunded: Money,
+  fees: Money,
+  available: Money?,
+  owed: Money = 0,
+  paid_out: Money = 0,
+  repaid: Money = 0,
+}
+
+pub Balance is StandIn {
+  fn stand_in(self) -> WrittenBalance {
+    Balance { sold, held, released, refunded, fees, available, owed, paid_out, repaid } = self
+    WrittenBalance { sold, held, released, refunded, fees, available, owed, paid_out, repaid }
+  }
+
+  fn from_stand_in(take written: WrittenBalance) -> Balance? {
+    WrittenBalance { sold, held, released, refunded, fees, owed, paid_out, repaid, .. } = written
+    available = written.available else released
+    Balance { sold, held, released, refunded, fees, available, owed, paid_out, repaid }
+  }
 }
 
 // All the money that's held. An order that's both unshipped and disputed counts as disputed.

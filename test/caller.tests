@@ -126,6 +126,7 @@ test "a caller can schedule and record payouts, and read them back" {
   expect statement.repayments == [Repayment { id: "r", day: 2, amount: 2 }]
   expect statement.expected_payouts == [ExpectedPayout { day: 4, amount: 47, arrives_on: 5 }]
   expect statement.left_over == 5
+  expect json.decode<Statement>(json.encode(statement)) == statement
 }
 
 test "a caller is told which shops were refused, and why" {
@@ -139,4 +140,18 @@ test "a caller can read and write text, and tell why it was refused" {
   expect Rules.parse("[]") fails json.Error { .. }
   expect History.parse("") fails BadRow { line: 1, .. }
   expect Day.read("1970-01-03")?.plus(1).text() == "1970-01-04"
+}
+
+test "a statement that was written before there were payouts can still be read" {
+  written =
+    `{"shop":"oak","as_of":"2026-03-01","balance":{"sold":80.00,"held":7.50,"released":67.50,`
+      + `"refunded":0.00,"fees":5.00},"reserve_percent":10.00,"notices":[],"outlook":[],`
+      + `"calendar":{"releases":[],"unshipped":7.50,"disputed":0.00},"actions":[{"order":"b",`
+      + `"step":"ship","amount":7.50,"released_on":"2026-03-16"}],`
+      + `"orders":{"b":{"sold_on":"2026-03-01","amount":80.00,"reserve_percent":10.00,"held":7.50,`
+      + `"released":67.50,"refunded":0.00,"fee":5.00,"ship_by":"2026-03-04",`
+      + `"is_disputed":false}}}`
+  statement = json.decode<Statement>(written)
+  expect statement.balance is Balance { available: 67.5, owed: 0, paid_out: 0, repaid: 0, .. }
+  expect statement.payouts.is_empty() and statement.expected_payouts is none
 }
