@@ -228,7 +228,13 @@ fn apply(event: Event, edit shop: Shop, edit account: Account, done: ProofOnly<[
     :transferred(transfer) => account.record(event.order, transfer, event.day, shop.released.total)
   }
 
-  proof orders_follow_event(shop.sales, before, done, event, rules)
+  prove has_true_orders(shop.sales, event.shop, done + [event], shop.today, rules) by {
+    if event.kind is :transferred(_) {
+      orders_ignore_transfer(shop.sales, done, event, rules)
+    } else {
+      orders_follow_event(shop.sales, before, done, event, rules)
+    }
+  }
 }
 
 fn statement_of(

@@ -43,7 +43,7 @@ spec fn has_true_orders(
   rules: Rules,
 ) -> Bool {
   has_each_order = every event in events {
-    if event.shop == shop { sales.has(event.order) }
+    if event.shop == shop and event.kind is not :transferred(_) { sales.has(event.order) }
   }
 
   has_each_order and every order, sale in sales {
@@ -66,8 +66,11 @@ spec fn holds_until_safe(sale: Sale, events: [Event], as_of: Day, rule: ReleaseR
   sale.held.units == if has_proved_safe { 0 } else { max(0, reserve - sale.refunded.units) }
 }
 
+// A transfer may have an order's id, but is no part of that order.
 spec fn events_of(events: [Event], shop: Str, order: Str) -> [Event] {
-  events.filter(event => event.shop == shop and event.order == order)
+  events.filter(
+    event => event.shop == shop and event.order == order and event.kind is not :transferred(_)
+  )
 }
 
 // The sale is what its order's own events make it, and any release came before `today`.

@@ -147,7 +147,21 @@ proof fn totals_stay(events: [Event], today: Day, later: Day, amount: Amount) {
   claim cents_refunded(events, later, amount) == cents_refunded(events, today, amount)
 }
 
-// An event changes only its own sale, and in the way that the history says.
+// Nor does a transfer.
+
+proof fn orders_ignore_transfer(
+  sales: Map<Text, Sale>,
+  events: [Event],
+  event: Event,
+  rules: Rules,
+) {
+  require event.kind is :transferred(_),
+    has_true_orders(sales, event.shop, events, event.day, rules)
+
+  claim has_true_orders(sales, event.shop, events + [event], event.day, rules)
+}
+
+// Any other event changes only its own sale, and in the way that the history says.
 
 proof fn orders_follow_event(
   sales: Map<Text, Sale>,
