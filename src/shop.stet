@@ -3,7 +3,7 @@
 part proofs/shop
 
 import ./activity { Activity, Figure, belongs_in, is_true_lateness }
-import ./released { Released }
+import ./released { Released, released_by }
 import ./reserve { Notice, Reserve, percent_told }
 import ./rules { LateShippingRule, ReleaseRule, Rules }
 import ./sale {
@@ -36,8 +36,24 @@ pub type Shop {
   claim every notice in @reserve.notices { notice.told_on <= @today }
   claim have_true_lateness(@reserve.notices, @sales, @reserve.rules.late_shipping)
 
+  claim @released.today == @today and is_total_of(@released, @sales, @reserve.rules.release)
+
   claim @today >= 0
   claim every method { @reserve.rules == old @reserve.rules }
+
+// The running total is that of the sales, and will stay so as the days pass.
+pub spec fn is_total_of(released: Released, sales: Map<Text, Sale>, rule: ReleaseRule) -> Bool {
+  opaque
+  every day: Day {
+    if Int(day) >= Int(released.today) - 1 {
+      released.after(day) == total_released_by(sales, day, rule)
+    }
+  }
+}
+
+pub spec fn total_released_by(sales: Map<Text, Sale>, day: Day, rule: ReleaseRule) -> Int {
+  sales.values().sum(sale => released_by(sale, day, rule))
+}
 
 // Where a notice blames late shipping, its figures are right.
 pub spec fn have_true_lateness(
