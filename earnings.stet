@@ -3,7 +3,7 @@ pub module
 
 part src/guarantees, src/proofs/earnings
 
-import ./src/account { Account }
+import ./src/account { Account, times_listed }
 import ./src/actions
 import ./src/activity
 import ./src/history
@@ -111,6 +111,10 @@ pub fn replay(rules: Rules, events: [Event], as_of: HistoryDay) -> Outcome {
   // Held money is released when its order proves safe: not before, and not later.
   claim every statement in result.statements { releases_on_time(statement, known, rules.release) }
 
+  claim every statement in result.statements {
+    has_true_transfers(statement.payouts, statement.repayments, statement.shop, known)
+  }
+
   var outcome = Outcome { statements: [], refused: [] }
   shops = indexes_by_shop(events, as_of)
   names = shops.keys().sorted()
@@ -174,6 +178,7 @@ fn replay_shop(name: Str, events: [Event], rules: Rules, as_of: HistoryDay) -> V
 
     // The shop is what its events so far make it. The lemmas are in src/proofs/earnings.stet.
     invariant has_true_orders(shop.sales, name, done, shop.today, rules)
+    invariant is_account_of(account, name, done)
 
     apply(events[index], edit shop, edit account, proof_only(done)) catch refusal {
       return :refused(index, refusal)
@@ -183,6 +188,7 @@ fn replay_shop(name: Str, events: [Event], rules: Rules, as_of: HistoryDay) -> V
   }
 
   proof orders_ignore_order(shop.sales, name, done, events, shop.today, rules)
+  prove is_account_of(account, name, events)
   :accepted(statement_of(name, shop, account, as_of, proof_only(events)))
 }
 
@@ -213,7 +219,10 @@ fn apply(event: Event, edit shop: Shop, edit account: Account, done: ProofOnly<[
 
   proved require has_true_orders(shop.sales, event.shop, done, shop.today, shop.reserve.rules)
 
+  proved require is_account_of(account, event.shop, done)
+
   claim shop.reserve.rules == rules
+  claim if succeeds { is_account_of(account, event.shop, done + [event]) }
   claim if succeeds {
     has_true_orders(shop.sales, event.shop, done + [event], shop.today, rules)
   }
@@ -251,6 +260,8 @@ fn statement_of(
   claim result.shop == name and result.as_of == as_of and is_consistent(result, rules)
   claim has_true_orders(result.orders, name, known, as_of + 1, rules)
   claim releases_on_time(result, known, rules.release)
+  claim result.payouts == account.payouts.values()
+    and result.repayments == account.repayments.values()
 
   spec before = shop.sales
   spec last_event_on = shop.today

@@ -28,6 +28,28 @@ pub type Account {
   pub readonly paid_out: Money = 0,  // this leaves out the payouts that were returned
   pub readonly repaid: Money = 0,
 }
+  claim @paid_out.units == cents_paid_out(@payouts.values())
+  claim @repaid.units == @repayments.values().sum(it => it.amount.units)
+  claim every id, payout in @payouts { payout.id == id }
+
+pub spec fn cents_paid_out(payouts: [Payout]) -> Int {
+  payouts.sum(it => if it.returned_on is none { it.amount.units } else { 0 })
+}
+
+// How many times the lists show that transfer, with that id and on that day.
+pub spec fn times_listed(
+  payouts: [Payout],
+  repayments: [Repayment],
+  id: Text,
+  transfer: Transfer,
+  day: Day,
+) -> Int {
+  match transfer {
+    :paid_out(amount) => payouts.count(it => it.id == id and it.day == day and it.amount == amount)
+    :payout_returned => payouts.count(it => it.id == id and it.returned_on == day)
+    :repaid(amount) => repayments.count(it => it.id == id and it.day == day and it.amount == amount)
+  }
+}
 
 pub fn Account.new(schedule: Schedule?) -> Account { Account { schedule } }
 
@@ -36,6 +58,15 @@ pub fn Account.funds(self, released: Money) -> Money { released + @repaid - @pai
 
 // `released` is all that the shop's sales have released so far.
 pub fn Account.record(edit self, id: Str, transfer: Transfer, day: Day, released: Money) {
+  spec is_new = not (old @payouts).has(id) and not (old @repayments).has(id)
+  spec funds = released.units + (old @repaid).units - (old @paid_out).units
+
+  claim succeeds == match transfer {
+    :paid_out(amount) => is_new and 0 < amount.units <= funds
+    :payout_returned => (old @payouts).get(id) is some(payout) and payout.returned_on is none
+    :repaid(amount) => is_new and amount > 0
+  }
+
   match transfer {
     :paid_out(amount) => {
       @check_new(id, amount)

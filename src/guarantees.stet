@@ -51,6 +51,28 @@ spec fn has_true_orders(
   }
 }
 
+// The lists show each of the shop's payouts, returns and repayments, and no other.
+spec fn has_true_transfers(
+  payouts: [Payout],
+  repayments: [Repayment],
+  shop: Str,
+  events: [Event],
+) -> Bool {
+  opaque
+  every id: Text {
+    every transfer: Transfer {
+      every day: Day {
+        times_listed(payouts, repayments, id, transfer, day) == events.count(
+          it => it.shop == shop
+            and it.order == id
+            and it.day == day
+            and it.kind == :transferred(transfer)
+        )
+      }
+    }
+  }
+}
+
 spec fn releases_on_time(statement: Statement, events: [Event], rule: ReleaseRule) -> Bool {
   opaque
   every order, sale in statement.orders {

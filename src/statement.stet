@@ -1,6 +1,6 @@
 // What a shop is shown: where its money is, why, and when the rest will be released.
 import json { Json }
-import ./account { Account, Payout, Repayment }
+import ./account { Account, Payout, Repayment, cents_paid_out }
 import ./actions { Action, is_full_advice }
 import ./reserve { Notice, are_explained, are_fair, percent_told, was_warned }
 import ./rules { ReleaseRule, Rules }
@@ -81,6 +81,7 @@ pub spec fn is_consistent(statement: Statement, rules: Rules) -> Bool {
   opaque
   next_day = statement.as_of + 1
   adds_up(statement)
+    and has_true_funds(statement)
     and is_true_calendar(statement.calendar, statement.orders, rules.release)
     and is_full_advice(statement.actions, statement.orders, next_day, rules.release)
     and are_fair(statement.notices, rules)
@@ -136,12 +137,24 @@ spec fn adds_up(statement: Statement) -> Bool {
       == balance.held.units
 }
 
+// What's released or repaid, and not paid out, is available. If that's negative, it's owed.
+spec fn has_true_funds(statement: Statement) -> Bool {
+  balance = statement.balance
+  balance.released.units + balance.repaid.units + balance.owed.units
+      == balance.paid_out.units + balance.available.units
+    and min(balance.available.units, balance.owed.units) == 0
+    and balance.paid_out.units == cents_paid_out(statement.payouts)
+    and balance.repaid.units == statement.repayments.sum(it => it.amount.units)
+}
+
 // Reports on the days that have ended, so the shop shouldn't have had any events today.
 pub fn make_statement(name: Str, take shop: Shop, account: Account) -> Statement {
   spec rules = (old shop).reserve.rules
 
   claim result.shop == name and result.as_of == (old shop).today - 1
   claim is_consistent(result, rules)
+  claim result.payouts == account.payouts.values()
+    and result.repayments == account.repayments.values()
   claim is_settled(result.orders, (old shop).sales, result.as_of, rules.release)
   claim every _, sale in result.orders {
     sale.held == 0 or not is_safe(sale, result.as_of, rules.release)
@@ -176,6 +189,10 @@ fn balance_of(sales: Map<Text, Sale>, account: Account) -> Balance {
   claim result.held.units == sales.values().sum(sale => sale.held.units)
   claim result.released.units == sales.values().sum(sale => sale.released.units)
   claim result.refunded.units == sales.values().sum(sale => sale.refunded.units)
+  claim result.paid_out == account.paid_out and result.repaid == account.repaid
+  claim min(result.available.units, result.owed.units) == 0
+  claim result.available.units - result.owed.units
+    == result.released.units + result.repaid.units - result.paid_out.units
 
   var sold = Money(0), held = Money(0), released = Money(0), refunded = Money(0), fees = Money(0)
   for _, sale in sales {

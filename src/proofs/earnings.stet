@@ -45,6 +45,11 @@ spec fn is_true_statement(
     and is_consistent(statement, rules)
     and has_true_orders(statement.orders, statement.shop, events, as_of + 1, rules)
     and releases_on_time(statement, events, rules.release)
+    and has_true_transfers(statement.payouts, statement.repayments, statement.shop, events)
+}
+
+spec fn is_account_of(account: Account, shop: Str, events: [Event]) -> Bool {
+  has_true_transfers(account.payouts.values(), account.repayments.values(), shop, events)
 }
 
 proof fn statement_ignores_other_shops(
