@@ -14,7 +14,7 @@ import ./src/sale {
   records_update,
 }
 import ./src/schedule
-import ./src/shop { Shop, is_settled, keeps_other_sales }
+import ./src/shop { Shop, is_settled, keeps_other_sales, total_released_by }
 import ./src/statement { is_consistent, make_statement }
 import ./src/units
 
@@ -115,6 +115,11 @@ pub fn replay(rules: Rules, events: [Event], as_of: HistoryDay) -> Outcome {
     has_true_transfers(statement.payouts, statement.repayments, statement.shop, known)
   }
 
+  // Held money is never paid out, so only refunds can leave a shop in debt.
+  claim every statement in result.statements {
+    statement.balance.owed <= statement.balance.refunded
+  }
+
   var outcome = Outcome { statements: [], refused: [] }
   shops = indexes_by_shop(events, as_of)
   names = shops.keys().sorted()
@@ -178,7 +183,7 @@ fn replay_shop(name: Str, events: [Event], rules: Rules, as_of: HistoryDay) -> V
 
     // The shop is what its events so far make it. The lemmas are in src/proofs/earnings.stet.
     invariant has_true_orders(shop.sales, name, done, shop.today, rules)
-    invariant is_account_of(account, name, done)
+    invariant is_account_of(account, name, done) and is_covered(account, shop)
 
     apply(events[index], edit shop, edit account, proof_only(done)) catch refusal {
       return :refused(index, refusal)
@@ -196,7 +201,12 @@ fn replay_order(events: [Event]) -> List<Size> {
   claim every index in result { index < events.size }
   claim is_permutation(result.map(index => events[index]), events)
   claim every j in 0..result.size {
-    every i in 0..j { events[result[i]].day <= events[result[j]].day }
+    every i in 0..j {
+      events[result[i]].day <= events[result[j]].day
+        and if is_payout(events[result[j]]) {
+          can_precede_payout(events[result[i]], events[result[j]].day)
+        }
+    }
   }
 
   // Sorting a long history is quicker if it doesn't have to look at the events again.
@@ -219,10 +229,28 @@ fn apply(event: Event, edit shop: Shop, edit account: Account, done: ProofOnly<[
 
   proved require has_true_orders(shop.sales, event.shop, done, shop.today, shop.reserve.rules)
 
-  proved require is_account_of(account, event.shop, done)
+  proved require is_account_of(account, event.shop, done), is_covered(account, shop)
+  proved require if is_payout(event) {
+    every earlier in done { can_precede_payout(earlier, event.day) }
+  }
+
+  // A payout takes at most what was available at the end of the day before, less that day's earlier
+  // payouts.
+  claim if succeeds and event.kind is :transferred(:paid_out(amount)) {
+    amount.units
+      <= total_released_by((old shop).sales, event.day - 1, rules.release)
+        + (old account).repaid.units
+        - (old account).paid_out.units
+  }
+
+  // A transfer changes no sale.
+  claim if event.kind is :transferred(_) { identical(shop.sales, (old shop).sales) }
 
   claim shop.reserve.rules == rules
-  claim if succeeds { is_account_of(account, event.shop, done + [event]) }
+  claim if succeeds {
+    is_account_of(account, event.shop, done + [event]) and is_covered(account, shop)
+  }
+
   claim if succeeds {
     has_true_orders(shop.sales, event.shop, done + [event], shop.today, rules)
   }
@@ -231,6 +259,7 @@ fn apply(event: Event, edit shop: Shop, edit account: Account, done: ProofOnly<[
   spec last_event_on = shop.today
   shop.advance_to(event.day)
   proof orders_stay_true(before, event.shop, done, last_event_on, event.day, rules)
+  proof shop.released.total_is_to_yesterday(event.day - 1)
   match event.kind {
     :ordered(order) => shop.sell(event.order, order)
     :updated(update) => shop.update(event.order, update)
@@ -256,10 +285,12 @@ fn statement_of(
   spec rules = (old shop).reserve.rules
 
   proved require has_true_orders(shop.sales, name, known, shop.today, shop.reserve.rules)
+  proved require is_covered(account, shop)
 
   claim result.shop == name and result.as_of == as_of and is_consistent(result, rules)
   claim has_true_orders(result.orders, name, known, as_of + 1, rules)
   claim releases_on_time(result, known, rules.release)
+  claim result.balance.owed <= result.balance.refunded
   claim result.payouts == account.payouts.values()
     and result.repayments == account.repayments.values()
 

@@ -73,6 +73,10 @@ spec fn has_true_transfers(
   }
 }
 
+spec fn is_payout(event: Event) -> Bool { event.kind is :transferred(:paid_out(_)) }
+
+spec fn can_precede_payout(event: Event, day: Day) -> Bool { event.day < day or is_payout(event) }
+
 spec fn releases_on_time(statement: Statement, events: [Event], rule: ReleaseRule) -> Bool {
   opaque
   every order, sale in statement.orders {

@@ -41,6 +41,13 @@ pub type Shop {
   claim @today >= 0
   claim every method { @reserve.rules == old @reserve.rules }
 
+// What the sales have released so far, plus their refunds. Only a refund takes released money back,
+// so this never goes down.
+pub spec fn Shop.released_or_refunded(self) -> Int {
+  total_released_by(@sales, @today - 1, @reserve.rules.release)
+    + @sales.values().sum(sale => sale.refunded.units)
+}
+
 // The running total is that of the sales, and will stay so as the days pass.
 pub spec fn is_total_of(released: Released, sales: Map<Text, Sale>, rule: ReleaseRule) -> Bool {
   opaque
@@ -97,6 +104,7 @@ pub fn Shop.sell(edit self, order_id: Str, order: Order) {
   }
 
   claim @today == old @today and keeps_other_sales(@sales, old @sales, order_id)
+  claim @released_or_refunded() >= (old self).released_or_refunded()
 
   if @sales.has(order_id) { fail Refusal.duplicate_order }
 
@@ -125,6 +133,7 @@ pub fn Shop.update(edit self, order_id: Str, update: Update) {
   }
 
   claim @today == old @today and keeps_other_sales(@sales, old @sales, order_id)
+  claim @released_or_refunded() >= (old self).released_or_refunded()
 
   edit sale = @sales.get(order_id) else fail Refusal.unknown_order
   sale.release_if_safe(@today - 1, @reserve.rules.release)
@@ -139,6 +148,7 @@ pub fn Shop.advance_to(edit self, day: Day) {
   require day >= @today
 
   claim @today == day and identical(@sales, old @sales)
+  claim @released_or_refunded() >= (old self).released_or_refunded()
 
   while @today < day {
     @review_reserve()
@@ -164,6 +174,10 @@ pub spec fn is_settled(
 // Carries out every release that came due before today.
 pub fn Shop.settle(edit self) {
   claim is_settled(@sales, old @sales, @today - 1, @reserve.rules.release)
+  claim @sales.values().sum(sale => sale.released.units)
+    == total_released_by(old @sales, @today - 1, @reserve.rules.release)
+  claim @sales.values().sum(sale => sale.refunded.units)
+    == (old @sales).values().sum(sale => sale.refunded.units)
   claim every _, sale in @sales {
     sale.held == 0 or not is_safe(sale, @today - 1, @reserve.rules.release)
   }

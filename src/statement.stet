@@ -6,7 +6,7 @@ import ./reserve { Notice, are_explained, are_fair, percent_told, was_warned }
 import ./rules { ReleaseRule, Rules }
 import ./sale { Sale, is_safe }
 import ./schedule { ExpectedPayout, forecast }
-import ./shop { Shop, have_true_lateness, is_settled }
+import ./shop { Shop, have_true_lateness, is_settled, total_released_by }
 import ./units { Amount, Day, Money, Percent }
 
 // A shop's position at the end of `as_of`.
@@ -153,6 +153,11 @@ pub fn make_statement(name: Str, take shop: Shop, account: Account) -> Statement
 
   claim result.shop == name and result.as_of == (old shop).today - 1
   claim is_consistent(result, rules)
+  claim result.balance.released.units
+    == total_released_by((old shop).sales, result.as_of, rules.release)
+  claim result.balance.released.units + result.balance.refunded.units
+    == (old shop).released_or_refunded()
+  claim result.balance.paid_out == account.paid_out and result.balance.repaid == account.repaid
   claim result.payouts == account.payouts.values()
     and result.repayments == account.repayments.values()
   claim is_settled(result.orders, (old shop).sales, result.as_of, rules.release)

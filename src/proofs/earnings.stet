@@ -46,6 +46,11 @@ spec fn is_true_statement(
     and has_true_orders(statement.orders, statement.shop, events, as_of + 1, rules)
     and releases_on_time(statement, events, rules.release)
     and has_true_transfers(statement.payouts, statement.repayments, statement.shop, events)
+    and statement.balance.owed <= statement.balance.refunded
+}
+
+spec fn is_covered(account: Account, shop: Shop) -> Bool {
+  account.paid_out.units - account.repaid.units <= shop.released_or_refunded()
 }
 
 spec fn is_account_of(account: Account, shop: Str, events: [Event]) -> Bool {
