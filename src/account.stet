@@ -22,7 +22,7 @@ pub data Repayment { id: Text, day: Day, amount: Amount }
 
 // Both maps are by id, in the order of the replay.
 pub type Account {
-  pub readonly schedule: Schedule?,
+  schedule: Schedule?,
   pub readonly payouts: Map<Text, Payout> = Map(),
   pub readonly repayments: Map<Text, Repayment> = Map(),
   pub readonly paid_out: Money = 0,  // this leaves out the payouts that were returned

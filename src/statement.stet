@@ -3,9 +3,9 @@ import json { Json }
 import ./account { Account, Payout, Repayment, cents_paid_out }
 import ./actions { Action, is_full_advice }
 import ./reserve { Notice, are_explained, are_fair, percent_told, was_warned }
-import ./rules { ReleaseRule, Rules }
+import ./rules { ReleaseRule, Rules, Schedule }
 import ./sale { Sale, is_safe }
-import ./schedule { ExpectedPayout, forecast }
+import ./schedule { ExpectedPayout, are_by_date, forecast, is_true_forecast }
 import ./shop { Shop, have_true_lateness, is_settled, total_released_by }
 import ./units { Amount, Day, Money, Percent }
 
@@ -82,6 +82,7 @@ pub spec fn is_consistent(statement: Statement, rules: Rules) -> Bool {
   next_day = statement.as_of + 1
   adds_up(statement)
     and has_true_funds(statement)
+    and has_true_forecast(statement, rules.payouts)
     and is_true_calendar(statement.calendar, statement.orders, rules.release)
     and is_full_advice(statement.actions, statement.orders, next_day, rules.release)
     and are_fair(statement.notices, rules)
@@ -147,6 +148,16 @@ spec fn has_true_funds(statement: Statement) -> Bool {
     and balance.repaid.units == statement.repayments.sum(it => it.amount.units)
 }
 
+spec fn has_true_forecast(statement: Statement, payouts: Schedule?) -> Bool {
+  schedule = payouts else return statement.expected_payouts is none and statement.left_over is none
+  funds = statement.balance.available.units - statement.balance.owed.units
+  statement.expected_payouts is some(expected)
+    and statement.left_over is some(left_over)
+    and is_true_forecast(
+      expected, left_over, funds, statement.calendar.releases, statement.as_of, schedule,
+    )
+}
+
 // Reports on the days that have ended, so the shop shouldn't have had any events today.
 pub fn make_statement(name: Str, take shop: Shop, account: Account) -> Statement {
   spec rules = (old shop).reserve.rules
@@ -170,7 +181,8 @@ pub fn make_statement(name: Str, take shop: Shop, account: Account) -> Statement
   balance = balance_of(shop.sales, account)
   calendar = calendar_of(shop.sales, shop.reserve.rules.release)
   funds = balance.available - balance.owed
-  expected = account.schedule.map(schedule => forecast(funds, calendar.releases, as_of, schedule))
+  expected =
+    shop.reserve.rules.payouts.map(schedule => forecast(funds, calendar.releases, as_of, schedule))
   Statement {
     shop: name,
     as_of,
@@ -229,6 +241,7 @@ fn calendar_of(sales: Map<Text, Sale>, rule: ReleaseRule) -> Calendar {
     == sales.values().sum(sale => sale.held.units)
 
   claim is_true_calendar(result, sales, rule)
+  claim are_by_date(result.releases)
 
   var calendar = Calendar { releases: [], unshipped: 0, disputed: 0 }
   for order, sale in sales {
