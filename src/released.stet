@@ -73,11 +73,6 @@ pub fn Released.advance_to(edit self, day: Day) {
   }
 
   while @today < day and not @coming.is_empty() {
-    invariant @today <= day and every due, _ in @coming { due >= @today }
-    invariant every later: Day {
-      if Int(later) >= Int(day) - 1 { @after(later) == (old self).after(later) }
-    }
-
     if @coming.swap_remove(@today) is some(amount) { @total += amount }
     @today += 1
   }

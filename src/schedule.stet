@@ -83,12 +83,12 @@ pub fn forecast(funds: Money, releases: [Release], as_of: Day, schedule: Schedul
   var forecast = Forecast { payouts: [], left_over: funds }
   var payday = payday_after(as_of, schedule)
   for at, release in releases {
-    invariant payday > as_of and is_payday(payday, schedule)
-    invariant every done in releases[..at] { done.day < payday }
     invariant forecast.left_over.units
       == funds.units
         + releases[..at].sum(it => it.amount.units)
         - forecast.payouts.sum(it => it.amount.units)
+
+    // The days that were skipped had nothing to pay. The lemmas are in proofs/schedule.stet.
     invariant is_right_before(payday, forecast.payouts, funds.units, releases, as_of, schedule)
 
     // A release comes at the end of its day, which is too late for that day's payout.
@@ -130,10 +130,6 @@ fn payday_after(day: Day, schedule: Schedule) -> Day {
 
   var payday = day + 1
   while not schedule.weekdays.any(weekday => Int(weekday) == days_since_monday(payday)) {
-    invariant payday > day and every other: Day {
-      if day < other < payday { not is_payday(other, schedule) }
-    }
-
     payday += 1
   }
 

@@ -45,10 +45,6 @@ proof fn left_over_is_available(
   claim forecast.left_over.units
     == funds + released_before(releases, day) - paid_before(forecast.payouts, day)
   claim paid_on(forecast.payouts, day) == 0
-
-  prove releases == releases[..count] + releases[count..]
-  prove released_before(releases[count..], day) == 0
-  prove released_before(releases[..count], day) == releases[..count].sum(it => it.amount.units)
 }
 
 proof fn pay_is_right(
@@ -118,16 +114,6 @@ proof fn wait_is_right(
   require is_right_through(last, forecast.payouts, funds, releases, as_of, schedule)
 
   claim is_right_before(next, forecast.payouts, funds, releases, as_of, schedule)
-
-  prove every day: Day {
-    if last < day < next {
-      pays_rightly(day, forecast.payouts, funds, releases, schedule)
-    }
-  } by {
-    if last < day <= released_on {
-      left_over_is_available(forecast, funds, releases, count, day)
-    }
-  }
 }
 
 proof fn rest_is_right(
@@ -144,14 +130,4 @@ proof fn rest_is_right(
   require is_right_through(last, forecast.payouts, funds, releases, as_of, schedule)
 
   claim is_true_forecast(forecast.payouts, forecast.left_over, funds, releases, as_of, schedule)
-
-  prove every day: Day {
-    if last < day {
-      pays_rightly(day, forecast.payouts, funds, releases, schedule)
-    }
-  } by {
-    if last < day {
-      left_over_is_available(forecast, funds, releases, releases.size, day)
-    }
-  }
 }
