@@ -2,7 +2,7 @@
 
 A library, with a small command, that tells makers when they can spend their earnings. It replays a
 marketplace's reserve rules and order history, and gives each shop its balance, the notices that
-explain its reserve, a release calendar and the actions that would free money sooner.
+explain its reserve, a release calendar, the actions that would free money sooner, and its payouts.
 
 ## Running it
 
@@ -10,6 +10,17 @@ explain its reserve, a release calendar and the actions that would free money so
     tmp/earnings example/rules.json example/history.csv --as-of 2026-12-14
 
 Part of what that prints ([all of it](example/statement.txt), with `--orders`):
+
+    fern-pottery, at the end of 2026-12-14
+      970.00 sold: 695.28 released, 191.67 held, 20.00 refunded, 63.05 in fees.
+      0.00 available, 0.00 owed, 695.28 paid out, 0.00 repaid.
+      The reserve on a sale the next day is 50%.
+
+    Payouts on their way
+      pay-3  2026-12-14  194.12  arrives 2026-12-16
+
+    Payouts to expect
+      no date  22.44  left, under the minimum
 
     Reserve notices
       2026-12-02  The reserve starts at 20% for sales from 2026-12-04.
@@ -29,8 +40,13 @@ Part of what that prints ([all of it](example/statement.txt), with `--orders`):
       Confirm delivery of mug-7         22.44  on 2026-12-18, not 2026-12-23
 
 `--as-of DATE` is required, and the statements are for the end of that day. `--shop NAME` picks one
-shop, `--orders` lists each order and `--json` prints each whole statement as a line of JSON. The
-history may be `-`, for standard input.
+shop, `--orders` lists each order, payout, return and repayment, and `--json` prints each whole
+statement as a line of JSON. The history may be `-`, for standard input.
+
+"Released" is a lifetime total. What a maker can spend now is what's **available**: released plus
+repaid, less paid out. If a refund makes that negative, she **owes** that much, and money that's
+released later clears the debt first. That line isn't printed for a shop with no schedule, no
+payouts and no repayments.
 
 A shop with an event that can't have happened is refused, and the others still get their statements.
 Each refused shop has a line on standard error, unless `--shop` picks another:
@@ -76,13 +92,19 @@ fn main() {
 A refused shop's `index` is the position of its first impossible event, and `History` has the
 `lines` that go with its `events`.
 
+A statement's `payouts` and `repayments` are the recorded ones, in the order of the replay. A payout
+that came back has a `returned_on`. With a schedule, each payout also has an `arrives_on`, and the
+statement has `expected_payouts` and `left_over`, which is negative if it's owed. Without one, those
+three are none, and are left out of the JSON.
+
 You can also build `Rules` and `Event` values yourself. [test/caller.tests](test/caller.tests) does
 that, and reads every part of a statement. [earnings.stet](earnings.stet) lists all the types.
 
 ## The rules
 
 See [example/rules.json](example/rules.json). All are required but `base_percent`,
-`growth.min_orders` and `growth.new_shop_sales`.
+`growth.min_orders`, `growth.new_shop_sales` and `payouts`, which needs all three of its own if it's
+there.
 
 | Rule | Meaning |
 |-|-|
@@ -95,6 +117,12 @@ See [example/rules.json](example/rules.json). All are required but `base_percent
 | `growth.min_orders` | Growth is found only if the window has at least this many orders, refunded ones included. By default 1 |
 | `growth.new_shop_sales` | While a shop has no full window of earlier trading to compare with, growth is found if the window's sales are at least this, and `min_sales` and `min_orders` are met. Without it, none is found on those days |
 | `late_shipping` | Adds `adds_percent` if, of the orders due in the last `window_days`, at least `min_orders` and at least `min_percent` were late |
+| `payouts.weekdays` | The scheduled days: one or more of `"monday"` to `"sunday"` |
+| `payouts.minimum` | A scheduled day pays all that was available at the end of the day before, if that's above 0 and at least this |
+| `payouts.bank_days` | A payout arrives this many working days after its date, counting Monday to Friday and ignoring holidays. With 0, it arrives on its date |
+
+The schedule only says which payouts to expect, if nothing else happens but the calendar's dated
+releases. Money counts as paid out once the history records it, which may be on any day.
 
 ## The history
 
@@ -107,9 +135,17 @@ exactly.
 | `ordered` | `amount`, an optional `fee` that comes out of it, and a `promised` date if it's made to order |
 | `shipped`, `delivered`, `disputed`, `dispute_won` | None |
 | `refunded`, `dispute_lost` | `amount`, or none for all that's left of the sale |
+| `paid_out` | `amount`, which was sent to the maker |
+| `payout_returned` | None. The bank sent that whole payout back, so it no longer counts as paid out |
+| `repaid` | `amount`, which the maker paid the marketplace. It may be more than she owed |
+
+The last three have a payout's or a repayment's id in the `order` column. A shop's payouts and
+repayments share one set of ids, separate from its orders'. A shop is refused for a payout of more
+than is available, a payout or a repayment of 0, a reused id, or the return of an unknown or already
+returned payout. A day's payouts come before its other events.
 
 Some mistakes give no warning:
-- Events have no ids, so a repeated partial refund counts twice.
+- Refunds have no ids, so a repeated partial refund counts twice.
 - Other columns, including a currency, are ignored.
 - A row that's misdated beyond the statement's date is left out.
 
@@ -138,6 +174,15 @@ Proved of `earnings.replay`, for any rules and any history, even if some shops a
 - Each action has the right amount and dates, and beats doing nothing. Each order's next step is
   listed if it would free money sooner. Confirming delivery isn't a next step while an order is
   unshipped or disputed, though doing that as well may beat the date that's shown.
+- A statement lists each of its shop's payouts, returns and repayments up to its date and no other,
+  with the history's ids, dates and amounts. Paid out is the total of the unreturned payouts, and
+  repaid is the total of the repayments.
+- Released plus repaid plus owed equals paid out plus available. Neither owed nor available is
+  negative, and one of them is 0.
+- A shop never owes more than it has refunded.
+- Each scheduled day after the statement is expected to pay all that would be available at the end
+  of the day before, given the calendar's dated releases, if that's above 0 and at least the
+  minimum. Nothing else is expected, and what's left over is the rest.
 
 The claims are in earnings.stet, in the terms of src/guarantees.stet and of `is_consistent` in
 src/statement.stet. They'd also hold of a replay that refused every shop, never raised a reserve,
@@ -145,6 +190,9 @@ never lifted one, or blamed growth that didn't happen. Nor do they rule out a pa
 that's listed twice. The tests cover those.
 
 Also proved:
+- Each step of a replay that accepts a payout takes at most what the sales had released by the end
+  of the day before, plus repaid, less paid out. Only other payouts come before it on its day.
+- A payout, a return or a repayment leaves every sale as it was.
 - What a sale holds never goes up, and only a refund or a lost dispute takes released money back.
 - In the rows of the printed statement, "late" isn't added to an order until its promised date has
   passed, and an action says "was due" only once the order's last day has ended. The other words,
@@ -154,9 +202,13 @@ Only tested:
 - On which days a cause is found and lifted, a notice's kind, and the figures for growth. That
   includes `growth.min_orders` and `growth.new_shop_sales`.
 - Which shops are refused, at which event and why, and the order of one day's events.
-- The order of the calendar and of the actions.
+- The order of the calendar, the actions, the payouts and the repayments, and the days on which
+  payouts arrive.
 - That calendars, actions and the forecast of a reserve's end come true, by replaying that future.
   Nothing about the forecast is proved.
+- That expected payouts are accepted when they're recorded, and leave what the statement said. That
+  a payout can take all that the previous day's statement had available.
+- That payouts, returns and repayments change no notice, and no later sale, release or action.
 - Reading the files, the command's options and error lines, and the JSON.
 - That another project can add the library, and run the example above.
 
@@ -165,5 +217,6 @@ that may be unsorted or impossible.
 
 The ranges of amounts, dates and periods are checked as they're read. Totals are checked for
 overflow as the program runs, and would stop it with a panic, for every shop. That takes some 90
-million of the largest sales in one shop. A history is kept in memory: a million orders in three
-million rows took 1 to 2 seconds and 0.6 to 1.1 GB.
+million of the largest sales or repayments in one shop. A history is kept in memory: a million
+orders in three million rows took 2 to 4 seconds and 0.6 to 1.1 GB. A shop with 200,000 orders over
+three years took 0.3 seconds, with or without a payout on every day.

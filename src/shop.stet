@@ -18,7 +18,7 @@ pub type Shop {
 
   // By order id. A release is only carried out when its sale is next updated, or by `settle`.
   pub readonly sales: Map<Text, Sale> = Map(),
-  pub readonly released: Released,
+  pub readonly released: Released,  // this counts the releases that haven't been carried out too
   activity: Activity,
   deadlines: Heap<Deadline> = Heap(),  // the orders that haven't come due
 }
