@@ -1,16 +1,19 @@
 # Notes
 
 ## Open questions
-- Should a payout have an upper limit? It has none but what's available, because a shop can have
-  more than one sale's 1,000,000,000, and an expected payout has to be accepted when it's recorded.
-  A repayment and the schedule's `minimum` have a sale's limit.
+- Should a change of the base be able to raise a reserve without the notice period? Its ticket says
+  that the new reserve "is for sales from the next day", but rule 3 makes every rise wait, and the
+  ticket doesn't lift that rule. So rule 3 is kept: with `notice_days` 2, a change from 10% to 25%
+  on 2026-03-10 is for sales from 2026-03-12. A change that leaves a reserve above what sales hold,
+  while an earlier rise is waiting, waits too. With `notice_days` 1 there's no difference.
 
 ## Rules that must always hold
 1. Every cent of a sale is held, released, refunded or taken as a fee, and none of those is ever
    negative.
 2. A made-to-order item isn't late before its promised date has passed.
-3. A higher reserve, even a new shop's, applies only to sales made after the shop was told and its
-   notice period has passed. No sale holds more than the shop's latest notice before it gave.
+3. A higher reserve, even a new shop's or one from a change of the base, applies only to sales made
+   after the shop was told and its notice period has passed. No sale holds more than the shop's
+   latest notice before it gave.
 4. No more is held from a sale than the reserve on the day it was made. Released money is never
    held again, and only a refund takes it back.
 5. Held money is released when its order proves safe: not before, and not later.
@@ -27,6 +30,8 @@
     what the statement said.
 12. In a shop that isn't refused, payouts, returns and repayments change no sale, notice, release or
     action.
+13. A change of the base alters no sale that was made on or before its date, and no payout made by
+    then.
 
 ## Other rules that a user would notice
 - Time goes by whole days. A day's payouts come first, then its orders, then its other events, each
@@ -41,6 +46,13 @@
 - A lower reserve applies from the next day, and calls off any higher one that's still waiting for
   its date. If it's still above what sales hold, it takes the date of the first waiting rise that's
   at least as high.
+- A change of the base is compared with the one before it, even if that one's rise is still waiting.
+  Whether a reserve grows, shrinks or continues goes by the shop's previous notice.
+- A reserve "starts" with its first cause and "ends" with its last, even if a change of the base on
+  that day moves it the other way. So an end that leaves a higher reserve waits like any rise.
+- If a fall in the base has to wait for an earlier rise's date, sales hold what they did until then.
+- A shop whose first event comes after a change counts as told on the change's date, so her notice
+  period is the same as every other shop's.
 - A cause whose `adds_percent` is 0 is switched off, and gives no notices.
 - A refund or a lost dispute comes from that sale's held money, then its released money, and last
   its fee. Other sales are never touched, and no more can be refunded than the buyer paid.
@@ -75,6 +87,8 @@
   replay is named. Events after the statement's date only have to be well formed.
 - Only plain spaces are trimmed from a name, and only in the history file. A tab or a no-break space
   is part of the name, and `--shop` and events that are built as values are taken as they're given.
-- All amounts are in one currency with two decimal places. A sale or a repayment is at most
-  1,000,000,000, a history's dates are in the years 1970 to 8999, and a rule's period, including
-  `bank_days`, is at most 36,500 days. A payout that's expected after 8999 can't be recorded.
+- All amounts are in one currency with two decimal places. A sale, a repayment or the schedule's
+  `minimum` is at most 1,000,000,000, and a payout has no upper limit but what's available.
+- A history's dates and those of `base_changes` are in the years 1970 to 8999, and a rule's period,
+  including `bank_days`, is at most 36,500 days. A payout that's expected after 8999 can't be
+  recorded.
