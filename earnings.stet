@@ -31,6 +31,8 @@ pub type PositiveDays = units.PositiveDays
 
 // The rules, which `Rules.parse` reads from JSON.
 pub type Rules = rules.Rules
+pub type BaseChange = rules.BaseChange
+pub type BaseChanges = rules.BaseChanges
 pub type ReleaseRule = rules.ReleaseRule
 pub type GrowthRule = rules.GrowthRule
 pub type LateShippingRule = rules.LateShippingRule

@@ -1,19 +1,29 @@
 // The marketplace's reserve rules and payout schedule.
 import json { Json }
-import ./units { Amount, Days, Hundredths, Percent, PositiveDays }
+import ./units { Amount, Days, HistoryDay, Hundredths, Percent, PositiveDays }
 
 pub data Rules {
-  base_percent: Percent = 0,  // held from every sale, even with no reserve in force
-  handling_days: Days,        // the time to ship an order that has no promised date
-  notice_days: PositiveDays,  // the time from telling a shop to holding more
-  calm_days: PositiveDays,    // the time for which a cause must be gone before it's lifted
+  base_percent: Percent = 0,       // held from every sale, even with no reserve in force
+  base_changes: BaseChanges = [],  // each replaces the base, from its date
+  handling_days: Days,             // the time to ship an order that has no promised date
+  notice_days: PositiveDays,       // the time from telling a shop to holding more
+  calm_days: PositiveDays,         // the time for which a cause must be gone before it's lifted
   release: ReleaseRule,
   growth: GrowthRule,
   late_shipping: LateShippingRule,
   payouts: Schedule? = none,
 }
   where base_percent + growth.adds_percent + late_shipping.adds_percent <= 100,
-    "the percentages held must add up to at most 100"
+    "the percentages held must add up to at most 100",
+    base_changes.all(it => it.percent + growth.adds_percent + late_shipping.adds_percent <= 100),
+    "the percentages held must add up to at most 100 after each of base_changes"
+
+// The base becomes `percent` at the end of `date`.
+pub data BaseChange { date: HistoryDay, percent: Percent }
+
+pub type BaseChanges = List<BaseChange>
+  where every at in 1..it.size { it[at - 1].date < it[at].date },
+    "must have strictly increasing dates"
 
 // An order is safe once either period has passed.
 pub data ReleaseRule { days_after_delivery: Days, days_after_shipping: Days }

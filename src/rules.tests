@@ -42,3 +42,33 @@ test "a schedule needs all of its rules, and a real weekday" {
   expect complaint(`, "bank_days": 2`, `, "bank_days": 0`) == "nothing"
   expect complaint(`, "bank_days": 2`, each("", `, "bank_days": -1`)).contains("payouts.bank_days")
 }
+
+fn with_changes(changes: Str) -> Text { `"base_changes": [` + changes + `], "base_percent"` }
+
+fn complaint_about(changes: Str) -> Text { complaint(`"base_percent"`, with_changes(changes)) }
+
+test "changes of the base are read, and may be left out" {
+  changes = `{ "date": "1970-01-01", "percent": 4.5 }, { "date": "8999-12-31", "percent": 50 }`
+  expect Rules.parse(example.replace(`"base_percent"`, with_changes(changes))).base_changes
+    == [BaseChange { date: 0, percent: 4.5 }, BaseChange { date: 2_567_654, percent: 50 }]
+  expect Rules.parse(example.replace(`"base_percent"`, with_changes(""))) == Rules.parse(example)
+}
+
+test "a change needs a date in the history's range, and a percent that leaves room for the causes" {
+  change = `{ "date": "2026-03-10", "percent": 4 }`
+  expect complaint_about(change) == "nothing"
+  expect complaint_about(`{ "percent": 4 }`).contains("base_changes[0].date")
+  expect complaint_about(`{ "date": "2026-03-10" }`).contains("base_changes[0].percent")
+
+  bad_date = each("2026-02-30", "1969-12-31", "9000-01-01")
+  expect complaint_about(change.replace("2026-03-10", bad_date)).contains("base_changes[0].date")
+  expect complaint_about(change.replace("4", "-1")).contains("base_changes[0].percent")
+  expect complaint_about(change.replace("4", "50.01")).contains("at most 100")
+}
+
+test "changes have to be in order of date, with at most one on a day" {
+  first = `{ "date": "2026-03-10", "percent": 4 }`
+  expect complaint_about("{first}, {first.replace("03-10", "03-11")}") == "nothing"
+  expect complaint_about("{first}, {first.replace("03-10", each("03-10", "03-09"))}")
+    .contains("strictly increasing")
+}
