@@ -58,6 +58,7 @@ pub type Release = statement.Release
 pub type Notice = reserve.Notice
 pub type Change = reserve.Change
 pub type Reason = reserve.Reason
+pub type ChangedBase = reserve.ChangedBase
 pub type Growth = activity.Growth
 pub type NewShopSales = activity.NewShopSales
 pub type Lateness = activity.Lateness

@@ -12,6 +12,9 @@ pub type Reason =
   | late_shipping(Lateness)
   | growth_settled
   | shipping_recovered
+  | base_changed(ChangedBase)
+
+pub data ChangedBase { from_percent: Percent, to_percent: Percent }
 
 pub Reason is Json { tag = :member("type") }
 
@@ -46,13 +49,13 @@ pub type Reserve {
     was_warned(@notices, @rules, percent_told(@notices, @rules.base_percent, day), day)
   }
 
-// Each notice's percentage is the base, plus the shares of the causes that the shop has been given
-// and that haven't been lifted.
+// Each notice's percentage is the base at the end of its day, plus the shares of the causes that
+// the shop has been given and that haven't been lifted.
 pub spec fn are_explained(notices: [Notice], rules: Rules) -> Bool {
   every at, notice in notices {
     so_far = notices[..at + 1]
     notice.percent.units
-      == rules.base_percent.units
+      == rules.base_after(notice.told_on).units
         + (if blames_growth(so_far) { rules.growth.adds_percent.units } else { 0 })
         + (if blames_lateness(so_far) { rules.late_shipping.adds_percent.units } else { 0 })
   }
@@ -125,8 +128,8 @@ pub fn Reserve.percent_on(self, day: Day) -> Percent {
 
 pub fn Reserve.is_raised(self) -> Bool { not @causes.is_empty() }
 
-// Takes what was found at the end of `day`, and gives notice if a cause has come or gone. Days have
-// to be reviewed in order, and once each.
+// Takes what was found at the end of `day`, and gives notice if a cause has come or gone, or if the
+// base has changed. Days have to be reviewed in order, and once each.
 pub fn Reserve.review(edit self, day: Day, growth: Surge?, lateness: Lateness?) {
   require if @notices.last() is some(last) { last.told_on < day }
 
@@ -165,6 +168,12 @@ pub fn Reserve.review(edit self, day: Day, growth: Surge?, lateness: Lateness?) 
     causes.lateness_seen_on = none
   }
 
+  from_percent = @rules.base_after(day - 1)
+  to_percent = @rules.base_after(day)
+  if to_percent != from_percent {
+    reasons.push(:base_changed(ChangedBase { from_percent, to_percent }))
+  }
+
   if not reasons.is_empty() { @notices.push(@next_notice(day, causes, reasons)) }
   @causes = causes
 }
@@ -183,7 +192,7 @@ fn Reserve.has_calmed(self, seen_on: Day?, day: Day) -> Bool {
 fn Reserve.next_notice(self, day: Day, causes: Causes, take reasons: List<Reason>) -> Notice {
   proved require if @notices.last() is some(last) { last.told_on < day }
 
-  var percent = @rules.base_percent
+  var percent = @rules.base_after(day)
   if causes.growth_seen_on is not none { percent += @rules.growth.adds_percent }
   if causes.lateness_seen_on is not none { percent += @rules.late_shipping.adds_percent }
 
@@ -213,8 +222,6 @@ fn Reserve.first_day_for(self, percent: Percent, day: Day) -> Day {
   claim result == day + 1
     or percent_announced(@notices, base, Int(result) - @rules.notice_days) < percent
 
-  if percent <= @rules.base_percent { return day + 1 }
-
   var expected_since = day
   for at, notice in reverse @notices {
     invariant expected_since == (@notices.get(at)?.told_on else day)
@@ -227,16 +234,19 @@ fn Reserve.first_day_for(self, percent: Percent, day: Day) -> Day {
       }
     }
 
-    if notice.percent < percent or expected_since.plus(@rules.notice_days) <= day + 1 { break }
+    first_day = expected_since.plus(@rules.notice_days)
+    if notice.percent < percent or first_day <= day + 1 { return max(day + 1, first_day) }
     expected_since = notice.told_on
   }
 
+  // Until its first notice, a shop has always expected the first base.
+  if percent <= @rules.base_percent { return day + 1 }
   max(day + 1, expected_since.plus(@rules.notice_days))
 }
 
 table change_between(was_raised: Bool, is_raised: Bool, direction: Int) -> Change {
-  false | _     | _ => :starts
-  _     | false | _ => :ends
+  false | true  | _ => :starts
+  true  | false | _ => :ends
   _     | _     | 0 => :continues
   _     | _     | 1 => :grows
   _     | _     | _ => :shrinks

@@ -1,3 +1,4 @@
+import ./rules { BaseChange }
 import ./samples { example_rules }
 
 // Reviews days 0 to 39, with each cause seen on the days that are listed.
@@ -84,4 +85,66 @@ test "one notice covers a cause that goes as another comes" {
   notice = reviewed([0], [7], rules).notices[1]
   expect notice.change == :continues and notice.percent == 30
   expect notice.reasons is [:growth_settled, :late_shipping(_)]
+}
+
+// The base is 10% at first, and a rise waits for five days.
+fn changing(changes: [(Int, Int)]) -> Rules {
+  base_changes =
+    changes.map(((day, percent)) => BaseChange { date: Day(day), percent: Percent(percent) })
+  Rules { ..example_rules(), base_percent: 10, base_changes, notice_days: 5 }
+}
+
+test "a rise in the base waits for its notice period, even back to the first base" {
+  reserve = reviewed([], [], changing([(0, 25), (10, 4), (20, 10)]))
+  expect reserve.story() == """
+    0: grows 25.00 from 5
+    10: shrinks 4.00 from 11
+    20: grows 10.00 from 25
+    """
+  expect reserve.percent_on(4) == 10 and reserve.percent_on(5) == 25
+  expect reserve.percent_on(24) == 4 and reserve.percent_on(25) == 10
+}
+
+test "a cause waits for its notice period, even if it leaves the reserve under the first base" {
+  rules = Rules { ..changing([(0, 0)]), base_percent: 50 }
+  expect reviewed([10], [], rules).story() == """
+    0: shrinks 0.00 from 1
+    10: starts 20.00 from 15
+    17: ends 0.00 from 18
+    """
+}
+
+test "a fall in the base calls off a rise that's waiting" {
+  reserve = reviewed([], [], changing([(0, 25), (2, 10)]))
+  expect reserve.notices[1].applies_from == 3 and reserve.percent_on(Day(each(0..40))) == 10
+}
+
+test "a fall in the base doesn't bring a waiting rise forward" {
+  reserve = reviewed([0], [], changing([(1, 4)]))
+  expect reserve.story() == """
+    0: starts 30.00 from 5
+    1: shrinks 24.00 from 5
+    7: ends 4.00 from 8
+    """
+  expect reserve.percent_on(4) == 10
+}
+
+test "a reserve starts and ends with its causes, whichever way the base moves it that day" {
+  rules = Rules { ..changing([(0, 0), (7, 50)]), base_percent: 40 }
+  expect reviewed([0], [], rules).story() == """
+    0: starts 20.00 from 1
+    7: ends 50.00 from 12
+    """
+}
+
+test "a reserve continues if a change of the base makes up for a cause" {
+  notice = reviewed([0], [3], changing([(7, 30)])).notices[2]
+  expect notice.change == :continues and notice.percent == 60
+  expect notice.reasons
+    == [:growth_settled, :base_changed(ChangedBase { from_percent: 10, to_percent: 30 })]
+}
+
+test "a change to the base that's already in force does nothing" {
+  expect reviewed([], [], changing([(0, 10), (1, 25), (2, 25), (30, 25)])).story()
+    == "1: grows 25.00 from 6"
 }

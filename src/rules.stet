@@ -1,6 +1,6 @@
 // The marketplace's reserve rules and payout schedule.
 import json { Json }
-import ./units { Amount, Days, HistoryDay, Hundredths, Percent, PositiveDays }
+import ./units { Amount, Day, Days, HistoryDay, Hundredths, Percent, PositiveDays }
 
 pub data Rules {
   base_percent: Percent = 0,       // held from every sale, even with no reserve in force
@@ -64,3 +64,18 @@ pub Rules is Json
 
 // An unknown name is refused, since a misspelled rule would otherwise be silently left out.
 pub fn Rules.parse(source: [u8]) -> Rules fails json.Error { json.decode_strict<Rules>(source) }
+
+// Returns the base once `day` has ended.
+pub fn Rules.base_after(self, day: Day) -> Percent {
+  count = @count_changes_by(day)
+  if count == 0 { @base_percent } else { @base_changes[count - 1].percent }
+}
+
+// Returns the date of the first change of the base that's later than `day`.
+pub fn Rules.next_base_change(self, day: Day) -> Day? {
+  @base_changes.get(@count_changes_by(day))?.date
+}
+
+fn Rules.count_changes_by(self, day: Day) -> Size {
+  @base_changes.partition_point(change => change.date <= day)
+}

@@ -276,5 +276,8 @@ fn Shop.next_eventful_day(self) -> Day? {
   }
 
   if @reserve.is_raised() or not @activity.is_quiet(@today, @reserve.rules) { return @today + 1 }
-  (try @deadlines.peek()).ship_by + 1
+
+  change_on = @reserve.rules.next_base_change(@today)
+  due_on = (@deadlines.peek() else return change_on).ship_by + 1
+  min(due_on, change_on else due_on)
 }

@@ -116,6 +116,8 @@ fn explanation(reason: Reason) -> Text {
       + "due in the last {days(lateness.days)} didn't ship in time."
     :growth_settled => "Sales have settled."
     :shipping_recovered => "Late orders are back under the limit."
+    :base_changed(base) => "The standard reserve changed from {percent(base.from_percent)} "
+      + "to {percent(base.to_percent)}."
   }
 }
 

@@ -1,4 +1,4 @@
-import earnings { Event, History, HistoryDay, Lateness, Order, Release, Rules, replay }
+import earnings { BaseChange, Event, History, HistoryDay, Lateness, Order, Release, Rules, replay }
 import json
 import ../samples { example_rules }
 
@@ -127,4 +127,84 @@ test "growth that goes on once a shop is no longer new adds no second share" {
     + "\n2026-01-14,elm,e,ordered,9000,,2026-06-01\n2026-01-14,elm,f,ordered,5,,2026-06-01"
   statement = statement_by("2026-01-26", rows)
   expect statement.notices.size == 1 and statement.reserve_percent == 20
+}
+
+// The example's rules, with a base of 10% and then these changes.
+fn changing(changes: [(Str, Percent)]) -> Rules {
+  base_changes = changes.map(((date, percent)) => BaseChange {
+    date: Day.read(date) else panic("that's a date"),
+    percent,
+  })
+
+  Rules { ..example_rules(), base_percent: 10, base_changes }
+}
+
+const paid_early = """
+  2026-03-02,elm,a,ordered,100,,2026-04-30
+  2026-03-03,elm,p1,paid_out,90,,
+  2026-03-10,elm,b,ordered,100,,2026-04-30
+  2026-03-11,elm,c,ordered,100,,2026-04-30
+  """
+
+const fall_to_4: List<Text> = [
+  "2026-03-10 The reserve shrinks to 4% for sales from 2026-03-11.",
+  "The standard reserve changed from 10% to 4%.",
+]
+
+test "a lower base is for sales from the day after its date" {
+  rules = changing([("2026-03-10", 4)])
+  statement = statement_by("2026-03-11", paid_early, rules)
+  expect statement.orders.values().map(sale => sale.held) == [10, 10, 4]
+  expect statement.balance.held == 24 and statement.balance.available == 186
+  expect notices_by("2026-03-11", paid_early, rules) == fall_to_4
+  expect json.encode(statement)
+    .contains(`"reasons":[{"type":"base_changed","from_percent":10.00,"to_percent":4.00}]`)
+}
+
+test "a higher base leaves earlier sales and payouts as they were" {
+  rules = Rules { ..changing([("2026-03-10", 25)]), notice_days: 1 }
+  statement = statement_by("2026-03-11", paid_early, rules)
+  expect statement.orders.values().map(sale => sale.held) == [10, 10, 25]
+  expect statement.balance.paid_out == 90 and statement.balance.available == 165
+  expect notices_by("2026-03-11", paid_early, rules) == [
+    "2026-03-10 The reserve grows to 25% for sales from 2026-03-11.",
+    "The standard reserve changed from 10% to 25%.",
+  ]
+}
+
+test "a higher base waits for the notice period, even in a shop that opens during it" {
+  rules = changing([("2026-03-10", 25)])
+  rows = each(paid_early, "2026-03-11,elm,c,ordered,100,,") + "\n2026-03-12,elm,d,ordered,100,,"
+  statement = statement_by("2026-03-12", rows, rules)
+  expect statement.orders["c"].held == 10 and statement.orders["d"].held == 25
+  expect notices_by("2026-03-12", rows, rules)[0]
+    == "2026-03-10 The reserve grows to 25% for sales from 2026-03-12."
+}
+
+const shipped_late = """
+  2026-03-01,elm,a,ordered,100,,
+  2026-03-01,elm,b,ordered,100,,
+  2026-03-06,elm,a,shipped,,,
+  2026-03-06,elm,b,shipped,,,
+  """
+
+test "a cause's share is added to the new base, which is left when the reserve ends" {
+  expect notices_by("2026-03-31", shipped_late, changing([("2026-03-10", 4)])) == [
+    "2026-03-05 The reserve starts at 40% for sales from 2026-03-07.",
+    "2 of 2 orders due in the last 14 days didn't ship in time.",
+    "2026-03-10 The reserve shrinks to 34% for sales from 2026-03-11.",
+    "The standard reserve changed from 10% to 4%.",
+    "2026-03-25 The reserve ends, leaving the standard 4%, for sales from 2026-03-26.",
+    "Late orders are back under the limit.",
+  ]
+}
+
+test "a change on the day that a cause goes is the last reason in its notice" {
+  expect notices_by("2026-03-31", shipped_late, changing([("2026-03-25", 4)])) == [
+    "2026-03-05 The reserve starts at 40% for sales from 2026-03-07.",
+    "2 of 2 orders due in the last 14 days didn't ship in time.",
+    "2026-03-25 The reserve ends, leaving the standard 4%, for sales from 2026-03-26.",
+    "Late orders are back under the limit.",
+    "The standard reserve changed from 10% to 4%.",
+  ]
 }
