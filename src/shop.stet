@@ -195,10 +195,13 @@ pub fn Shop.outlook(self) -> List<Notice> {
     }
   }
 
-  // By then, every cause has left its window and had time to calm.
+  // By then, every cause has left its window and had time to calm, and the base has had its last
+  // change.
   rules = @reserve.rules
   longest_window = max(rules.growth.window_days, rules.late_shipping.window_days)
-  future.advance_to(@today.plus(longest_window + rules.calm_days))
+  calm_on = @today.plus(longest_window + rules.calm_days)
+  last_change_on = rules.base_changes.last()?.date else @today
+  future.advance_to(max(calm_on, last_change_on + 1))
   future.reserve.notices[@reserve.notices.size..]
 }
 

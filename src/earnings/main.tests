@@ -381,3 +381,55 @@ test "the JSON has arrivals and expected payouts only with a schedule" with scen
       + "\n"
   )
 }
+
+// Oak opens after the first change of the base.
+const two_shops = header + """
+  2026-03-02,elm,a,ordered,100,,2026-04-30
+  2026-03-03,elm,p1,paid_out,90,,
+  2026-03-10,elm,b,ordered,100,,2026-04-30
+  2026-03-11,elm,c,ordered,100,,2026-04-30
+  2026-03-20,oak,a,ordered,50,,
+  """
+
+fn run_changed(changes: [Text], options: Str = "") -> CommandResult {
+  base = `"base_percent": 10, "base_changes": [` + changes.join(", ") + "]"
+  var result = CommandResult {}
+  with_rules(example_rules.replace(`"base_percent": 0`, base), () => {
+    result = run_on("2026-03-20", "rules.json -" + options, input: two_shops)
+  })
+
+  result
+}
+
+fn change(date: Str, percent: Str) -> Text { "\{ \"date\": \"{date}\", \"percent\": {percent} }" }
+
+test "every shop lists the changes of the base so far, and expects the rest" with scenarios {
+  changes = [change("2026-03-10", "4"), change("2026-03-15", "4"), change("2026-03-25", "0")]
+  expect run_changed(changes, " --shop oak").stdout.contains(" 48.00 released, 2.00 held,")
+  expect run_changed(changes, each(" --shop elm", " --shop oak")).stdout.contains("""
+    Reserve notices
+      2026-03-10  The reserve shrinks to 4% for sales from 2026-03-11.
+                  The standard reserve changed from 10% to 4%.
+
+    Notices to expect, if open orders ship in time and nothing more is sold
+      2026-03-25  The reserve shrinks to 0% for sales from 2026-03-26.
+                  The standard reserve changed from 4% to 0%.
+
+    Release calendar
+    """)
+}
+
+test "a malformed change of the base refuses every shop" with scenarios {
+  out_of_order = `"base_changes": must have strictly increasing dates`
+  (changes, complaint) = each<(List<Text>, Text)>(
+    ([change("2026-03-10", "4"), change("2026-03-10", "5")], out_of_order),
+    ([change("2026-03-10", "4"), change("2026-03-09", "5")], out_of_order),
+    ([`{ "percent": 4 }`], `"base_changes[0].date": is needed`),
+    ([change("2026-02-30", "4")], `"base_changes[0].date": must be a date such as 2027-01-09`),
+    (
+      [change("2026-03-10", "50.01")],
+      "the percentages held must add up to at most 100 after each of base_changes",
+    ),
+  )
+  expect run_changed(changes) == failure(1, "rules.json: {complaint}")
+}

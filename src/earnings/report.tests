@@ -62,7 +62,11 @@ test "an action says that an order was due only once its last day has ended" {
 
 // The words of one shop's notices, with a line for each announcement and each reason.
 fn notices_by(as_of: Str, rows: Str, rules: Rules = example_rules()) -> List<Text> {
-  notice_rows(statement_by(as_of, rows, rules).notices).map(row => Text(row.join(" ").trim()))
+  words_of(statement_by(as_of, rows, rules).notices)
+}
+
+fn words_of(notices: [Notice]) -> List<Text> {
+  notice_rows(notices).map(row => Text(row.join(" ").trim()))
 }
 
 fn statement_by(as_of: Str, rows: Str, rules: Rules = example_rules()) -> Statement {
@@ -159,6 +163,17 @@ test "a lower base is for sales from the day after its date" {
   expect notices_by("2026-03-11", paid_early, rules) == fall_to_4
   expect json.encode(statement)
     .contains(`"reasons":[{"type":"base_changed","from_percent":10.00,"to_percent":4.00}]`)
+}
+
+test "a later change is a notice to expect, however far off it is" {
+  (date, next_day) =
+    each(("2026-03-10", "2026-03-11"), ("2030-01-01", "2030-01-02"), ("8999-12-31", "9000-01-01"))
+  statement = statement_by("2026-03-05", paid_early, changing([(date, 4)]))
+  expect statement.notices.is_empty() and statement.reserve_percent == 10
+  expect words_of(statement.outlook) == [
+    "{date} The reserve shrinks to 4% for sales from {next_day}.",
+    "The standard reserve changed from 10% to 4%.",
+  ]
 }
 
 test "a higher base leaves earlier sales and payouts as they were" {
