@@ -5,13 +5,13 @@ import ./account { Payout, Repayment, Transfer }
 import ./actions { Action, Step }
 import ./activity { Growth, Lateness, NewShopSales }
 import ../earnings { Event, EventKind, RefusedShop, replay }
-import ./reserve { Change, Notice, Reason }
+import ./reserve { Change, ChangedBase, Notice, Reason }
 import ./rules { Rules }
 import ./sale { Order, Refusal, Update }
 import ./samples { Case, random_case, random_market, updates_for }
 import ./schedule { ExpectedPayout }
 import ./statement { Calendar, Release, Statement }
-import ./units { Day, Hundredths, Money }
+import ./units { Day, Hundredths, Money, Percent }
 
 data Cents { held: Int, released: Int, refunded: Int, fee: Int }
 
@@ -46,13 +46,18 @@ fn turn_of(kind: EventKind) -> Turn {
 
 // Returns each shop at the end of `as_of`. A shop takes no more events once one has been refused.
 fn run_model(case: Case) -> Map<Text, Model> {
+  // Every shop is there from day 0, so that it hears of the changes before its first event.
   var shops = Map<Text, Model>()
+  for event in case.events {
+    if event.day <= case.as_of { shops[event.shop] = Model { rules: case.rules } }
+  }
+
   for day in 0..=Int(case.as_of) {
     for turn in Turn.all {
       for index, event in case.events {
         if Int(event.day) != day or turn_of(event.kind) != turn { continue }
 
-        edit model = shops.get_or_insert(event.shop, Model { rules: case.rules })
+        edit model = shops[event.shop]
         if model.refused is none and model.refusal(event) is some(refusal) {
           model.refused = RefusedShop { shop: event.shop, index, refusal }
         }
@@ -146,8 +151,8 @@ fn ModelOrder.refusal(self, update: Update) -> Refusal? {
   }
 }
 
-// A sale holds the lowest rate that the causes called for in the notice period before it. A rate is
-// in hundredths of a percent.
+// A sale holds the lowest rate that the base and the causes called for in the notice period before
+// it. A rate is in hundredths of a percent.
 fn Model.rate_on(self, day: Int) -> Int {
   var lowest = 10_000
   for earlier in day - @rules.notice_days..day { lowest = min(lowest, @rate_called_for(earlier)) }
@@ -156,7 +161,17 @@ fn Model.rate_on(self, day: Int) -> Int {
 
 fn Model.rate_called_for(self, day: Int) -> Int {
   (growth, lateness) = @additions(day)
-  @rules.base_percent.units + growth + lateness
+  @base(day).units + growth + lateness
+}
+
+// The base at the end of a day.
+fn Model.base(self, day: Int) -> Percent {
+  var base = @rules.base_percent
+  for change in @rules.base_changes {
+    if Int(change.date) <= day { base = change.percent }
+  }
+
+  base
 }
 
 fn Model.sell(edit self, id: Str, order: Order, day: Int) {
@@ -265,15 +280,17 @@ fn Model.review(edit self, day: Int) {
 
   before = @additions(day - 1)
   now = @additions(day)
-  if now == before { return }
+  base = ChangedBase { from_percent: @base(day - 1), to_percent: @base(day) }
+  if now == before and base.from_percent == base.to_percent { return }
 
   var reasons = List<Reason>()
   if now.0 > before.0 and @growth(day) is some(reason) { reasons.push(reason) }
   if now.0 < before.0 { reasons.push(:growth_settled) }
   if now.1 > before.1 and @lateness(day) is some(figures) { reasons.push(:late_shipping(figures)) }
   if now.1 < before.1 { reasons.push(:shipping_recovered) }
+  if base.from_percent != base.to_percent { reasons.push(:base_changed(base)) }
 
-  // The rate applies once the causes have called for at least that much for a whole notice period.
+  // The rate applies once at least that much has been called for all through a notice period.
   rate = @rate_called_for(day)
   var from = day + 1
   for earlier in day + 1 - @rules.notice_days..day {
@@ -282,18 +299,18 @@ fn Model.review(edit self, day: Int) {
 
   @notices.push(Notice {
     told_on: Day(day),
-    change: change_of(before.0 + before.1, now.0 + now.1),
+    change: change_of(before.0 + before.1, now.0 + now.1, rate - @rate_called_for(day - 1)),
     percent: Hundredths.units(rate),
     applies_from: Day(from),
     reasons,
   })
 }
 
-fn change_of(added_before: Int, added_now: Int) -> Change {
-  if added_before == 0 { return :starts }
-  if added_now == 0 { return :ends }
-  if added_now > added_before { return :grows }
-  if added_now < added_before { :shrinks } else { :continues }
+fn change_of(added_before: Int, added_now: Int, rise: Int) -> Change {
+  if added_before == 0 and added_now > 0 { return :starts }
+  if added_before > 0 and added_now == 0 { return :ends }
+  if rise > 0 { return :grows }
+  if rise < 0 { :shrinks } else { :continues }
 }
 
 // Takes these updates on the day after `as_of`, and then waits for the release. Returns none if
@@ -421,6 +438,7 @@ test "so does a replay of several shops, whose events are unsorted or impossible
 test "the random histories reach every refusal and every kind of notice" {
   var refusals = Set<Refusal>(), changes = Set<Change>(), accepted = 0, partly_refused = 0
   var reasons = List<Reason>(), payouts = List<Payout>(), in_debt = 0
+  var base_notices = List<Notice>()
   for seed in 0..300 {
     case = random_market(u64(seed))
     outcome = replay(case.rules, case.events, case.as_of)
@@ -434,6 +452,9 @@ test "the random histories reach every refusal and every kind of notice" {
     for statement in outcome.statements {
       changes.extend(statement.notices.map(notice => notice.change))
       reasons.extend(statement.notices.flat_map(notice => notice.reasons))
+      base_notices.extend(
+        statement.notices.filter(it => it.reasons.last() is some(:base_changed(_)))
+      )
       payouts.extend(statement.payouts)
       if statement.balance.owed > 0 { in_debt += 1 }
     }
@@ -445,4 +466,7 @@ test "the random histories reach every refusal and every kind of notice" {
   expect reasons.count(reason => reason is :sudden_growth(_)) > 30
   expect payouts.size > 300 and payouts.count(it => it.returned_on is not none) > 30
   expect in_debt > 5
+  expect Set.of(base_notices.map(notice => notice.change)) == Set.of(Change.all)
+  expect base_notices.count(notice => notice.reasons.size > 1) > 30
+  expect base_notices.any(it => it.change == :shrinks and it.applies_from > it.told_on + 1)
 }

@@ -1,6 +1,7 @@
 // Checks that what a statement says of the future comes true, by replaying that future.
 import ../earnings { Event, replay }
-import ./sale { Update }
+import ./rules { BaseChange, Rules }
+import ./sale { Sale, Update }
 import ./samples { Case, random_case, updates_for }
 import ./statement { Statement }
 import ./units { Day, Money }
@@ -52,7 +53,8 @@ test "the outlook comes true even if each open order ships on its last day" (see
 
   later = statement_on(case.as_of + 999, case, shipments) else panic("the shop is still there")
   expect later.notices == now.notices + now.outlook
-  expect later.reserve_percent == case.rules.base_percent
+  expect later.reserve_percent
+    == (case.rules.base_changes.last()?.percent else case.rules.base_percent)
 }
 
 test "a payout can take just what the previous day's statement had available" (seed: u64) {
@@ -91,6 +93,36 @@ test "payouts, returns and repayments change no sale, notice, release or action"
   expect now.orders == without.orders and now.reserve_percent == without.reserve_percent
   expect now.notices == without.notices and now.outlook == without.outlook
   expect now.calendar == without.calendar and now.actions == without.actions
+}
+
+test "a change of the base alters no sale or payout that was made by its date" (seed: u64) {
+  case = random_case(seed)
+  changes = case.rules.base_changes
+  for at, change in changes {
+    // A later payout may be for money that only the change released.
+    events = case.events.filter(it => it.day <= change.date or it.kind is not :transferred(_))
+    others = Rules { ..case.rules, base_changes: changes[..at] + changes[at + 1..] }
+    for day in [change.date, case.as_of] {
+      now = replay(case.rules, events, day)
+      before = replay(others, events, day)
+      expect now.refused.is_empty() and before.refused.is_empty()
+      expect now.statements.map(it => it.payouts) == before.statements.map(it => it.payouts)
+      expect now.statements.map(it => sold_by(change.date, it))
+        == before.statements.map(it => sold_by(change.date, it))
+    }
+  }
+}
+
+fn sold_by(day: Day, statement: Statement) -> List<Sale> {
+  statement.orders.values().filter(sale => sale.sold_on <= day)
+}
+
+test "changes that keep the base as it is leave every answer as it was" (seed: u64) {
+  case = random_case(seed)
+  percent = case.rules.base_percent
+  base_changes = case.rules.base_changes.map(change => BaseChange { ..change, percent })
+  expect replay(Rules { ..case.rules, base_changes }, case.events, case.as_of)
+    == replay(Rules { ..case.rules, base_changes: [] }, case.events, case.as_of)
 }
 
 test "the order of a history's days makes no difference" (seed: u64) {

@@ -3,7 +3,7 @@ import random
 import ./account { Transfer }
 import ./actions { Step }
 import ../earnings { Event, EventKind, replay }
-import ./rules { GrowthRule, LateShippingRule, ReleaseRule, Rules, Schedule, Weekday }
+import ./rules { BaseChange, GrowthRule, LateShippingRule, ReleaseRule, Rules, Schedule, Weekday }
 import ./sale { Order, Update }
 import ./units { Amount, Day, Hundredths, Money }
 
@@ -28,7 +28,7 @@ pub data Case { rules: Rules, events: List<Event>, as_of: Day }
 // One shop's history, which is valid and in order of date.
 pub fn random_case(seed: u64) -> Case {
   var rng = random.new(seed)
-  rules = random_rules(edit rng)
+  rules = Rules { ..random_rules(edit rng), base_changes: random_base_changes(seed) }
   events = random_history("shop", rules, edit rng)
   Case { rules, events, as_of: random_as_of(events, edit rng) }
 }
@@ -37,7 +37,7 @@ pub fn random_case(seed: u64) -> Case {
 // of the cases there are stray ones, which may be impossible.
 pub fn random_market(seed: u64) -> Case {
   var rng = random.new(seed)
-  rules = random_rules(edit rng)
+  rules = Rules { ..random_rules(edit rng), base_changes: random_base_changes(seed) }
   var events = List<Event>()
   for shop in ["oak", "elm", "yew"].first_items(1 + rng.below(3)) {
     events.append(random_history(shop, rules, edit rng))
@@ -179,6 +179,22 @@ fn random_rules(edit rng: random.Rng) -> Rules {
     },
     payouts: if rng.below(4) == 0 { none } else { random_schedule(edit rng) },
   }
+}
+
+// Some are within a notice period of each other, some change nothing, and some come after the
+// history's end. They have their own generator, so that a seed's orders don't depend on them.
+fn random_base_changes(seed: u64) -> List<BaseChange> {
+  var rng = random.new(~seed)
+  if rng.below(3) == 0 { return [] }
+
+  var changes = List<BaseChange>(), day = rng.below(2) * rng.below(20)
+  for _ in 0..=rng.below(20) {
+    hundredths = if rng.below(2) == 0 { rng.below(3) * 1250 } else { rng.below(6) * 500 }
+    changes.push(BaseChange { date: Day(day), percent: Hundredths.units(hundredths) })
+    day += 1 + rng.below(if rng.below(4) > 0 { 4 } else { 40 })
+  }
+
+  changes
 }
 
 // The weekdays may be out of order, or repeated.

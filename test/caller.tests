@@ -1,9 +1,9 @@
 // Uses the library as another project does. Importing it by name shows only what's exported, and
 // library.sh runs these tests in a real second project too.
 import earnings {
-  Action, BadRow, Balance, Calendar, Day, Event, ExpectedPayout, Growth, GrowthRule, History,
-  LateShippingRule, Lateness, Notice, Order, Payout, RefusedShop, Release, ReleaseRule, Repayment,
-  Rules, Sale, Schedule, Statement,
+  Action, BadRow, Balance, BaseChange, Calendar, ChangedBase, Day, Event, ExpectedPayout, Growth,
+  GrowthRule, History, LateShippingRule, Lateness, Notice, Order, Payout, RefusedShop, Release,
+  ReleaseRule, Repayment, Rules, Sale, Schedule, Statement,
 }
 import json
 
@@ -126,6 +126,21 @@ test "a caller can schedule and record payouts, and read them back" {
   expect statement.repayments == [Repayment { id: "r", day: 2, amount: 2 }]
   expect statement.expected_payouts == [ExpectedPayout { day: 4, amount: 47, arrives_on: 5 }]
   expect statement.left_over == 5
+  expect json.decode<Statement>(json.encode(statement)) == statement
+}
+
+test "a caller can change the base, and read the notice of it" {
+  changed = Rules { ..rules, base_changes: [BaseChange { date: 0, percent: 4 }] }
+  statement = earnings.replay(changed, events, 2).statements[0]
+  expect statement.notices[0] == Notice {
+    told_on: 0,
+    change: :shrinks,
+    percent: 4,
+    applies_from: 1,
+    reasons: [:base_changed(ChangedBase { from_percent: 10, to_percent: 4 })],
+  }
+
+  expect Rules.parse(json.encode(changed)) == changed
   expect json.decode<Statement>(json.encode(statement)) == statement
 }
 
