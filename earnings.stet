@@ -177,7 +177,7 @@ fn replay_shop(name: Str, events: [Event], rules: Rules, as_of: HistoryDay) -> V
     :refused(index, _) => index < events.size
   }
 
-  var shop = Shop(rules, 0), account = Account(rules.payouts)
+  var shop = Shop(rules), account = Account(rules.payouts)
   indexes = replay_order(events)
   spec in_order = indexes.map(index => events[index])
   spec var done = in_order[..0]

@@ -10,7 +10,7 @@ import ./sale {
   Order, Refusal, Sale, Update, is_safe, is_sale_of, is_untouched, keeps_progress, keeps_terms,
   records_release, records_update,
 }
-import ./units { Day, HistoryDay, PositiveDays }
+import ./units { Day, PositiveDays }
 
 pub type Shop {
   pub readonly today: Day,  // the first day that hasn't ended
@@ -82,8 +82,9 @@ type Deadline { ship_by: Day, order_id: Text }
 
 fn is_sooner(a: Deadline, b: Deadline) -> Bool { a.ship_by < b.ship_by }
 
-pub fn Shop.new(rules: Rules, today: HistoryDay) -> Shop {
-  Shop { today, reserve: Reserve(rules), released: Released(today), activity: Activity() }
+// Every shop begins on day 0, so that it hears of the changes of the base before its first event.
+pub fn Shop.new(rules: Rules) -> Shop {
+  Shop { today: 0, reserve: Reserve(rules), released: Released(0), activity: Activity() }
 }
 
 pub spec fn keeps_other_sales(

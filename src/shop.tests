@@ -1,4 +1,5 @@
 import ./samples { example_rules, random_case }
+import ./units { HistoryDay }
 
 fn Shop.sell_on(edit self, day: Day, order_id: Str, order: Order = Order { amount: 100 }) {
   @advance_to(day)
@@ -11,7 +12,7 @@ fn Shop.update_on(edit self, day: Day, order_id: Str, update: Update) {
 }
 
 fn shop_with_two_orders(promised: HistoryDay? = none) -> Shop {
-  var shop = Shop(example_rules(), 0)
+  var shop = Shop(example_rules())
   for order_id in ["a", "b"] { shop.sell(order_id, Order { amount: 10, promised }) }
   shop
 }
@@ -40,7 +41,7 @@ test "an order that's shipped or canceled on its last day isn't late" {
 
 test "a dispute keeps money that's held, up to the day of its release" {
   dispute_day = Day(each(14, 15))
-  var shop = Shop(Rules { ..example_rules(), base_percent: 10 }, 0)
+  var shop = Shop(Rules { ..example_rules(), base_percent: 10 })
   shop.sell_on(0, "a")
   shop.update("a", :shipped)
   shop.update_on(dispute_day, "a", :disputed)
@@ -75,7 +76,7 @@ test "orders that ship in time end a reserve sooner" {
 }
 
 test "the running total counts a release once its day has ended, unless a dispute stops it" {
-  var shop = Shop(Rules { ..example_rules(), base_percent: 10 }, 0)
+  var shop = Shop(Rules { ..example_rules(), base_percent: 10 })
   for order_id in ["a", "b"] {
     shop.sell(order_id, Order { amount: 100 })
     shop.update(order_id, :shipped)
@@ -91,7 +92,7 @@ test "the running total counts a release once its day has ended, unless a disput
 
 test "the running total is always what a visit to every sale would find" (seed: u64) {
   case = random_case(seed)
-  var shop = Shop(case.rules, 0)
+  var shop = Shop(case.rules)
   for event in case.events {
     if event.kind is :ordered(order) { shop.sell_on(event.day, event.order, order) }
     if event.kind is :updated(update) { shop.update_on(event.day, event.order, update) }
