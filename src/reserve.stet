@@ -1,7 +1,7 @@
 // A shop's reserve. It changes only by notices, and the notices are the only record of it.
 import json { Json }
 import ./activity { Growth, Lateness, NewShopSales, Surge }
-import ./rules { Rules }
+import ./rules { Rules, base_set_by }
 import ./units { Day, Percent }
 
 pub type Change = starts | grows | shrinks | continues | ends
@@ -55,7 +55,7 @@ pub spec fn are_explained(notices: [Notice], rules: Rules) -> Bool {
   every at, notice in notices {
     so_far = notices[..at + 1]
     notice.percent.units
-      == rules.base_after(notice.told_on).units
+      == base_set_by(rules.base_changes, rules.base_percent, Int(notice.told_on)).units
         + (if blames_growth(so_far) { rules.growth.adds_percent.units } else { 0 })
         + (if blames_lateness(so_far) { rules.late_shipping.adds_percent.units } else { 0 })
   }

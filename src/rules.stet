@@ -65,8 +65,17 @@ pub Rules is Json
 // An unknown name is refused, since a misspelled rule would otherwise be silently left out.
 pub fn Rules.parse(source: [u8]) -> Rules fails json.Error { json.decode_strict<Rules>(source) }
 
+// The percentage in the latest change that's dated `day` or earlier, or else the first base.
+pub spec fn base_set_by(changes: [BaseChange], first: Percent, day: Int) -> Percent {
+  last = changes.last() else return first
+  if Int(last.date) <= day { return last.percent }
+  base_set_by(changes[..changes.size - 1], first, day)
+}
+
 // Returns the base once `day` has ended.
 pub fn Rules.base_after(self, day: Day) -> Percent {
+  claim result == base_set_by(@base_changes, @base_percent, Int(day))
+
   count = @count_changes_by(day)
   if count == 0 { @base_percent } else { @base_changes[count - 1].percent }
 }
