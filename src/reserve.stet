@@ -40,6 +40,7 @@ pub type Reserve {
 }
   claim are_fair(@notices, @rules)
   claim are_explained(@notices, @rules)
+  claim every notice in @notices { has_true_base(notice, @rules) }
   claim every at in 1..@notices.size { @notices[at - 1].told_on < @notices[at].told_on }
   claim (@causes.growth_seen_on is not none) == blames_growth(@notices)
   claim (@causes.lateness_seen_on is not none) == blames_lateness(@notices)
@@ -59,6 +60,33 @@ pub spec fn are_explained(notices: [Notice], rules: Rules) -> Bool {
         + (if blames_growth(so_far) { rules.growth.adds_percent.units } else { 0 })
         + (if blames_lateness(so_far) { rules.late_shipping.adds_percent.units } else { 0 })
   }
+}
+
+// A notice's last reason is its day's change of the base, if there was one. No other reason is a
+// change of the base.
+pub spec fn has_true_base(notice: Notice, rules: Rules) -> Bool {
+  opaque
+  from_percent = base_set_by(rules.base_changes, rules.base_percent, Int(notice.told_on) - 1)
+  to_percent = base_set_by(rules.base_changes, rules.base_percent, Int(notice.told_on))
+  notice.reasons.count(reason => reason is :base_changed(_)) == Int(from_percent != to_percent)
+    and if from_percent != to_percent {
+      notice.reasons.last() == :base_changed(ChangedBase { from_percent, to_percent })
+    }
+}
+
+// Each change that moves the base, and is dated `day` or earlier, has a notice on its date.
+pub spec fn tell_each_change(notices: [Notice], rules: Rules, day: Int) -> Bool {
+  opaque
+  every change in rules.base_changes {
+    if Int(change.date) <= day and moves_base(rules, change.date) {
+      any notice in notices { notice.told_on == change.date }
+    }
+  }
+}
+
+spec fn moves_base(rules: Rules, day: Day) -> Bool {
+  base_set_by(rules.base_changes, rules.base_percent, Int(day) - 1)
+    != base_set_by(rules.base_changes, rules.base_percent, Int(day))
 }
 
 spec fn blames_growth(notices: [Notice]) -> Bool {
@@ -150,6 +178,10 @@ pub fn Reserve.review(edit self, day: Day, growth: Surge?, lateness: Lateness?) 
       and every reason in notice.reasons {
         if reason is :late_shipping(figures) { lateness == figures }
       })
+
+  claim if tell_each_change(old @notices, @rules, Int(day) - 1) {
+    tell_each_change(@notices, @rules, Int(day))
+  }
 
   var causes = @causes, reasons = List<Reason>()
   if growth is some(surge) {

@@ -82,6 +82,10 @@ pub fn Rules.base_after(self, day: Day) -> Percent {
 
 // Returns the date of the first change of the base that's later than `day`.
 pub fn Rules.next_base_change(self, day: Day) -> Day? {
+  claim every change in @base_changes {
+    if change.date > day { result is some(next) and next <= change.date }
+  }
+
   @base_changes.get(@count_changes_by(day))?.date
 }
 

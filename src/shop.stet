@@ -4,7 +4,7 @@ part proofs/shop
 
 import ./activity { Activity, Figure, belongs_in, is_true_lateness }
 import ./released { Released, released_by }
-import ./reserve { Notice, Reserve, percent_told }
+import ./reserve { Notice, Reserve, percent_told, tell_each_change }
 import ./rules { LateShippingRule, ReleaseRule, Rules }
 import ./sale {
   Order, Refusal, Sale, Update, is_safe, is_sale_of, is_untouched, keeps_progress, keeps_terms,
@@ -28,6 +28,8 @@ pub type Shop {
       and sale.reserve_percent
         == percent_told(@reserve.notices, @reserve.rules.base_percent, sale.sold_on)
   }
+
+  claim tell_each_change(@reserve.notices, @reserve.rules, Int(@today) - 1)
 
   // An order counts toward a reserve once, on the day after its date.
   claim are_deadlines_of(@deadlines.items(), @sales, @today)
@@ -208,6 +210,7 @@ pub fn Shop.outlook(self) -> List<Notice> {
 
 fn Shop.review_reserve(edit self) {
   claim every deadline in @deadlines.items() { deadline.ship_by >= @today }
+  claim tell_each_change(@reserve.notices, @reserve.rules, Int(@today))
 
   count_due_orders(edit @activity, edit @deadlines, @sales, @today)
   proof counts_are_whole(
@@ -277,6 +280,11 @@ fn Shop.next_eventful_day(self) -> Day? {
   // No order's deadline is skipped.
   claim every deadline in @deadlines.items() {
     result is some(day) and (day == @today + 1 or Int(day) <= Int(deadline.ship_by) + 1)
+  }
+
+  // Nor is a change of the base.
+  claim every change in @reserve.rules.base_changes {
+    if change.date > @today { result is some(day) and day <= change.date }
   }
 
   if @reserve.is_raised() or not @activity.is_quiet(@today, @reserve.rules) { return @today + 1 }

@@ -2,7 +2,9 @@
 import json { Json }
 import ./account { Account, Payout, Repayment, cents_paid_out }
 import ./actions { Action, is_full_advice }
-import ./reserve { Notice, are_explained, are_fair, percent_told, was_warned }
+import ./reserve {
+  Notice, are_explained, are_fair, has_true_base, percent_told, tell_each_change, was_warned,
+}
 import ./rules { ReleaseRule, Rules, Schedule }
 import ./sale { Sale, is_safe }
 import ./schedule { ExpectedPayout, are_by_date, forecast, is_true_forecast }
@@ -87,6 +89,8 @@ pub spec fn is_consistent(statement: Statement, rules: Rules) -> Bool {
     and is_full_advice(statement.actions, statement.orders, next_day, rules.release)
     and are_fair(statement.notices, rules)
     and are_explained(statement.notices, rules)
+    and tell_each_change(statement.notices, rules, Int(statement.as_of))
+    and (every notice in statement.notices { has_true_base(notice, rules) })
     and have_true_lateness(statement.notices, statement.orders, rules.late_shipping)
     and statement.reserve_percent == percent_told(statement.notices, rules.base_percent, next_day)
     and every _, sale in statement.orders {
