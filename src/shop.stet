@@ -4,7 +4,7 @@ part proofs/shop
 
 import ./activity { Activity, Figure, belongs_in, is_true_lateness }
 import ./released { Released, released_by }
-import ./reserve { Notice, Reserve, percent_told, tell_each_change }
+import ./reserve { Notice, Reserve, has_true_base, percent_told, tell_each_change }
 import ./rules { LateShippingRule, ReleaseRule, Rules }
 import ./sale {
   Order, Refusal, Sale, Update, is_safe, is_sale_of, is_untouched, keeps_progress, keeps_terms,
@@ -151,6 +151,7 @@ pub fn Shop.advance_to(edit self, day: Day) {
   require day >= @today
 
   claim @today == day and identical(@sales, old @sales)
+  claim @reserve.notices.first_items((old @reserve.notices).size) == old @reserve.notices
   claim @released_or_refunded() >= (old self).released_or_refunded()
 
   while @today < day {
@@ -191,8 +192,17 @@ pub fn Shop.settle(edit self) {
 // Returns the notices to come, if every open order ships in time from today on and nothing more is
 // sold. It plays that out on a copy of the shop, so the forecast follows the real rules.
 pub fn Shop.outlook(self) -> List<Notice> {
+  // No change of the base is too far off.
+  claim every day: Int {
+    tell_each_change(@reserve.notices + result, @reserve.rules, day)
+  }
+
+  claim every notice in result { has_true_base(notice, @reserve.rules) }
+
   var future = copy self
   for order_id, sale in @sales {
+    invariant future.reserve.notices == @reserve.notices and future.reserve.rules == @reserve.rules
+
     if sale.shipped_on is none and sale.canceled_on is none {
       future.update(order_id, :shipped) catch _ { panic("any order can be shipped") }
     }

@@ -90,7 +90,10 @@ pub spec fn is_consistent(statement: Statement, rules: Rules) -> Bool {
     and are_fair(statement.notices, rules)
     and are_explained(statement.notices, rules)
     and tell_each_change(statement.notices, rules, Int(statement.as_of))
-    and (every notice in statement.notices { has_true_base(notice, rules) })
+    and (every day: Int {
+      tell_each_change(statement.notices + statement.outlook, rules, day)
+    })
+    and (every notice in statement.notices + statement.outlook { has_true_base(notice, rules) })
     and have_true_lateness(statement.notices, statement.orders, rules.late_shipping)
     and statement.reserve_percent == percent_told(statement.notices, rules.base_percent, next_day)
     and every _, sale in statement.orders {
