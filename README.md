@@ -102,13 +102,14 @@ that, and reads every part of a statement. [earnings.stet](earnings.stet) lists 
 
 ## The rules
 
-See [example/rules.json](example/rules.json). All are required but `base_percent`,
+See [example/rules.json](example/rules.json). All are required but `base_percent`, `base_changes`,
 `growth.min_orders`, `growth.new_shop_sales` and `payouts`, which needs all three of its own if it's
 there.
 
 | Rule | Meaning |
 |-|-|
-| `base_percent` | The share of each sale, after its fee, that's always held |
+| `base_percent` | The share of each sale, after its fee, that's always held, until the first of `base_changes` |
+| `base_changes` | Later bases, such as `[{ "date": "2026-03-10", "percent": 4 }]`. The dates must be strictly increasing. Any base, plus the two `adds_percent`, is at most 100 |
 | `handling_days` | The time to ship an order that has no promised date |
 | `notice_days` | A rise applies to sales from this many days after its notice. At least 1 |
 | `calm_days` | A cause is lifted once it's been gone for this many days |
@@ -120,6 +121,19 @@ there.
 | `payouts.weekdays` | The scheduled days: one or more of `"monday"` to `"sunday"` |
 | `payouts.minimum` | A scheduled day pays all that was available at the end of the day before, if that's above 0 and at least this |
 | `payouts.bank_days` | A payout arrives this many working days after its date, counting Monday to Friday and ignoring holidays. With 0, it arrives on its date |
+
+To change the standard reserve, add to `base_changes`. Editing `base_percent` rewrites every past
+sale, while a change alters no sale or payout that was made by its date. At the end of that date,
+every shop gets a notice of the new base plus the shares of its causes:
+
+    2026-03-10  The reserve shrinks to 4% for sales from 2026-03-11.
+                The standard reserve changed from 10% to 4%.
+
+That's for sales from the next day, except that **a rise waits for `notice_days`**, as any other
+does. A shop that opens later lists the notice too, and until its date it's among the notices to
+expect. If a cause comes or goes on the same day, there's one notice, with the change as its last
+reason. In the JSON, that reason's type is `base_changed`, with `from_percent` and `to_percent`. A
+change to the base that's already in force does nothing.
 
 The schedule only says which payouts to expect, if nothing else happens but the calendar's dated
 releases. Money counts as paid out once the history records it, which may be on any day.
@@ -162,11 +176,14 @@ Proved of `earnings.replay`, for any rules and any history, even if some shops a
 - A sale's whole reserve, less refunds, is held until the first day on which the history shows its
   order to be safe. From that day on, none of it is.
 - Each sale has the reserve from the latest notice in its statement that was given before its day
-  and had taken effect, or else the base.
+  and had taken effect, or else `base_percent`.
 - No sale holds more than the shop was told to expect, on any day from a whole notice period before
   it. So a rise waits for its notice period, and a fall or an end limits the next day's sales.
-- A notice's percentage is the base, plus the share of each cause that the notices have given and
-  not lifted.
+- A notice's percentage is the base at the end of its day, plus the share of each cause that the
+  notices have given and not lifted.
+- Each change that moves the base has a notice on its date, whose last reason gives the old base and
+  the new. Those up to the statement's date are in its notices, and none is missing from those and
+  the notices to expect, however far off it is. No other reason says that the base changed.
 - A notice that blames late shipping has the true numbers of due and late orders, and they meet the
   rule's limits. No order is among them until its promised date, or its handling time, has passed.
 - The calendar adds up to what's held. Each date is the first on which its order is safe as things
@@ -185,9 +202,9 @@ Proved of `earnings.replay`, for any rules and any history, even if some shops a
   minimum. Nothing else is expected, and what's left over is the rest.
 
 The claims are in earnings.stet, in the terms of src/guarantees.stet and of `is_consistent` in
-src/statement.stet. They'd also hold of a replay that refused every shop, never raised a reserve,
-never lifted one, or blamed growth that didn't happen. Nor do they rule out a panic, or an action
-that's listed twice. The tests cover those.
+src/statement.stet. They'd also hold of a replay that refused every shop, never found a cause for
+a reserve, never lifted one, or blamed growth that didn't happen. Nor do they rule out a panic, or
+an action that's listed twice. The tests cover those.
 
 Also proved:
 - Each step of a replay that accepts a payout takes at most what the sales had released by the end
@@ -205,7 +222,9 @@ Only tested:
 - The order of the calendar, the actions, the payouts and the repayments, and the days on which
   payouts arrive.
 - That calendars, actions and the forecast of a reserve's end come true, by replaying that future.
-  Nothing about the forecast is proved.
+  All that's proved of the notices to expect is that they tell of the changes of the base.
+- That adding a change of the base alters no sale or payout made by its date, and that one to the
+  base in force changes no answer.
 - That expected payouts are accepted when they're recorded, and leave what the statement said. That
   a payout can take all that the previous day's statement had available.
 - That payouts, returns and repayments change no notice, and no later sale, release or action.
@@ -219,4 +238,6 @@ The ranges of amounts, dates and periods are checked as they're read. Totals are
 overflow as the program runs, and would stop it with a panic, for every shop. That takes some 90
 million of the largest sales or repayments in one shop. A history is kept in memory: a million
 orders in three million rows took 2 to 4 seconds and 0.6 to 1.1 GB. A shop with 200,000 orders over
-three years took 0.3 seconds, with or without a payout on every day.
+three years took 0.3 seconds, with or without a payout on every day. Every shop lists every change of
+the base, so their cost grows with shops times changes. One shop with a change on each of 2.5
+million days took 5 seconds and 1.7 GB.
