@@ -4,7 +4,7 @@ import ./units { Amount, Day, Days, HistoryDay, Hundredths, Percent, PositiveDay
 
 pub data Rules {
   base_percent: Percent = 0,       // held from every sale, even with no reserve in force
-  base_changes: BaseChanges = [],  // each replaces the base, from its date
+  base_changes: BaseChanges = [],  // each replaces the base at the end of its date
   handling_days: Days,             // the time to ship an order that has no promised date
   notice_days: PositiveDays,       // the time from telling a shop to holding more
   calm_days: PositiveDays,         // the time for which a cause must be gone before it's lifted

@@ -83,6 +83,7 @@ pub fn forecast(funds: Money, releases: [Release], as_of: Day, schedule: Schedul
   var forecast = Forecast { payouts: [], left_over: funds }
   var payday = payday_after(as_of, schedule)
   for at, release in releases {
+    // What's left is the funds and the releases so far, less the payouts so far.
     invariant forecast.left_over.units
       == funds.units
         + releases[..at].sum(it => it.amount.units)

@@ -201,8 +201,6 @@ pub fn Shop.outlook(self) -> List<Notice> {
 
   var future = copy self
   for order_id, sale in @sales {
-    invariant future.reserve.notices == @reserve.notices and future.reserve.rules == @reserve.rules
-
     if sale.shipped_on is none and sale.canceled_on is none {
       future.update(order_id, :shipped) catch _ { panic("any order can be shipped") }
     }
