@@ -238,6 +238,6 @@ The ranges of amounts, dates and periods are checked as they're read. Totals are
 overflow as the program runs, and would stop it with a panic, for every shop. That takes some 90
 million of the largest sales or repayments in one shop. A history is kept in memory: a million
 orders in three million rows took 2 to 4 seconds and 0.6 to 1.1 GB. A shop with 200,000 orders over
-three years took 0.3 seconds, with or without a payout on every day. Every shop lists every change of
-the base, so their cost grows with shops times changes. One shop with a change on each of 2.5
+three years took 0.3 seconds, with or without a payout on every day. Every shop lists every change
+of the base, so their cost grows with shops times changes. One shop with a change on each of 2.5
 million days took 5 seconds and 1.7 GB.
