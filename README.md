@@ -130,8 +130,9 @@ every shop gets a notice of the new base plus the shares of its causes:
                 The standard reserve changed from 10% to 4%.
 
 That's for sales from the next day, except that **a rise waits for `notice_days`**, as any other
-does. A shop that opens later lists the notice too, and until its date it's among the notices to
-expect. If a cause comes or goes on the same day, there's one notice, with the change as its last
+does. A cut also waits if an earlier rise is waiting, and the new reserve is still more than her
+sales hold. A shop that opens later lists the notice too, and until its date it's among the notices
+to expect. If a cause comes or goes on the same day, there's one notice, with the change as its last
 reason. In the JSON, that reason's type is `base_changed`, with `from_percent` and `to_percent`. A
 change to the base that's already in force does nothing.
 
@@ -166,26 +167,25 @@ Some mistakes give no warning:
 ## What's proved, and what's tested
 
 Proved of `earnings.replay`, for any rules and any history, even if some shops are refused:
-- Each shop with an event by the date has one statement or one refusal, and never both.
-- That statement or refusal is the one that the shop would get alone, so no other shop's events can
-  change it.
+- Each shop with an event by the date has one statement or one refusal, and never both. No other
+  shop's events can change it.
 - A statement has each of its shop's orders up to its date and no other, with the amount, fee, dates
   and refunds that the order's own events give it.
 - Every cent of a sale is held, released, refunded or a fee, and the balance is the total of the
   sales.
 - A sale's whole reserve, less refunds, is held until the first day on which the history shows its
   order to be safe. From that day on, none of it is.
-- Each sale has the reserve from the latest notice in its statement that was given before its day
-  and had taken effect, or else `base_percent`.
-- No sale holds more than the shop was told to expect, on any day from a whole notice period before
-  it. So a rise waits for its notice period, and a fall or an end limits the next day's sales.
-- A notice's percentage is the base at the end of its day, plus the share of each cause that the
-  notices have given and not lifted.
-- Each change that moves the base has a notice on its date, whose last reason gives the old base and
-  the new. Those up to the statement's date are in its notices, and none is missing from those and
-  the notices to expect, however far off it is. No other reason says that the base changed.
-- A notice that blames late shipping has the true numbers of due and late orders, and they meet the
-  rule's limits. No order is among them until its promised date, or its handling time, has passed.
+- A sale's reserve is that of the latest notice that was given before its day and had taken effect.
+  If there's none, it's `base_percent`.
+- A higher reserve applies only once `notice_days` have passed since its notice. No sale holds more
+  than the shop's last notice before it said, even if that notice hadn't taken effect.
+- Each notice that's been given has the right percentage: the base at the end of its day, plus the
+  share of each cause that the notices have named and not lifted.
+- Every change that moves the base has a notice on its date, whose last reason gives the old base
+  and the new. If that date is still to come, it's a notice to expect. No notice tells of a change
+  that isn't in the rules.
+- A notice that's been given for late shipping has the true numbers of due and late orders, and they
+  meet the rule's limits. No order counts until its promised date, or its handling time, has passed.
 - The calendar adds up to what's held. Each date is the first on which its order is safe as things
   stand, and the rest is rightly split between disputed and unshipped orders.
 - Each action has the right amount and dates, and beats doing nothing. Each order's next step is
@@ -194,26 +194,35 @@ Proved of `earnings.replay`, for any rules and any history, even if some shops a
 - A statement lists each of its shop's payouts, returns and repayments up to its date and no other,
   with the history's ids, dates and amounts. Paid out is the total of the unreturned payouts, and
   repaid is the total of the repayments.
-- Released plus repaid plus owed equals paid out plus available. Neither owed nor available is
-  negative, and one of them is 0.
-- A shop never owes more than it has refunded.
-- Each scheduled day after the statement is expected to pay all that would be available at the end
-  of the day before, given the calendar's dated releases, if that's above 0 and at least the
-  minimum. Nothing else is expected, and what's left over is the rest.
+- Released plus repaid, less paid out, is what's available. If that's negative, it's owed, and
+  nothing is available.
+- A shop never owes more than it has refunded, counting lost disputes.
+- The payouts to expect follow the schedule and the calendar. Each scheduled day pays all that would
+  be available at the end of the day before, if that's above 0 and at least the minimum. No other
+  day pays, and the rest is left over.
 
-The claims are in earnings.stet, in the terms of src/guarantees.stet and of `is_consistent` in
-src/statement.stet. They'd also hold of a replay that refused every shop, never found a cause for
-a reserve, never lifted one, or blamed growth that didn't happen. Nor do they rule out a panic, or
-an action that's listed twice. The tests cover those.
-
-Also proved:
-- Each step of a replay that accepts a payout takes at most what the sales had released by the end
-  of the day before, plus repaid, less paid out. Only other payouts come before it on its day.
+Also proved, of each event as it's replayed:
+- A payout takes no more than was available at the end of the day before, less its day's earlier
+  payouts.
 - A payout, a return or a repayment leaves every sale as it was.
 - What a sale holds never goes up, and only a refund or a lost dispute takes released money back.
-- In the rows of the printed statement, "late" isn't added to an order until its promised date has
-  passed, and an action says "was due" only once the order's last day has ended. The other words,
-  and laying the rows out as text, are only tested.
+
+In the printed statement, it's proved that a made-to-order item isn't marked "late" until its
+promised date has passed, and that an action says "was due" only once the order's last day has
+ended. The other words, and the layout, are only tested.
+
+Where the proofs stop:
+- **They hold for one history and one set of rules.** Each run works out the past afresh. So a row
+  or a change of the base that's added with a past date, or an edit to another rule, can rewrite
+  notices, hold money that was released, or get a shop refused for a payout that was really made.
+- **A notice counts as given on its date.** The marketplace has to send it then, since the library
+  sends nothing. A shop that opens later counts as told of earlier changes of the base.
+- They'd also hold of a replay that refused every shop, never found or never lifted a cause for a
+  reserve, blamed growth that didn't happen, listed an action twice, or stopped with a panic. The
+  tests cover those.
+
+The claims about a whole replay are in earnings.stet, in the terms of src/guarantees.stet and of
+`is_consistent` in src/statement.stet.
 
 Only tested:
 - On which days a cause is found and lifted, a notice's kind, and the figures for growth. That
@@ -221,8 +230,9 @@ Only tested:
 - Which shops are refused, at which event and why, and the order of one day's events.
 - The order of the calendar, the actions, the payouts and the repayments, and the days on which
   payouts arrive.
-- That calendars, actions and the forecast of a reserve's end come true, by replaying that future.
-  All that's proved of the notices to expect is that they tell of the changes of the base.
+- That calendars, actions and the notices to expect come true, by replaying that future. That
+  includes each expected notice's percentage and the day from which it applies, even for a change of
+  the base.
 - That adding a change of the base alters no sale or payout made by its date, and that one to the
   base in force changes no answer.
 - That expected payouts are accepted when they're recorded, and leave what the statement said. That
