@@ -433,3 +433,51 @@ test "a malformed change of the base refuses every shop" with scenarios {
   )
   expect run_changed(changes) == failure(1, "rules.json: {complaint}")
 }
+
+// Runs the command with a base reserve of 10%.
+fn run_tenth_held(as_of: Str, rows: [Text], options: Str = "") -> CommandResult {
+  var result = CommandResult {}
+  with_rules(example_rules.replace(`"base_percent": 0`, `"base_percent": 10`), () => {
+    result = run_on(as_of, "rules.json -" + options, input: header + rows.join("\n"))
+  })
+
+  result
+}
+
+const paid_once: List<Text> = ["2026-03-01,elm,a,ordered,100,,", "2026-03-02,elm,p1,paid_out,90,,"]
+
+// p1 comes back on that day, and p2 is sent. Either row may be first.
+fn bounced(day: Str, resent: Str) -> List<Text> {
+  rows: List<Text> = ["{day},elm,p1,payout_returned,,,", "{day},elm,p2,paid_out,{resent},,"]
+  each(rows, rows.reversed())
+}
+
+fn refusal_of_p2(rows: [Text]) -> CommandResult {
+  index = rows.find_where(row => row.contains(",p2,")) else panic("there's a p2")
+  failure(1, "-: line {index + 2}: elm: that would pay out more than is available")
+}
+
+test "a bounced payout can be sent again on the day that it comes back" with scenarios {
+  result = run_tenth_held("2026-03-04", paid_once + bounced("2026-03-04", "90"), " --orders")
+  expect result.stderr == "" and result.exit_code == 0
+  expect result.stdout.contains(" 10.00 held,")
+  expect result.stdout.contains(" 0.00 available, 0.00 owed, 90.00 paid out,")
+  expect result.stdout.contains("  p1  2026-03-04  90.00  returned\n")
+  expect result.stdout.contains("their way\n  p2  2026-03-04  90.00  arrives 2026-03-06\n\n")
+}
+
+test "but not for a cent more, nor on the first payout's own day" with scenarios {
+  (day, resent) = each(("2026-03-04", "90.01"), ("2026-03-02", "90"))
+  rows = paid_once + bounced(day, resent)
+  expect run_tenth_held("2026-03-04", rows) == refusal_of_p2(rows)
+}
+
+test "a bounced payout clears a debt before it's sent again" with scenarios {
+  in_debt = paid_once + ["2026-03-03,elm,a,refunded,30,,"]
+  expect run_tenth_held("2026-03-03", in_debt).stdout.contains(" 0.00 available, 20.00 owed,")
+  expect run_tenth_held("2026-03-04", in_debt + bounced("2026-03-04", "70")).stdout
+    .contains(" 0.00 available, 0.00 owed, 70.00 paid out,")
+
+  too_much = in_debt + bounced("2026-03-04", "70.01")
+  expect run_tenth_held("2026-03-04", too_much) == refusal_of_p2(too_much)
+}
