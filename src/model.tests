@@ -4,7 +4,7 @@ import time
 import ./account { Payout, Repayment, Transfer }
 import ./actions { Action, Step }
 import ./activity { Growth, Lateness, NewShopSales }
-import ../earnings { Event, EventKind, RefusedShop, replay }
+import ../earnings { Event, RefusedShop, replay }
 import ./reserve { Change, ChangedBase, Notice, Reason }
 import ./rules { Rules }
 import ./sale { Order, Refusal, Update }
@@ -37,11 +37,16 @@ data Model {
   refused: RefusedShop? = none,
 }
 
-type Turn = payouts | orders | others
+type Turn = earlier_returns | payouts | orders | others
 
-fn turn_of(kind: EventKind) -> Turn {
-  if kind is :transferred(:paid_out(_)) { return :payouts }
-  if kind is :ordered(_) { :orders } else { :others }
+fn Model.turn_of(self, event: Event) -> Turn {
+  match event.kind {
+    :transferred(:payout_returned)
+      if @payouts.any(it => it.id == event.order and it.day < event.day) => :earlier_returns
+    :transferred(:paid_out(_)) => :payouts
+    :ordered(_) => :orders
+    else => :others
+  }
 }
 
 // Returns each shop at the end of `as_of`. A shop takes no more events once one has been refused.
@@ -55,7 +60,7 @@ fn run_model(case: Case) -> Map<Text, Model> {
   for day in 0..=Int(case.as_of) {
     for turn in Turn.all {
       for index, event in case.events {
-        if Int(event.day) != day or turn_of(event.kind) != turn { continue }
+        if Int(event.day) != day or shops[event.shop].turn_of(event) != turn { continue }
 
         edit model = shops[event.shop]
         if model.refused is none and model.refusal(event) is some(refusal) {
@@ -438,7 +443,7 @@ test "so does a replay of several shops, whose events are unsorted or impossible
 test "the random histories reach every refusal and every kind of notice" {
   var refusals = Set<Refusal>(), changes = Set<Change>(), accepted = 0, partly_refused = 0
   var reasons = List<Reason>(), payouts = List<Payout>(), in_debt = 0
-  var base_notices = List<Notice>()
+  var base_notices = List<Notice>(), resent = 0
   for seed in 0..300 {
     case = random_market(u64(seed))
     outcome = replay(case.rules, case.events, case.as_of)
@@ -456,6 +461,9 @@ test "the random histories reach every refusal and every kind of notice" {
         statement.notices.filter(it => it.reasons.last() is some(:base_changed(_)))
       )
       payouts.extend(statement.payouts)
+      resent += statement.payouts.count(
+        it => statement.payouts.any(other => other.day < it.day and other.returned_on == it.day)
+      )
       if statement.balance.owed > 0 { in_debt += 1 }
     }
   }
@@ -465,7 +473,7 @@ test "the random histories reach every refusal and every kind of notice" {
   expect reasons.count(reason => reason is :new_shop(_)) > 30
   expect reasons.count(reason => reason is :sudden_growth(_)) > 30
   expect payouts.size > 300 and payouts.count(it => it.returned_on is not none) > 30
-  expect in_debt > 5
+  expect in_debt > 5 and resent > 30
   expect Set.of(base_notices.map(notice => notice.change)) == Set.of(Change.all)
   expect base_notices.count(notice => notice.reasons.size > 1) > 30
   expect base_notices.any(it => it.change == :shrinks and it.applies_from > it.told_on + 1)

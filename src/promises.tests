@@ -1,4 +1,5 @@
 // Checks that what a statement says of the future comes true, by replaying that future.
+import random
 import ../earnings { Event, replay }
 import ./rules { BaseChange, Rules }
 import ./sale { Sale, Update }
@@ -18,6 +19,10 @@ fn event(day: Day, order: Str, update: Update) -> Event {
 
 fn payout(day: Day, amount: Money) -> Event {
   Event { day, shop: "shop", order: "on {day}", kind: :transferred(:paid_out(amount)) }
+}
+
+fn return_of(id: Str, day: Day) -> Event {
+  Event { day, shop: "shop", order: id, kind: :transferred(:payout_returned) }
 }
 
 test "the calendar comes true if nothing else happens" (seed: u64) {
@@ -57,14 +62,34 @@ test "the outlook comes true even if each open order ships on its last day" (see
     == (case.rules.base_changes.last()?.percent else case.rules.base_percent)
 }
 
-test "a payout can take just what the previous day's statement had available" (seed: u64) {
+test "a payout can take just what was available the day before, plus what's come back" (seed: u64) {
   case = random_case(seed)
   now = statement_on(case.as_of, case) else return
   day = case.as_of + 1
-  others = case.events.filter(it => it.day == day and it.kind is not :transferred(:paid_out(_)))
-  available = now.balance.available
-  expect statement_on(day, case, others + [payout(day, available + 0.01)]) is none
-  expect (statement_on(day, case, [payout(day, available)]) is not none) == (available > 0)
+
+  // Any of the earlier payouts may come back that day.
+  var rng = random.new(seed), returns = List<Event>()
+  var funds = now.balance.available - now.balance.owed
+  for earlier in now.payouts {
+    if earlier.returned_on is none and rng.below(3) == 0 {
+      returns.push(return_of(earlier.id, day))
+      funds += earlier.amount
+    }
+  }
+
+  var events = returns + [payout(day, max(funds, 0))]
+  rng.shuffle(edit events)
+  expect (statement_on(day, case, events) is not none) == (funds > 0)
+
+  // Nothing else on that day adds a cent, not even the return of one of its own payouts.
+  others = returns + case.events.filter(
+    it => it.day == day and it.kind is not :transferred(:paid_out(_) | :payout_returned)
+  )
+  expect statement_on(day, case, others + [payout(day, max(funds, 0) + 0.01)]) is none
+
+  bounced = Event { ..payout(day, 0.01), order: "bounced" }
+  resent = [bounced, return_of("bounced", day), payout(day, max(funds, 0.01))]
+  expect statement_on(day, case, others + resent) is none
 }
 
 test "expected payouts are accepted, and leave what the statement said" (seed: u64) {

@@ -53,22 +53,28 @@ pub fn random_market(seed: u64) -> Case {
 }
 
 // Adds transfers to a shop's random orders, after each day's other events. They reuse the orders'
-// ids, and most payouts take all that the previous day's statement had available.
+// ids, and most payouts take all that they can.
 fn random_history(shop: Str, rules: Rules, edit rng: random.Rng) -> List<Event> {
-  var events = random_events(shop, edit rng), unreturned = List<Text>()
+  var events = random_events(shop, edit rng), unreturned = List<(Text, Int)>()
   if rng.below(4) == 0 { return events }
 
   for day in 0..Int(events.last()?.day else 0) + 10 {
     var transfers = List<(Text, Transfer)>()
     if day > 0 and rng.below(5) == 0 {
-      var cents =
-        replay(rules, events, Day(day - 1)).statements.first()?.balance.available.units else 0
+      balance = replay(rules, events, Day(day - 1)).statements.first()?.balance
+      var cents = (balance?.available.units else 0) - (balance?.owed.units else 0)
+      bounced = if rng.below(5) == 0 { unreturned.pop() } else { none }
+      cents += bounced?.1 else 0
       while cents > 0 and rng.below(6) > 0 {
         part = if rng.below(3) == 0 { 1 + rng.below(cents) } else { cents }
         id = "{day + transfers.size * 10_000}"
         transfers.push((id, :paid_out(Money.units(part))))
-        unreturned.push(id)
+        unreturned.push((id, part))
         cents -= part
+      }
+
+      if bounced is some((id, _)) {
+        transfers.insert(rng.below(transfers.size + 1), (id, :payout_returned))
       }
     }
 
@@ -76,7 +82,7 @@ fn random_history(shop: Str, rules: Rules, edit rng: random.Rng) -> List<Event> 
       transfers.push(("r{day}", :repaid(Money(1 + rng.below(30)))))
     }
 
-    if rng.below(25) == 0 and unreturned.pop() is some(id) {
+    if rng.below(25) == 0 and unreturned.pop() is some((id, _)) {
       transfers.push((id, :payout_returned))
     }
 
