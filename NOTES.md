@@ -23,7 +23,8 @@
 8. Every shop with an event by the statement's date gets either a statement or a refusal, never
    both. No other shop's well-formed events change which, or what its statement says.
 9. No payout, recorded or expected, takes more than is available, so held money is never paid out.
-   A day's payouts together take at most what the previous day's statement had available.
+   A day's payouts together take at most what the previous day's statement had available, plus what
+   comes back that day from earlier days' payouts, once that has cleared any debt.
 10. Released plus repaid plus owed always equals paid out plus available. Money that's released
     later clears a debt first, and a debt never takes held money.
 11. Expected payouts come true: recording them, with nothing else happening, is accepted and leaves
@@ -34,9 +35,10 @@
     then.
 
 ## Other rules that a user would notice
-- Time goes by whole days. A day's payouts come first, then its orders, then its other events, each
-  in the order given, and then its releases and its notice. So a dispute opened on the day of a
-  release still stops it, and money that's released, returned or repaid can't be paid out that day.
+- Time goes by whole days. The returns of earlier days' payouts come first, then the day's payouts,
+  its orders and its other events, each in the order given, and then its releases and its notice. So
+  a dispute opened on the day of a release still stops it. Money that's released, repaid, or
+  returned on its payout's own day can't be paid out until the next day.
 - A shop is told on its notice's date. The marketplace has to send each notice on that date, or set
   `notice_days` high enough to cover its delay.
 - The promised date is the last day to ship.

@@ -157,7 +157,9 @@ exactly.
 The last three have a payout's or a repayment's id in the `order` column. A shop's payouts and
 repayments share one set of ids, separate from its orders'. A shop is refused for a payout of more
 than is available, a payout or a repayment of 0, a reused id, or the return of an unknown or already
-returned payout. A day's payouts come before its other events.
+returned payout. A day's payouts come before its other events, except for the returns of payouts
+that were made on earlier days. So a bounced payout can be sent again on the day that it comes back,
+less any debt.
 
 Some mistakes give no warning:
 - Refunds have no ids, so a repeated partial refund counts twice.
@@ -202,8 +204,8 @@ Proved of `earnings.replay`, for any rules and any history, even if some shops a
   day pays, and the rest is left over.
 
 Also proved, of each event as it's replayed:
-- A payout takes no more than was available at the end of the day before, less its day's earlier
-  payouts.
+- A payout takes no more than was available at the end of the day before, plus what has come back
+  that day from earlier days' payouts, less any debt and its own day's earlier payouts.
 - A payout, a return or a repayment leaves every sale as it was.
 - What a sale holds never goes up, and only a refund or a lost dispute takes released money back.
 
@@ -236,7 +238,7 @@ Only tested:
 - That adding a change of the base alters no sale or payout made by its date, and that one to the
   base in force changes no answer.
 - That expected payouts are accepted when they're recorded, and leave what the statement said. That
-  a payout can take all that the previous day's statement had available.
+  a payout can take all that the previous day's statement had available, and what has come back.
 - That payouts, returns and repayments change no notice, and no later sale, release or action.
 - Reading the files, the command's options and error lines, and the JSON.
 - That another project can add the library, and run the example above.

@@ -84,8 +84,8 @@ pub data RefusedShop { shop: Text, index: Size, refusal: Refusal }
 // Returns each shop's statement at the end of `as_of`, or refuses the shop if one of its events
 // can't have happened. Later events are left out.
 //
-// The events needn't be sorted. Within a day, payouts come first, then orders, and then the rest.
-// Each of those keeps its order.
+// The events needn't be sorted. Within a day, the returns of earlier days' payouts come first, then
+// payouts, then orders, and then the rest. Each of those keeps its order.
 pub fn replay(rules: Rules, events: [Event], as_of: HistoryDay) -> Outcome {
   spec known = events.filter(event => event.day <= as_of)
 
@@ -207,23 +207,39 @@ fn replay_order(events: [Event]) -> List<Size> {
     every i in 0..j {
       events[result[i]].day <= events[result[j]].day
         and if is_payout(events[result[j]]) {
-          can_precede_payout(events[result[i]], events[result[j]].day)
+          can_precede_payout(events[result[i]], events[result[j]].day, events)
         }
     }
   }
 
   // Sorting a long history is quicker if it doesn't have to look at the events again.
-  turns = events.map(event => Int(event.day) * 3 + turn_in_day(event.kind))
+  paid_on = payout_days(events)
+  turns = events.map(event => Int(event.day) * 4 + turn_in_day(event, paid_on))
   var indexes = List<Size>.filled_by(events.size, index => index)
   indexes.sort_by_int(index => turns[index])
   indexes
 }
 
-fn turn_in_day(kind: EventKind) -> Int {
-  match kind {
-    :transferred(:paid_out(_)) => 0
-    :ordered(_) => 1
-    :updated(_) | :transferred(:payout_returned | :repaid(_)) => 2
+// Returns each payout's day, by its id. If an id is reused, the earliest counts.
+fn payout_days(events: [Event]) -> Map<Text, Day> {
+  claim every id, day in result { was_paid_out(events, id, day) }
+
+  var days = Map<Text, Day>()
+  for event in events {
+    if event.kind is :transferred(:paid_out(_)) {
+      days[event.order] = min(event.day, days.get(event.order) else event.day)
+    }
+  }
+
+  days
+}
+
+fn turn_in_day(event: Event, paid_on: Map<Text, Day>) -> Int {
+  match event.kind {
+    :transferred(:payout_returned) if paid_on.get(event.order) is some(day) and day < event.day => 0
+    :transferred(:paid_out(_)) => 1
+    :ordered(_) => 2
+    :updated(_) | :transferred(:payout_returned | :repaid(_)) => 3
   }
 }
 
@@ -234,11 +250,11 @@ fn apply(event: Event, edit shop: Shop, edit account: Account, done: ProofOnly<[
 
   proved require is_account_of(account, event.shop, done), is_covered(account, shop)
   proved require if is_payout(event) {
-    every earlier in done { can_precede_payout(earlier, event.day) }
+    every earlier in done { can_precede_payout(earlier, event.day, done) }
   }
 
-  // A payout takes at most what was available at the end of the day before, less that day's earlier
-  // payouts.
+  // A payout takes at most what was available at the end of the day before, plus what has come back
+  // today from earlier days' payouts, less today's payouts so far.
   claim if succeeds and event.kind is :transferred(:paid_out(amount)) {
     amount.units
       <= total_released_by((old shop).sales, event.day - 1, rules.release)

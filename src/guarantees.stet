@@ -75,7 +75,18 @@ spec fn has_true_transfers(
 
 spec fn is_payout(event: Event) -> Bool { event.kind is :transferred(:paid_out(_)) }
 
-spec fn can_precede_payout(event: Event, day: Day) -> Bool { event.day < day or is_payout(event) }
+// One of the events is a payout with that id, on `day` or earlier.
+spec fn was_paid_out(events: [Event], id: Str, day: Day) -> Bool {
+  any event in events { is_payout(event) and event.order == id and event.day <= day }
+}
+
+// On a payout's own day, only other payouts and the returns of earlier days' payouts come before
+// it.
+spec fn can_precede_payout(event: Event, day: Day, events: [Event]) -> Bool {
+  event.day < day
+    or is_payout(event)
+    or (event.kind is :transferred(:payout_returned) and was_paid_out(events, event.order, day - 1))
+}
 
 spec fn releases_on_time(statement: Statement, events: [Event], rule: ReleaseRule) -> Bool {
   opaque

@@ -193,6 +193,14 @@ fn random_base_changes(seed: u64) -> List<BaseChange> {
   var rng = random.new(~seed)
   if rng.below(3) == 0 { return [] }
 
+  // It takes a change on every day for one to make up for a cause at all often.
+  if rng.below(4) == 0 {
+    return List.filled_by(60, day => BaseChange {
+      date: Day(day),
+      percent: Hundredths(rng.below(3) * 10),
+    })
+  }
+
   var changes = List<BaseChange>(), day = rng.below(2) * rng.below(20)
   for _ in 0..=rng.below(20) {
     hundredths = if rng.below(2) == 0 { rng.below(3) * 1250 } else { rng.below(6) * 500 }
