@@ -481,3 +481,31 @@ test "a bounced payout clears a debt before it's sent again" with scenarios {
   too_much = in_debt + bounced("2026-03-04", "70.01")
   expect run_tenth_held("2026-03-04", too_much) == refusal_of_p2(too_much)
 }
+
+// Two orders with a fee of 5.00, which are both refunded that much on that day.
+fn both_refunded(day: Str, amount: Str) -> List<Text> {
+  ["a", "b"].flat_map(id => [
+    "2026-03-01,elm,{id},ordered,100,5,",
+    "{day},elm,{id},refunded,{amount},,",
+  ])
+}
+
+const starts_on_march_5 = "2026-03-05  The reserve starts at 40% for sales from 2026-03-07."
+
+test "an order that's refunded but for its fee is canceled, and isn't late" with scenarios {
+  output = run_tenth_held("2026-03-05", both_refunded("2026-03-02", "95"), " --orders").stdout
+  expect output.contains(" 190.00 refunded, 10.00 in fees.")
+  expect output.contains("the next day is 10%.") and not output.contains("The reserve starts")
+  expect output.count("  5.00  refunded\n") == 2 and not output.contains("late")
+}
+
+test "a refund that's a cent short, or a day late, doesn't stop a reserve" with scenarios {
+  rows = each(both_refunded("2026-03-02", "94.99"), both_refunded("2026-03-05", "95"))
+  expect run_tenth_held("2026-03-05", rows).stdout
+    .contains("Reserve notices\n  {starts_on_march_5}")
+}
+
+test "orders that were canceled late stop counting when they leave the window" with scenarios {
+  output = run_tenth_held("2026-03-31", both_refunded("2026-03-05", "95")).stdout
+  expect output.contains("2026-03-25  The reserve ends,") and output.contains("next day is 10%.")
+}
