@@ -170,8 +170,14 @@ spec fn was_delivered(events: [Event], day: Day) -> Bool {
   any event in events { event.day <= day and event.kind is :updated(:delivered) }
 }
 
+// A refund or a lost dispute has left nothing of the sale but some or all of its fee.
 spec fn was_canceled(events: [Event], day: Day, amount: Amount) -> Bool {
-  cents_refunded(events, day, amount) == amount.units and any event in events {
+  cents_left = amount.units - cents_refunded(events, day, amount)
+  is_only_fee = any event in events {
+    event.kind is :ordered(order) and cents_left <= order.fee.units
+  }
+
+  is_only_fee and any event in events {
     event.day <= day and event.kind is :updated(:refunded(_) | :dispute_lost(_))
   }
 }

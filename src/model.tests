@@ -22,7 +22,7 @@ data ModelOrder {
   cents: Cents,
   shipments: List<Int> = [],
   deliveries: List<Int> = [],
-  full_refunds: List<Int> = [],
+  cancellations: List<Int> = [],
   is_disputed: Bool = false,
 }
 
@@ -197,7 +197,7 @@ fn ModelOrder.update(edit self, update: Update, day: Int) {
   if update is :dispute_won | :dispute_lost(_) { @is_disputed = false }
   if update is :refunded(amount) | :dispute_lost(amount) {
     for _ in 0..(amount?.units else (@amount - @cents.refunded)) { @cents.refund_one() }
-    if @cents.refunded == @amount { @full_refunds.push(day) }
+    if @cents.held == 0 and @cents.released == 0 { @cancellations.push(day) }
   }
 }
 
@@ -259,7 +259,7 @@ fn Model.lateness(self, day: Int) -> Lateness? {
     if not 1 <= day - order.due <= rule.window_days { continue }
     if order.shipments.any(shipped => shipped <= order.due) {
       on_time += 1
-    } else if order.full_refunds.all(refunded => refunded > order.due) {
+    } else if order.cancellations.all(canceled => canceled > order.due) {
       late += 1
     }
   }
@@ -412,6 +412,7 @@ fn check_statement(statement: Statement, model: Model, as_of: Int) {
 
   expect statement.orders.keys() == model.orders.keys()
   for id, sale in statement.orders {
+    expect sale.canceled_on.map(day => Int(day)) == model.orders[id].cancellations.first()
     expect model.orders[id].cents == Cents {
       held: sale.held.units,
       released: sale.released.units,
@@ -443,7 +444,7 @@ test "so does a replay of several shops, whose events are unsorted or impossible
 test "the random histories reach every refusal and every kind of notice" {
   var refusals = Set<Refusal>(), changes = Set<Change>(), accepted = 0, partly_refused = 0
   var reasons = List<Reason>(), payouts = List<Payout>(), in_debt = 0
-  var base_notices = List<Notice>(), resent = 0
+  var base_notices = List<Notice>(), resent = 0, fees_kept = 0
   for seed in 0..300 {
     case = random_market(u64(seed))
     outcome = replay(case.rules, case.events, case.as_of)
@@ -464,6 +465,9 @@ test "the random histories reach every refusal and every kind of notice" {
       resent += statement.payouts.count(
         it => statement.payouts.any(other => other.day < it.day and other.returned_on == it.day)
       )
+      fees_kept += statement.orders.count(
+        (_, sale) => sale.canceled_on is not none and sale.fee > 0
+      )
       if statement.balance.owed > 0 { in_debt += 1 }
     }
   }
@@ -473,7 +477,7 @@ test "the random histories reach every refusal and every kind of notice" {
   expect reasons.count(reason => reason is :new_shop(_)) > 30
   expect reasons.count(reason => reason is :sudden_growth(_)) > 30
   expect payouts.size > 300 and payouts.count(it => it.returned_on is not none) > 30
-  expect in_debt > 5 and resent > 30
+  expect in_debt > 5 and resent > 30 and fees_kept > 30
   expect Set.of(base_notices.map(notice => notice.change)) == Set.of(Change.all)
   expect base_notices.count(notice => notice.reasons.size > 1) > 30
   expect base_notices.any(it => it.change == :shrinks and it.applies_from > it.told_on + 1)

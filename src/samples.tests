@@ -102,7 +102,7 @@ fn random_events(shop: Str, edit rng: random.Rng) -> List<Event> {
     if orders.is_empty() or rng.below(5) < 2 {
       order = random_order(day, edit rng)
       events.push(Event { day, shop, order: "{orders.size}", kind: :ordered(order) })
-      orders.push(OpenOrder { cents_left: order.amount.units })
+      orders.push(OpenOrder { cents_left: order.amount.units, fee: order.fee.units })
     } else {
       index = orders.size - 1 - rng.below(min(orders.size, 5))
       kind = random_update(edit orders[index], edit rng)
@@ -228,7 +228,7 @@ fn random_order(day: Day, edit rng: random.Rng) -> Order {
 }
 
 // What it takes to keep an order's updates valid.
-type OpenOrder { cents_left: Int, is_disputed: Bool = false }
+type OpenOrder { cents_left: Int, fee: Int = 0, is_disputed: Bool = false }
 
 fn random_update(edit order: OpenOrder, edit rng: random.Rng) -> EventKind {
   match rng.below(8) {
@@ -244,9 +244,19 @@ fn random_update(edit order: OpenOrder, edit rng: random.Rng) -> EventKind {
   }
 }
 
+// Some refunds leave the fee, give or take a cent.
 fn random_refund(edit order: OpenOrder, edit rng: random.Rng) -> Amount? {
-  is_full = rng.below(3) == 0
-  cents = if is_full { order.cents_left } else { rng.below(order.cents_left + 1) }
+  if rng.below(3) == 0 {
+    order.cents_left = 0
+    return none
+  }
+
+  cents = if rng.below(3) == 0 {
+    (order.cents_left - order.fee + rng.below(3) - 1).clamp(0, order.cents_left)
+  } else {
+    rng.below(order.cents_left + 1)
+  }
+
   order.cents_left -= cents
-  if is_full { none } else { Money.units(cents) }
+  Money.units(cents)
 }

@@ -234,7 +234,7 @@ proof fn updated_sale_is_true(
 
   claim is_true_sale(sale, events + [event], event.day, rules)
 
-  updated_progress_is_true(sale, before, events, event, update)
+  updated_progress_is_true(sale, before, events, event, update, rules)
   updated_release_is_true(sale, before, events, event, update, rules.release)
 }
 
@@ -244,8 +244,10 @@ proof fn updated_progress_is_true(
   events: [Event],
   event: Event,
   update: Update,
+  rules: Rules,
 ) {
   require event.kind == :updated(update), has_true_progress(before, events, event.day)
+  require has_true_terms(before, events, rules)
   require keeps_terms(sale, before), records_update(sale, before, update, event.day)
 
   claim has_true_progress(sale, events + [event], event.day)
