@@ -69,7 +69,8 @@
 - A new shop's growth is the same cause as any other. If it goes on once the shop is no longer new,
   the reserve stays as it is, with no second notice.
 - An order is late from the day after its date, and shipping or refunding it then doesn't undo
-  that. One that's refunded in full by its date, unshipped, counts as neither late nor on time.
+  that. One that's canceled by its date, unshipped, counts as neither late nor on time.
+- A sale that's all fee isn't canceled until it has a refund or a lost dispute, even one of 0.
 - A delivery with no shipment counts as shipped that day. If either is repeated, the first counts.
 - Actions are dated as if they were taken on the day after the statement. So an order whose last day
   is the statement's date "was due" in its action, though it isn't listed as late yet.

@@ -161,6 +161,9 @@ returned payout. A day's payouts come before its other events, except for the re
 that were made on earlier days. So a bounced payout can be sent again on the day that it comes back,
 less any debt.
 
+A refund or a lost dispute that leaves nothing of a sale, or only some or all of its fee, cancels
+the order. Its status is then "refunded", and what's left of the fee can still be refunded.
+
 Some mistakes give no warning:
 - Refunds have no ids, so a repeated partial refund counts twice.
 - Other columns, including a currency, are ignored.
@@ -172,7 +175,8 @@ Proved of `earnings.replay`, for any rules and any history, even if some shops a
 - Each shop with an event by the date has one statement or one refusal, and never both. No other
   shop's events can change it.
 - A statement has each of its shop's orders up to its date and no other, with the amount, fee, dates
-  and refunds that the order's own events give it.
+  and refunds that the order's own events give it. It's canceled from the first refund or lost
+  dispute that leaves no more than its fee.
 - Every cent of a sale is held, released, refunded or a fee, and the balance is the total of the
   sales.
 - A sale's whole reserve, less refunds, is held until the first day on which the history shows its

@@ -42,7 +42,7 @@ pub type Sale {
   pub readonly ship_by: Day,
   pub readonly shipped_on: Day? = none,
   pub readonly delivered_on: Day? = none,
-  pub readonly canceled_on: Day? = none,  // when it was refunded in full
+  pub readonly canceled_on: Day? = none,  // when a refund first left no more than the fee
   pub readonly is_disputed: Bool = false,
   pub readonly dispute_closed_on: Day? = none,
   pub readonly released_on: Day? = none,  // when the part that was held was released
@@ -139,7 +139,7 @@ pub spec fn records_update(sale: Sale, before: Sale, update: Update, day: Day) -
     and sale.shipped_on == first_day(before.shipped_on, update is :shipped | :delivered, day)
     and sale.delivered_on == first_day(before.delivered_on, update is :delivered, day)
     and sale.canceled_on
-      == first_day(before.canceled_on, is_refund and sale.refunded == sale.amount, day)
+      == first_day(before.canceled_on, is_refund and sale.refunded + sale.fee == sale.amount, day)
     and if is_closing {
       before.is_disputed and not sale.is_disputed and sale.dispute_closed_on == day
     } else {
@@ -208,7 +208,7 @@ fn Sale.refund(edit self, asked: Amount?, day: Day) {
   @released -= from_released
   @fee -= amount - from_held - from_released
   @refunded += amount
-  if @refunded == @amount { @canceled_on = @canceled_on else day }
+  if @held == 0 and @released == 0 { @canceled_on = @canceled_on else day }
 }
 
 // Returns the day on which the order proves safe, or none while it's unshipped or disputed.

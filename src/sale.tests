@@ -24,6 +24,15 @@ test "a refund comes from held money, then from released money, and then from th
     == "0.00 held, 0.00 released, 110.00 refunded, 0.00 fee"
 }
 
+test "an order is canceled once only its fee is left, and that can still be refunded" {
+  expect sale_after([(1, :refunded(99.99))]).canceled_on is none
+  expect sale_after([(1, :refunded(99.99)), (2, :refunded(0.01))]).canceled_on == 2
+  expect sale_after([(1, :disputed), (2, :dispute_lost(each(100, 104)))]).canceled_on == 2
+
+  sale = sale_after([(1, :refunded(100)), (2, :refunded(each(10, none)))])
+  expect sale.canceled_on == 1 and sale.refunded == 110 and sale.fee == 0
+}
+
 test "an order is safe after delivery or after shipping, whichever is sooner" {
   expect sale_after([]).safe_on(rule) is none
   expect sale_after([(1, :shipped)]).safe_on(rule) == 15
