@@ -278,11 +278,11 @@ fn apply(event: Event, edit shop: Shop, edit account: Account, done: ProofOnly<[
   spec last_event_on = shop.today
   shop.advance_to(event.day)
   proof orders_stay_true(before, event.shop, done, last_event_on, event.day, rules)
-  proof shop.released.total_is_to_yesterday(event.day - 1)
+  proof shop.cents_released.total_is_to_yesterday(event.day - 1)
   match event.kind {
     :ordered(order) => shop.sell(event.order, order)
     :updated(update) => shop.update(event.order, update)
-    :transferred(transfer) => account.record(event.order, transfer, event.day, shop.released.total)
+    :transferred(transfer) => account.record(event.order, transfer, event.day, shop.released())
   }
 
   prove has_true_orders(shop.sales, event.shop, done + [event], shop.today, rules) by {

@@ -3,14 +3,15 @@
 part proofs/shop
 
 import ./activity { Activity, Figure, belongs_in, is_true_lateness }
-import ./released { Released, released_by }
+import ./released { count_released, released_by }
 import ./reserve { Notice, Reserve, has_true_base, percent_told, tell_each_change }
 import ./rules { LateShippingRule, ReleaseRule, Rules }
+import ./running_total { RunningTotal }
 import ./sale {
   Order, Refusal, Sale, Update, is_safe, is_sale_of, is_untouched, keeps_progress, keeps_terms,
   records_release, records_update,
 }
-import ./units { Day, PositiveDays }
+import ./units { Day, Money, PositiveDays }
 
 pub type Shop {
   pub readonly today: Day,  // the first day that hasn't ended
@@ -18,7 +19,7 @@ pub type Shop {
 
   // By order id. A release is only carried out when its sale is next updated, or by `settle`.
   pub readonly sales: Map<Text, Sale> = Map(),
-  pub readonly released: Released,  // this counts the releases that haven't been carried out too
+  pub readonly cents_released: RunningTotal,  // even by the releases that haven't been carried out
   activity: Activity,
   deadlines: Heap<Deadline> = Heap(),  // the orders that haven't come due
 }
@@ -38,7 +39,8 @@ pub type Shop {
   claim every notice in @reserve.notices { notice.told_on <= @today }
   claim have_true_lateness(@reserve.notices, @sales, @reserve.rules.late_shipping)
 
-  claim @released.today == @today and is_total_of(@released, @sales, @reserve.rules.release)
+  claim @cents_released.today == @today
+    and is_total_of(@cents_released, @sales, @reserve.rules.release)
 
   claim @today >= 0
   claim every method { @reserve.rules == old @reserve.rules }
@@ -51,7 +53,7 @@ pub spec fn Shop.released_or_refunded(self) -> Int {
 }
 
 // The running total is that of the sales, and will stay so as the days pass.
-pub spec fn is_total_of(released: Released, sales: Map<Text, Sale>, rule: ReleaseRule) -> Bool {
+pub spec fn is_total_of(released: RunningTotal, sales: Map<Text, Sale>, rule: ReleaseRule) -> Bool {
   opaque
   every day: Day {
     if Int(day) >= Int(released.today) - 1 {
@@ -86,8 +88,11 @@ fn is_sooner(a: Deadline, b: Deadline) -> Bool { a.ship_by < b.ship_by }
 
 // Every shop begins on day 0, so that it hears of the changes of the base before its first event.
 pub fn Shop.new(rules: Rules) -> Shop {
-  Shop { today: 0, reserve: Reserve(rules), released: Released(0), activity: Activity() }
+  Shop { today: 0, reserve: Reserve(rules), cents_released: RunningTotal(0), activity: Activity() }
 }
+
+// Returns all that has been released so far, which leaves out what's due at the end of today.
+pub fn Shop.released(self) -> Money { Money.units(@cents_released.total) }
 
 pub spec fn keeps_other_sales(
   sales: Map<Text, Sale>,
@@ -114,7 +119,7 @@ pub fn Shop.sell(edit self, order_id: Str, order: Order) {
   sale = Sale(order, @today, @reserve.percent_on(@today), @reserve.rules.handling_days)
   @activity.add_sale(@today, sale.amount)
   @deadlines.push(Deadline { ship_by: sale.ship_by, order_id }, is_sooner)
-  @released.add(sale, @reserve.rules.release)
+  count_released(edit @cents_released, sale, @reserve.rules.release, 1)
   @sales[order_id] = sale
   proof deadline_is_added(
     @deadlines.items(),
@@ -142,8 +147,8 @@ pub fn Shop.update(edit self, order_id: Str, update: Update) {
   sale.release_if_safe(@today - 1, @reserve.rules.release)
   earlier = sale
   sale.update(update, @today)
-  @released.remove(earlier, @reserve.rules.release)
-  @released.add(sale, @reserve.rules.release)
+  count_released(edit @cents_released, earlier, @reserve.rules.release, -1)
+  count_released(edit @cents_released, sale, @reserve.rules.release, 1)
 }
 
 // Ends each day before `day`.
@@ -157,7 +162,7 @@ pub fn Shop.advance_to(edit self, day: Day) {
   while @today < day {
     @review_reserve()
     @today = max(@today + 1, min(day, @next_eventful_day() else day))
-    @released.advance_to(@today)
+    @cents_released.advance_to(@today)
   }
 }
 

@@ -83,11 +83,11 @@ test "the running total counts a release once its day has ended, unless a disput
   }
 
   shop.update_on(14, "b", :disputed)
-  expect shop.released.total == 180
+  expect shop.released() == 180
   shop.advance_to(Day(each(15, 2_000_000)))
-  expect shop.released.total == 190
+  expect shop.released() == 190
   shop.update("a", :refunded(30))
-  expect shop.released.total == 160
+  expect shop.released() == 160
 }
 
 test "the running total is always what a visit to every sale would find" (seed: u64) {
@@ -99,6 +99,6 @@ test "the running total is always what a visit to every sale would find" (seed: 
 
     var settled = copy shop
     settled.settle()
-    expect shop.released.total == settled.sales.values().sum(sale => sale.released)
+    expect shop.released() == settled.sales.values().sum(sale => sale.released)
   }
 }
