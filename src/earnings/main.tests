@@ -1,5 +1,5 @@
 // These tests run the real main on a simulated machine.
-import earnings { Balance, Schedule, Statement }
+import earnings { Balance, Notice, Schedule, Statement }
 import server/scenarios { CommandResult, run_command }
 
 const example_rules: [u8] = embed "../../example/rules.json"
@@ -508,4 +508,49 @@ test "a refund that's a cent short, or a day late, doesn't stop a reserve" with 
 test "orders that were canceled late stop counting when they leave the window" with scenarios {
   output = run_tenth_held("2026-03-31", both_refunded("2026-03-05", "95")).stdout
   expect output.contains("2026-03-25  The reserve ends,") and output.contains("next day is 10%.")
+}
+
+const never_shipped: List<Text> = [
+  "2026-03-01,elm,a,ordered,100,,",
+  "2026-03-01,elm,b,ordered,100,,",
+]
+
+// Elm's notices, each with its day, its percentage and the first day that it's for.
+fn notices_on(as_of: Str, rows: [Text]) -> List<Text> {
+  statement = json.decode<Statement>(run_tenth_held(as_of, rows, " --json").stdout)
+  statement.notices.map(it => summary(it)) + statement.outlook.map(it => "expect {summary(it)}")
+}
+
+fn summary(notice: Notice) -> Text {
+  "{notice.told_on}: {notice.change.name} {notice.percent} from {notice.applies_from}"
+}
+
+const late_start = "2026-03-05: starts 40.00 from 2026-03-07"
+
+test "a late-shipping reserve lasts for as long as nothing ships" with scenarios {
+  (as_of, end) = each(
+    ("2026-03-25", "expect 2026-04-01: ends 10.00 from 2026-04-02"),
+    ("2026-12-31", "expect 2027-01-07: ends 10.00 from 2027-01-08"),
+  )
+  expect notices_on(as_of, never_shipped) == [late_start, end]
+  expect run_tenth_held(as_of, never_shipped).stdout.contains("the next day is 40%.")
+}
+
+test "it ends once too few orders are overdue" with scenarios {
+  row = "2026-04-10,elm,a,{each("shipped", "refunded")},,,"
+  expect notices_on("2026-04-30", never_shipped + [row])
+    == [late_start, "2026-04-16: ends 10.00 from 2026-04-17"]
+}
+
+fn shipped_in_time(count: Size) -> List<Text> {
+  List
+    .filled_by(count, id => id)
+    .flat_map(id => ["2026-03-20,elm,{id},ordered,10,,", "2026-03-21,elm,{id},shipped,,,"])
+}
+
+test "or once enough others ship in time, and overdue orders don't start it again" with scenarios {
+  expect notices_on("2026-04-30", never_shipped + shipped_in_time(7))
+    == [late_start, "2026-03-30: ends 10.00 from 2026-03-31"]
+  expect notices_on("2026-04-30", never_shipped + shipped_in_time(6))
+    == [late_start, "expect 2026-05-07: ends 10.00 from 2026-05-08"]
 }
