@@ -42,6 +42,23 @@ pub spec fn is_true_lateness(
     and is_too_late(figures.due, figures.late, rule)
 }
 
+// The shop's late orders are under the rule's limits at the end of `day`, even counting those that
+// have left the window and are still overdue.
+pub spec fn has_recovered(sales: Map<Text, Sale>, day: Day, rule: LateShippingRule) -> Bool {
+  due = sales.values().count(sale => belongs_in(sale, :due, rule.window_days, day))
+  late = sales.values().count(sale => belongs_in(sale, :late, rule.window_days, day))
+  overdue = sales.values().count(sale => is_long_overdue(sale, rule.window_days, day))
+  not is_too_late(due + overdue, late + overdue, rule)
+}
+
+// The order has left the `days` days that end with `last`, and is neither shipped nor canceled by
+// the end of them.
+pub spec fn is_long_overdue(sale: Sale, days: Int, last: Day) -> Bool {
+  Int(last) - Int(sale.ship_by) > days
+    and not is_by(sale.shipped_on, last)
+    and not is_by(sale.canceled_on, last)
+}
+
 spec fn is_too_late(due: Int, late: Int, rule: LateShippingRule) -> Bool {
   late >= rule.min_orders and late * 10_000 >= due * rule.min_percent.units
 }

@@ -254,9 +254,13 @@ fn Model.growth(self, day: Int) -> Reason? {
 
 fn Model.lateness(self, day: Int) -> Lateness? {
   rule = @rules.late_shipping
+  was_in_force = @additions(day - 1).1 > 0
   var on_time = 0, late = 0
   for _, order in @orders {
-    if not 1 <= day - order.due <= rule.window_days { continue }
+    is_open = order.shipments.is_empty() and order.cancellations.is_empty()
+    is_in_window = day - order.due <= rule.window_days
+    if day <= order.due or not (is_in_window or (was_in_force and is_open)) { continue }
+
     if order.shipments.any(shipped => shipped <= order.due) {
       on_time += 1
     } else if order.cancellations.all(canceled => canceled > order.due) {

@@ -2,7 +2,7 @@
 // is released and the reserve is reviewed.
 part proofs/shop
 
-import ./activity { Activity, Figure, belongs_in, is_true_lateness }
+import ./activity { Activity, Figure, belongs_in, has_recovered, is_true_lateness }
 import ./released { count_released, released_by }
 import ./reserve { Notice, Reserve, has_true_base, percent_told, tell_each_change }
 import ./rules { LateShippingRule, ReleaseRule, Rules }
@@ -66,7 +66,8 @@ pub spec fn total_released_by(sales: Map<Text, Sale>, day: Day, rule: ReleaseRul
   sales.values().sum(sale => released_by(sale, day, rule))
 }
 
-// Where a notice blames late shipping, its figures are right.
+// Where a notice blames late shipping, its figures are right. Where one says that late orders are
+// back under the limit, they are.
 pub spec fn have_true_lateness(
   notices: [Notice],
   sales: Map<Text, Sale>,
@@ -75,8 +76,10 @@ pub spec fn have_true_lateness(
   opaque
   every notice in notices {
     every reason in notice.reasons {
-      if reason is :late_shipping(figures) {
-        is_true_lateness(figures, sales, notice.told_on, rule)
+      match reason {
+        :late_shipping(figures) => is_true_lateness(figures, sales, notice.told_on, rule)
+        :shipping_recovered => has_recovered(sales, notice.told_on, rule)
+        else => true
       }
     }
   }
