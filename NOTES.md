@@ -33,6 +33,8 @@
     action.
 13. A change of the base alters no sale that was made on or before its date, and no payout made by
     then.
+14. A shop is never told that late orders are back under the limit while, counting those that are
+    still overdue, they aren't.
 
 ## Other rules that a user would notice
 - Time goes by whole days. The returns of earlier days' payouts come first, then the day's payouts,
@@ -70,6 +72,8 @@
   the reserve stays as it is, with no second notice.
 - An order is late from the day after its date, and shipping or refunding it then doesn't undo
   that. One that's canceled by its date, unshipped, counts as neither late nor on time.
+- While late shipping is in force, every overdue order counts, even one that had left the window
+  before the cause started. It's still in force during its `calm_days`.
 - A sale that's all fee isn't canceled until it has a refund or a lost dispute, even one of 0.
 - A delivery with no shipment counts as shipped that day. If either is repeated, the first counts.
 - Actions are dated as if they were taken on the day after the statement. So an order whose last day

@@ -117,7 +117,7 @@ there.
 | `growth` | Adds `adds_percent` if sales in the last `window_days` are at least `min_sales`, and more than `factor` times the rate in the `baseline_days` before |
 | `growth.min_orders` | Growth is found only if the window has at least this many orders, refunded ones included. By default 1 |
 | `growth.new_shop_sales` | While a shop has no full window of earlier trading to compare with, growth is found if the window's sales are at least this, and `min_sales` and `min_orders` are met. Without it, none is found on those days |
-| `late_shipping` | Adds `adds_percent` if, of the orders due in the last `window_days`, at least `min_orders` and at least `min_percent` were late |
+| `late_shipping` | Adds `adds_percent` if, of the orders due in the last `window_days`, at least `min_orders` and at least `min_percent` were late. While it's in force, an order that has left the window still counts as due and late, until the day on which it's shipped or canceled. Starting it, and the figures in its notice, go by the window alone |
 | `payouts.weekdays` | The scheduled days: one or more of `"monday"` to `"sunday"` |
 | `payouts.minimum` | A scheduled day pays all that was available at the end of the day before, if that's above 0 and at least this |
 | `payouts.bank_days` | A payout arrives this many working days after its date, counting Monday to Friday and ignoring holidays. With 0, it arrives on its date |
@@ -192,6 +192,8 @@ Proved of `earnings.replay`, for any rules and any history, even if some shops a
   that isn't in the rules.
 - A notice that's been given for late shipping has the true numbers of due and late orders, and they
   meet the rule's limits. No order counts until its promised date, or its handling time, has passed.
+- A notice that's been given says that late orders are back under the limit only if they are on its
+  day, counting those that have left the window and are still overdue.
 - The calendar adds up to what's held. Each date is the first on which its order is safe as things
   stand, and the rest is rightly split between disputed and unshipped orders.
 - Each action has the right amount and dates, and beats doing nothing. Each order's next step is

@@ -54,6 +54,8 @@ test "nothing is held from a sale that's made after the reserve has ended" {
     sold(59, "jug"),
     sold(59, "urn"),
     sold(59, "vase"),
+    updated(64, "jug", :shipped),
+    updated(64, "urn", :shipped),
     sold(90, "bowl"),
   ]
   statement = replay(Rules { ..example_rules(), notice_days: 30 }, events, 90).statements[0]

@@ -125,10 +125,11 @@ pub fn Activity.sudden_growth(self, day: Day, rule: GrowthRule) -> Surge? {
   })
 }
 
-// Returns the figures, if too many orders are late at the end of `day`.
-pub fn Activity.late_shipping(self, day: Day, rule: LateShippingRule) -> Lateness? {
-  spec due_count = @counted(:due, rule.window_days, day)
-  spec late_count = @counted(:late, rule.window_days, day)
+// Returns the figures, if too many orders are late at the end of `day`. Besides the window's
+// orders, `overdue` more count as due and late.
+pub fn Activity.late_shipping(self, day: Day, rule: LateShippingRule, overdue: Int) -> Lateness? {
+  spec due_count = @counted(:due, rule.window_days, day) + overdue
+  spec late_count = @counted(:late, rule.window_days, day) + overdue
 
   claim (result is not none) == (rule.adds_percent > 0 and is_too_late(due_count, late_count, rule))
   claim if result is some(figures) {
@@ -137,8 +138,8 @@ pub fn Activity.late_shipping(self, day: Day, rule: LateShippingRule) -> Latenes
 
   if rule.adds_percent == 0 { return none }
 
-  due = @due.total(rule.window_days, day)
-  late = @late.total(rule.window_days, day)
+  due = @due.total(rule.window_days, day) + overdue
+  late = @late.total(rule.window_days, day) + overdue
   if late < rule.min_orders or late * 10_000 < due * rule.min_percent.units { return none }
 
   Lateness { days: rule.window_days, due, late }

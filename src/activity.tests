@@ -61,10 +61,10 @@ test "a new shop has to meet the rule's other limits too" {
   expect growth_on(0, [(0, 1000)], GrowthRule { ..new_shop_rule, adds_percent: 0 }) is none
 }
 
-fn lateness_on(day: Day, late: Int, due: Int) -> Lateness? {
+fn lateness_on(day: Day, late: Int, due: Int, overdue: Int = 0) -> Lateness? {
   var activity = Activity()
   for order in 0..due { activity.add_due_order(0, order < late) }
-  activity.late_shipping(day, late_rule)
+  activity.late_shipping(day, late_rule, overdue)
 }
 
 test "late shipping takes both enough orders and a large enough share" {
@@ -72,4 +72,9 @@ test "late shipping takes both enough orders and a large enough share" {
   expect lateness_on(0, late: 2, due: 9) is none
   expect lateness_on(13, late: 2, due: 8) == Lateness { days: 14, due: 8, late: 2 }
   expect lateness_on(14, late: 2, due: 8) is none
+}
+
+test "an overdue order counts as both due and late" {
+  expect lateness_on(0, late: 1, due: 7, overdue: 1) == Lateness { days: 14, due: 8, late: 2 }
+  expect lateness_on(0, late: 1, due: 8, overdue: 1) is none
 }

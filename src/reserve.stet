@@ -156,9 +156,13 @@ pub fn Reserve.percent_on(self, day: Day) -> Percent {
 
 pub fn Reserve.is_raised(self) -> Bool { not @causes.is_empty() }
 
+pub fn Reserve.is_raised_for_lateness(self) -> Bool { @causes.lateness_seen_on is not none }
+
 // Takes what was found at the end of `day`, and gives notice if a cause has come or gone, or if the
 // base has changed. Days have to be reviewed in order, and once each.
 pub fn Reserve.review(edit self, day: Day, growth: Surge?, lateness: Lateness?) {
+  spec was_late = (old self).is_raised_for_lateness()
+
   require if @notices.last() is some(last) { last.told_on < day }
 
   // Nothing changes for the sales that have been made.
@@ -170,14 +174,20 @@ pub fn Reserve.review(edit self, day: Day, growth: Surge?, lateness: Lateness?) 
     }
   }
 
-  // There's at most one new notice, and any late orders that it gives are the ones that were found.
+  // There's at most one new notice, and what it says of late orders is what was found.
   claim @notices == old @notices
     or (@notices.last() is some(notice)
       and @notices == old @notices + [notice]
       and notice.told_on == day
       and every reason in notice.reasons {
-        if reason is :late_shipping(figures) { lateness == figures }
+        match reason {
+          :late_shipping(figures) => lateness == figures and not was_late
+          :shipping_recovered => lateness is none and was_late
+          else => true
+        }
       })
+
+  claim if @is_raised_for_lateness() { was_late or lateness is not none }
 
   claim if tell_each_change(old @notices, @rules, Int(day) - 1) {
     tell_each_change(@notices, @rules, Int(day))

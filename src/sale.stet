@@ -292,6 +292,9 @@ pub fn Sale.is_late(self, day: Day) -> Bool {
   day > @ship_by and not @was_shipped_in_time() and not @was_canceled_in_time()
 }
 
+// Says whether the order has still to be shipped.
+internal fn Sale.is_open(self) -> Bool { @shipped_on is none and @canceled_on is none }
+
 pub fn Sale.was_shipped_in_time(self) -> Bool { @shipped_on is some(day) and day <= @ship_by }
 
 fn Sale.was_canceled_in_time(self) -> Bool { @canceled_on is some(day) and day <= @ship_by }

@@ -2,7 +2,7 @@
 // is released and the reserve is reviewed.
 part proofs/shop
 
-import ./activity { Activity, Figure, belongs_in, has_recovered, is_true_lateness }
+import ./activity { Activity, Figure, belongs_in, has_recovered, is_long_overdue, is_true_lateness }
 import ./released { count_released, released_by }
 import ./reserve { Notice, Reserve, has_true_base, percent_told, tell_each_change }
 import ./rules { LateShippingRule, ReleaseRule, Rules }
@@ -22,6 +22,7 @@ pub type Shop {
   pub readonly cents_released: RunningTotal,  // even by the releases that haven't been carried out
   activity: Activity,
   deadlines: Heap<Deadline> = Heap(),  // the orders that haven't come due
+  overdue: RunningTotal,  // the orders that have left the late-shipping window, and are still open
 }
   // Each sale has the reserve that the shop had been told of before the day of that sale.
   claim every _, sale in @sales {
@@ -36,7 +37,14 @@ pub type Shop {
   claim are_deadlines_of(@deadlines.items(), @sales, @today)
   claim is_heap(@deadlines.items(), is_sooner)
   claim has_counted(@activity, @sales, @deadlines.items(), @reserve.rules.late_shipping.window_days)
-  claim every notice in @reserve.notices { notice.told_on <= @today }
+  claim @overdue.today == @today
+    and is_overdue_count(@overdue, @sales, @reserve.rules.late_shipping.window_days)
+  claim every _, sale in @sales {
+    (sale.shipped_on else @today) <= @today and (sale.canceled_on else @today) <= @today
+  }
+
+  claim every notice in @reserve.notices { notice.told_on < @today }
+  claim if @reserve.is_raised_for_lateness() { @reserve.rules.late_shipping.adds_percent > 0 }
   claim have_true_lateness(@reserve.notices, @sales, @reserve.rules.late_shipping)
 
   claim @cents_released.today == @today
@@ -91,7 +99,13 @@ fn is_sooner(a: Deadline, b: Deadline) -> Bool { a.ship_by < b.ship_by }
 
 // Every shop begins on day 0, so that it hears of the changes of the base before its first event.
 pub fn Shop.new(rules: Rules) -> Shop {
-  Shop { today: 0, reserve: Reserve(rules), cents_released: RunningTotal(0), activity: Activity() }
+  Shop {
+    today: 0,
+    reserve: Reserve(rules),
+    cents_released: RunningTotal(0),
+    activity: Activity(),
+    overdue: RunningTotal(0),
+  }
 }
 
 // Returns all that has been released so far, which leaves out what's due at the end of today.
@@ -122,6 +136,7 @@ pub fn Shop.sell(edit self, order_id: Str, order: Order) {
   sale = Sale(order, @today, @reserve.percent_on(@today), @reserve.rules.handling_days)
   @activity.add_sale(@today, sale.amount)
   @deadlines.push(Deadline { ship_by: sale.ship_by, order_id }, is_sooner)
+  @overdue.add(sale.ship_by.plus(@reserve.rules.late_shipping.window_days), 1)
   count_released(edit @cents_released, sale, @reserve.rules.release, 1)
   @sales[order_id] = sale
   proof deadline_is_added(
@@ -130,6 +145,14 @@ pub fn Shop.sell(edit self, order_id: Str, order: Order) {
     Deadline { ship_by: sale.ship_by, order_id },
     old @sales,
     @today,
+  )
+  proof waiting_order_is_not_counted(
+    @sales,
+    old @sales,
+    @deadlines.items(),
+    (old @deadlines).items(),
+    order_id,
+    @reserve.rules.late_shipping.window_days,
   )
 }
 
@@ -152,6 +175,9 @@ pub fn Shop.update(edit self, order_id: Str, update: Update) {
   sale.update(update, @today)
   count_released(edit @cents_released, earlier, @reserve.rules.release, -1)
   count_released(edit @cents_released, sale, @reserve.rules.release, 1)
+  if earlier.is_open() and not sale.is_open() {
+    @overdue.add(sale.ship_by.plus(@reserve.rules.late_shipping.window_days), -1)
+  }
 }
 
 // Ends each day before `day`.
@@ -162,11 +188,7 @@ pub fn Shop.advance_to(edit self, day: Day) {
   claim @reserve.notices.first_items((old @reserve.notices).size) == old @reserve.notices
   claim @released_or_refunded() >= (old self).released_or_refunded()
 
-  while @today < day {
-    @review_reserve()
-    @today = max(@today + 1, min(day, @next_eventful_day() else day))
-    @cents_released.advance_to(@today)
-  }
+  while @today < day { @end_today(day) }
 }
 
 pub spec fn is_settled(
@@ -209,7 +231,7 @@ pub fn Shop.outlook(self) -> List<Notice> {
 
   var future = copy self
   for order_id, sale in @sales {
-    if sale.shipped_on is none and sale.canceled_on is none {
+    if sale.is_open() {
       future.update(order_id, :shipped) catch _ { panic("any order can be shipped") }
     }
   }
@@ -224,9 +246,12 @@ pub fn Shop.outlook(self) -> List<Notice> {
   future.reserve.notices[@reserve.notices.size..]
 }
 
-fn Shop.review_reserve(edit self) {
-  claim every deadline in @deadlines.items() { deadline.ship_by >= @today }
-  claim tell_each_change(@reserve.notices, @reserve.rules, Int(@today))
+// Reviews the reserve, and moves on to the next day whose review could matter, or else to `limit`.
+fn Shop.end_today(edit self, limit: Day) {
+  proved require @today < limit
+
+  claim old @today < @today <= limit and identical(@sales, old @sales)
+  claim @reserve.notices.first_items((old @reserve.notices).size) == old @reserve.notices
 
   count_due_orders(edit @activity, edit @deadlines, @sales, @today)
   proof counts_are_whole(
@@ -236,11 +261,20 @@ fn Shop.review_reserve(edit self) {
     @today,
     @reserve.rules.late_shipping.window_days,
   )
+
+  // Overdue orders from before the window can keep the cause in force, but can't start it.
+  overdue = if @reserve.is_raised_for_lateness() { @overdue.total } else { 0 }
+  proof @overdue.total_is_to_yesterday(@today - 1)
   @reserve.review(
     @today,
     @activity.sudden_growth(@today, @reserve.rules.growth),
-    @activity.late_shipping(@today, @reserve.rules.late_shipping),
+    @activity.late_shipping(@today, @reserve.rules.late_shipping, overdue),
   )
+
+  next = next_eventful_day(@reserve, @activity, @deadlines, @today)
+  @today = max(@today + 1, min(limit, next else limit))
+  @cents_released.advance_to(@today)
+  @overdue.advance_to(@today)
 }
 
 // Counts the orders whose last day was yesterday.
@@ -292,20 +326,27 @@ fn count_due_orders(
 
 // Returns the next day whose review could matter if no event came, so that quiet years cost
 // nothing.
-fn Shop.next_eventful_day(self) -> Day? {
+fn next_eventful_day(
+  reserve: Reserve,
+  activity: Activity,
+  deadlines: Heap<Deadline>,
+  today: Day,
+) -> Day? {
+  proved require is_heap(deadlines.items(), is_sooner)
+
   // No order's deadline is skipped.
-  claim every deadline in @deadlines.items() {
-    result is some(day) and (day == @today + 1 or Int(day) <= Int(deadline.ship_by) + 1)
+  claim every deadline in deadlines.items() {
+    result is some(day) and (day == today + 1 or Int(day) <= Int(deadline.ship_by) + 1)
   }
 
   // Nor is a change of the base.
-  claim every change in @reserve.rules.base_changes {
-    if change.date > @today { result is some(day) and day <= change.date }
+  claim every change in reserve.rules.base_changes {
+    if change.date > today { result is some(day) and day <= change.date }
   }
 
-  if @reserve.is_raised() or not @activity.is_quiet(@today, @reserve.rules) { return @today + 1 }
+  if reserve.is_raised() or not activity.is_quiet(today, reserve.rules) { return today + 1 }
 
-  change_on = @reserve.rules.next_base_change(@today)
-  due_on = (@deadlines.peek() else return change_on).ship_by + 1
+  change_on = reserve.rules.next_base_change(today)
+  due_on = (deadlines.peek() else return change_on).ship_by + 1
   min(due_on, change_on else due_on)
 }

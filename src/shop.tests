@@ -1,3 +1,4 @@
+import ./activity { Lateness }
 import ./samples { example_rules, random_case }
 import ./units { HistoryDay }
 
@@ -28,6 +29,7 @@ test "made-to-order items raise no reserve until their date has passed" {
   var shop = shop_with_two_orders(promised: 2_000_000)
   shop.advance_to(2_000_001)
   expect shop.reserve.notices.is_empty()
+  shop.update_on(2_000_002, "a", :shipped)
   shop.advance_to(2_500_000)
   expect shop.reserve.notices.map(notice => Int(notice.told_on)) == [2_000_001, 2_000_021]
 }
@@ -65,8 +67,20 @@ test "the outlook says when a reserve will end, and warns of one that can't be a
   var shop = shop_with_two_orders()
   expect shop.outlook_on(3).is_empty()
   expect shop.outlook_on(4) == ["starts on day 4", "ends on day 24"]
+  shop.update_on(18, "a", :shipped)
   expect shop.outlook_on(24) == ["ends on day 24"]
   expect shop.outlook_on(25).is_empty()
+}
+
+test "an order that was overdue before a reserve started keeps it in force too" {
+  var shop = Shop(example_rules())
+  shop.sell_on(0, "old")
+  for order_id in ["a", "b"] { shop.sell_on(50, order_id) }
+  shop.update_on(55, "a", :shipped)
+  shop.update_on(100, "old", each(:shipped, :delivered, :refunded(none)))
+  shop.advance_to(200)
+  expect shop.reserve.notices.map(notice => Int(notice.told_on)) == [54, 106]
+  expect shop.reserve.notices[0].reasons == [:late_shipping(Lateness { days: 14, due: 2, late: 2 })]
 }
 
 test "orders that ship in time end a reserve sooner" {

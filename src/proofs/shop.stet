@@ -1,4 +1,4 @@
-// Why a shop's running counts of due and late orders are those of its sales.
+// Why a shop's running counts of due, late and overdue orders are those of its sales.
 part of shop
 
 // Each order is either waiting for its deadline, just once, or its date has passed.
@@ -43,6 +43,16 @@ spec fn tally(
   sales.entry_list().count(
     entry => waits(deadlines, entry.key) == 0 and belongs_in(entry.value, figure, days, last)
   )
+}
+
+// The total is the number of sales that are overdue today, and will stay so as the days pass.
+spec fn is_overdue_count(overdue: RunningTotal, sales: Map<Text, Sale>, days: Int) -> Bool {
+  opaque
+  every day: Day {
+    if 0 <= overdue.today <= day {
+      overdue.after(day - 1) == sales.values().count(sale => is_long_overdue(sale, days, day))
+    }
+  }
 }
 
 proof fn deadline_is_removed(
@@ -100,6 +110,27 @@ proof fn deadline_is_added(
 
   claim waits(deadlines, added.order_id) == 1
   claim every order_id, _ in sales { waits(deadlines, order_id) == waits(before, order_id) }
+}
+
+proof fn waiting_order_is_not_counted(
+  sales: Map<Text, Sale>,
+  before: Map<Text, Sale>,
+  deadlines: [Deadline],
+  waiting: [Deadline],
+  order_id: Str,
+  days: Int,
+) {
+  require sales.entry_list().last() is some(added)
+    and added.key == order_id
+    and sales.entry_list() == before.entry_list() + [added]
+  require waits(deadlines, order_id) == 1
+  require every other, _ in before { waits(deadlines, other) == waits(waiting, other) }
+
+  claim every figure: Figure {
+    every last: Day {
+      tally(sales, deadlines, figure, days, last) == tally(before, waiting, figure, days, last)
+    }
+  }
 }
 
 // Once no deadline is overdue, the counts leave nothing out.
