@@ -60,3 +60,27 @@ steady_shops 100000 > million.csv
 sed -E 's/("window_days": )14/\136500/' usual.json > late.json
 is_as_quick million.csv late.json 2026-12-31
 cmp usual.out long.out
+
+# These shops have a jump in sales, and orders that are in time, late, never shipped or due in 8999.
+awk -v header=$header 'BEGIN {
+  print header
+  for (shop = 0; shop < 4000; shop++)
+    for (i = 0; i < 10; i++) {
+      row = sprintf("2026-%02d-%%02d,s%d,o%d,%%s\n", i < 6 ? i + 1 : 7, shop, i)
+      fate = (shop + i * int(shop / 4)) % 4
+      printf row, 1 + i, "ordered,200,," (fate == 3 ? "8999-01-01" : "")
+      if (fate < 2) printf row, 2 + i + fate * 10, "shipped,,,"
+    }
+}' > mixed.csv
+
+# Each period in the rules is a century in turn, and then all of them are. A baseline can't be
+# shorter than its window.
+is_slow=
+for period in $(grep -o '[a-z_]*days[a-z_]*": [0-9]' usual.json | cut -d'"' -f1 | sort -u) \
+  '[a-z_]*days[a-z_]*'; do
+  sed -E "s/(\"($period|baseline_days)\": )[0-9]+/\136500/g" usual.json > "$period.json"
+  for as_of in 2026-12-31 8999-12-31; do
+    is_as_quick mixed.csv "$period.json" $as_of || is_slow=yes
+  done
+done
+test -z "$is_slow"
