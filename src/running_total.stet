@@ -1,17 +1,18 @@
 // A total that moves forward in time, and takes each number in once that number's day has ended.
+import sorted { SortedMap }
 import ./units { Day }
 
 pub type RunningTotal {
   pub readonly total: Int = 0,  // this leaves out what's due at the end of today
   pub readonly today: Day,
-  coming: Map<Day, Int> = Map(),  // what each day from today on will add, as things stand
+  coming: SortedMap<Day, Int> = SortedMap(),  // what each day from today on will add
 }
-  claim every day, _ in @coming { day >= @today }
+  claim @coming.is_valid() and every entry in @coming.entries() { entry.key >= @today }
 
 // What the total will be once `day` has ended.
 pub spec fn RunningTotal.after(self, day: Day) -> Int {
   opaque
-  @total + @coming.entry_list().sum(it => if it.key <= day { it.value } else { 0 })
+  @total + @coming.entries().sum(it => if it.key <= day { it.value } else { 0 })
 }
 
 pub proof fn RunningTotal.total_is_to_yesterday(self, yesterday: Day) {
@@ -45,9 +46,9 @@ pub fn RunningTotal.advance_to(edit self, day: Day) {
     if Int(later) >= Int(day) - 1 { @after(later) == (old self).after(later) }
   }
 
-  while @today < day and not @coming.is_empty() {
-    if @coming.swap_remove(@today) is some(number) { @total += number }
-    @today += 1
+  while @coming.first() is some(next) and next.key < day {
+    @total += next.value
+    _ = @coming.pop_first()
   }
 
   @today = day
