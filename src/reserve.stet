@@ -2,7 +2,7 @@
 import json { Json }
 import ./activity { Growth, Lateness, NewShopSales, Surge }
 import ./rules { Rules, base_set_by }
-import ./units { Day, Percent }
+import ./units { Day, Percent, PositiveDays }
 
 pub type Change = starts | grows | shrinks | continues | ends
 
@@ -28,10 +28,27 @@ pub data Notice {
   reasons: List<Reason>,
 }
 
-// The last day on which each cause was seen, or none if it isn't in force.
-type Causes { growth_seen_on: Day? = none, lateness_seen_on: Day? = none }
+// A cause is in force while it's found, and then until it's been gone for `calm_days`.
+type Cause = absent | found | calming(lifted_on: Day)
 
-fn Causes.is_empty(self) -> Bool { @growth_seen_on is none and @lateness_seen_on is none }
+fn Cause.is_in_force(self) -> Bool { self is not :absent }
+
+fn Cause.lifted_on(self) -> Day? {
+  if self is :calming(day) { day } else { none }
+}
+
+fn Cause.after_review(self, day: Day, is_found: Bool, calm_days: PositiveDays) -> Cause {
+  if is_found { return :found }
+  if self is :absent { return :absent }
+
+  // The first day on which it's gone is one of the calm ones.
+  lifted_on = @lifted_on() else day.plus(calm_days - 1)
+  if lifted_on <= day { :absent } else { :calming(lifted_on) }
+}
+
+type Causes { growth: Cause = :absent, lateness: Cause = :absent }
+
+fn Causes.is_empty(self) -> Bool { not @growth.is_in_force() and not @lateness.is_in_force() }
 
 pub type Reserve {
   pub readonly rules: Rules,
@@ -42,8 +59,8 @@ pub type Reserve {
   claim are_explained(@notices, @rules)
   claim every notice in @notices { has_true_base(notice, @rules) }
   claim every at in 1..@notices.size { @notices[at - 1].told_on < @notices[at].told_on }
-  claim (@causes.growth_seen_on is not none) == blames_growth(@notices)
-  claim (@causes.lateness_seen_on is not none) == blames_lateness(@notices)
+  claim @causes.growth.is_in_force() == blames_growth(@notices)
+  claim @causes.lateness.is_in_force() == blames_lateness(@notices)
 
   // No sale holds more than the shop has been told to expect.
   claim every day: Day {
@@ -156,10 +173,11 @@ pub fn Reserve.percent_on(self, day: Day) -> Percent {
 
 pub fn Reserve.is_raised(self) -> Bool { not @causes.is_empty() }
 
-pub fn Reserve.is_raised_for_lateness(self) -> Bool { @causes.lateness_seen_on is not none }
+pub fn Reserve.is_raised_for_lateness(self) -> Bool { @causes.lateness.is_in_force() }
 
 // Takes what was found at the end of `day`, and gives notice if a cause has come or gone, or if the
-// base has changed. Days have to be reviewed in order, and once each.
+// base has changed. Days have to be reviewed in order, and once each. One that's skipped counts as
+// finding what the last review did.
 pub fn Reserve.review(edit self, day: Day, growth: Surge?, lateness: Lateness?) {
   spec was_late = (old self).is_raised_for_lateness()
 
@@ -193,21 +211,20 @@ pub fn Reserve.review(edit self, day: Day, growth: Surge?, lateness: Lateness?) 
     tell_each_change(@notices, @rules, Int(day))
   }
 
-  var causes = @causes, reasons = List<Reason>()
-  if growth is some(surge) {
-    if causes.growth_seen_on is none { reasons.push(reason_for(surge)) }
-    causes.growth_seen_on = day
-  } else if @has_calmed(causes.growth_seen_on, day) {
-    reasons.push(:growth_settled)
-    causes.growth_seen_on = none
+  causes = Causes {
+    growth: @causes.growth.after_review(day, growth is not none, @rules.calm_days),
+    lateness: @causes.lateness.after_review(day, lateness is not none, @rules.calm_days),
   }
 
-  if lateness is some(figures) {
-    if causes.lateness_seen_on is none { reasons.push(:late_shipping(figures)) }
-    causes.lateness_seen_on = day
-  } else if @has_calmed(causes.lateness_seen_on, day) {
-    reasons.push(:shipping_recovered)
-    causes.lateness_seen_on = none
+  var reasons = List<Reason>()
+  if causes.growth.is_in_force() != @causes.growth.is_in_force() {
+    reasons.push(if growth is some(surge) { reason_for(surge) } else { :growth_settled })
+  }
+
+  if causes.lateness.is_in_force() != @causes.lateness.is_in_force() {
+    reasons.push(
+      if lateness is some(figures) { :late_shipping(figures) } else { :shipping_recovered }
+    )
   }
 
   from_percent = @rules.base_after(day - 1)
@@ -227,16 +244,12 @@ fn reason_for(surge: Surge) -> Reason {
   }
 }
 
-fn Reserve.has_calmed(self, seen_on: Day?, day: Day) -> Bool {
-  seen_on is some(seen) and seen.plus(@rules.calm_days) <= day
-}
-
 fn Reserve.next_notice(self, day: Day, causes: Causes, take reasons: List<Reason>) -> Notice {
   proved require if @notices.last() is some(last) { last.told_on < day }
 
   var percent = @rules.base_after(day)
-  if causes.growth_seen_on is not none { percent += @rules.growth.adds_percent }
-  if causes.lateness_seen_on is not none { percent += @rules.late_shipping.adds_percent }
+  if causes.growth.is_in_force() { percent += @rules.growth.adds_percent }
+  if causes.lateness.is_in_force() { percent += @rules.late_shipping.adds_percent }
 
   previous = @notices.last()?.percent else @rules.base_percent
   change = change_between(@is_raised(), not causes.is_empty(), (percent - previous).units.sign())
