@@ -234,7 +234,7 @@ The claims about a whole replay are in earnings.stet, in the terms of src/guaran
 
 Only tested:
 - On which days a cause is found and lifted, a notice's kind, and the figures for growth. That
-  includes `growth.min_orders` and `growth.new_shop_sales`.
+  includes `growth.min_orders` and `growth.new_shop_sales`, and that no day that matters is skipped.
 - Which shops are refused, at which event and why, and the order of one day's events.
 - The order of the calendar, the actions, the payouts and the repayments, and the days on which
   payouts arrive.
@@ -259,3 +259,7 @@ orders in three million rows took 2 to 4 seconds and 0.6 to 1.1 GB. A shop with 
 three years took 0.3 seconds, with or without a payout on every day. Every shop lists every change
 of the base, so their cost grows with shops times changes. One shop with a change on each of 2.5
 million days took 5 seconds and 1.7 GB.
+
+A shop's reserve is reviewed only on the days when something could change it. So the time doesn't
+grow with the length of a window or any other period, or with how far off `--as-of` is, even for a
+reserve that never ends. [test/periods.sh](test/periods.sh) times that.

@@ -1,7 +1,7 @@
 // Measures a shop's recent sales and shipping, to find the causes for a reserve.
 import ./day_totals { DayTotals, is_in_window }
 import ./rules { GrowthRule, LateShippingRule, Rules }
-import ./units { Amount, Day, Money, PositiveDays }
+import ./units { Amount, Day, Money, PositiveDays, sooner }
 import ./sale { Sale, is_by }
 
 // `usual` is what the shop used to sell in that many days, rounded down to a cent.
@@ -98,17 +98,11 @@ pub fn Activity.add_due_order(edit self, day: Day, is_late: Bool) {
 
 // Returns the figures, if growth is sudden at the end of `day`.
 pub fn Activity.sudden_growth(self, day: Day, rule: GrowthRule) -> Surge? {
-  if rule.adds_percent == 0 { return none }
+  if rule.adds_percent == 0 or not @has_enough_sales(day, rule) { return none }
 
   sold = @cents_sold.total(rule.window_days, day)
-  if sold < rule.min_sales.units or @orders.total(rule.window_days, day) < rule.min_orders {
-    return none
-  }
-
-  // The days before a shop's first sale aren't part of its baseline, or steady sales would look
-  // like growth in every young shop.
   baseline_end = day.plus(-rule.window_days)
-  baseline_days = min(rule.baseline_days, Int(baseline_end - try @cents_sold.first_day()) + 1)
+  baseline_days = try @baseline_days(day, rule)
   if baseline_days < rule.window_days {
     if sold < (try rule.new_shop_sales).units { return none }
     return :new_shop(NewShopSales { days: rule.window_days, sold: Money.units(sold) })
@@ -123,6 +117,17 @@ pub fn Activity.sudden_growth(self, day: Day, rule: GrowthRule) -> Surge? {
     sold: Money.units(sold),
     usual: Money.units(Int(baseline / baseline_days)),
   })
+}
+
+fn Activity.has_enough_sales(self, day: Day, rule: GrowthRule) -> Bool {
+  @cents_sold.total(rule.window_days, day) >= rule.min_sales.units
+    and @orders.total(rule.window_days, day) >= rule.min_orders
+}
+
+// The days before a shop's first sale aren't part of its baseline, or steady sales would look like
+// growth in every young shop. The result is negative while that sale is well inside the window.
+fn Activity.baseline_days(self, day: Day, rule: GrowthRule) -> Int? {
+  min(rule.baseline_days, Int(day - try @cents_sold.first_day()) - rule.window_days + 1)
 }
 
 // Returns the figures, if too many orders are late at the end of `day`. Besides the window's
@@ -145,8 +150,34 @@ pub fn Activity.late_shipping(self, day: Day, rule: LateShippingRule, overdue: I
   Lateness { days: rule.window_days, due, late }
 }
 
-// If this is true, there can be no cause for a reserve until a sale is made or an order comes due.
-pub fn Activity.is_quiet(self, day: Day, rules: Rules) -> Bool {
-  @orders.total(rules.growth.window_days, day) == 0
-    and @late.total(rules.late_shipping.window_days, day) == 0
+// Returns the first day after `day` on which a cause could come or go, if no order is made, shipped
+// or canceled, and none comes due.
+pub fn Activity.next_turn(self, day: Day, rules: Rules) -> Day? {
+  sooner(@next_growth_turn(day, rules.growth), @due.next_exit(rules.late_shipping.window_days, day))
+}
+
+fn Activity.next_growth_turn(self, day: Day, rule: GrowthRule) -> Day? {
+  // The window can only lose sales.
+  if not @has_enough_sales(day, rule) { return none }
+
+  leaves_window = @cents_sold.next_exit(rule.window_days, day)
+  leaves_baseline = @cents_sold.next_exit(rule.window_days + rule.baseline_days, day)
+  sooner(sooner(leaves_window, leaves_baseline), @next_turn_with_age(day, rule))
+}
+
+// A young shop's baseline gets longer each day, even if no sale enters it. That matters when the
+// shop stops being new, and when its usual rate has fallen far enough for growth to be found.
+fn Activity.next_turn_with_age(self, day: Day, rule: GrowthRule) -> Day? {
+  baseline_days = try @baseline_days(day, rule)
+  if baseline_days < rule.window_days { return day.plus(rule.window_days - baseline_days) }
+
+  sold = @cents_sold.total(rule.window_days, day)
+  if sold == 0 { return none }
+
+  // This is the comparison in `sudden_growth`, solved for the baseline's length.
+  baseline = i128(@cents_sold.total(baseline_days, day.plus(-rule.window_days))) * rule.window_days
+  days_needed = baseline * rule.factor.units / (i128(sold) * 100) + 1
+  if not baseline_days < days_needed <= rule.baseline_days { return none }
+
+  day.plus(Int(days_needed) - baseline_days)
 }

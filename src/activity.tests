@@ -1,3 +1,7 @@
+import random
+import ./samples { example_rules }
+import ./units { Hundredths }
+
 const growth_rule = GrowthRule {
   adds_percent: 20,
   window_days: 7,
@@ -77,4 +81,47 @@ test "late shipping takes both enough orders and a large enough share" {
 test "an overdue order counts as both due and late" {
   expect lateness_on(0, late: 1, due: 7, overdue: 1) == Lateness { days: 14, due: 8, late: 2 }
   expect lateness_on(0, late: 1, due: 8, overdue: 1) is none
+}
+
+test "growth can be found on a day when a young shop's baseline has only got longer" {
+  sales: List<(Day, Amount)> = [(0, 200), (18, 300)]
+  expect growth_on(20, sales) is none and growth_on(21, sales) is not none
+
+  var activity = Activity()
+  for (day, amount) in sales { activity.add_sale(day, amount) }
+  expect activity.next_turn_with_age(Day(each(18..=20)), growth_rule) == 21
+}
+
+// The numbers are small, so that the comparison often ties, or turns as the baseline fills up.
+test "growth never comes or goes before the next turn" (seed: u64) {
+  var rng = random.new(seed), rules = example_rules()
+  for _ in 0..20 {
+    window_days = 1 + rng.below(8)
+    rules.growth = GrowthRule {
+      ..growth_rule,
+      window_days,
+      baseline_days: window_days + rng.below(12),
+      factor: Hundredths.units(100 + rng.below(5) * 50),
+      min_sales: 0,
+      new_shop_sales: Money.units(rng.below(9)),
+    }
+
+    var activity = Activity(), day = Day(0)
+    for _ in 0..=rng.below(4) {
+      day = day.plus(rng.below(12))
+      activity.add_sale(day, Money.units(rng.below(9)))
+    }
+
+    // Every sale has left the baseline by then.
+    end = day.plus(30)
+    while day < end {
+      is_found = activity.sudden_growth(day, rules.growth) is not none
+      turn = activity.next_turn(day, rules) else end
+      expect turn > day
+      while day < turn {
+        expect (activity.sudden_growth(day, rules.growth) is not none) == is_found
+        day += 1
+      }
+    }
+  }
 }

@@ -60,9 +60,18 @@ pub fn DayTotals.total(self, days: Int, last: Day) -> Int {
   @total_through(last) - @total_through(last.plus(-days))
 }
 
+// Returns the first day after `last` on which a number leaves a window of `days` days.
+pub fn DayTotals.next_exit(self, days: Int, last: Day) -> Day? {
+  (try @entries.get(@count_through(last.plus(-days)))).day.plus(days)
+}
+
 fn DayTotals.total_through(self, day: Day) -> Int {
   claim result == added_through(@entries, Int(day))
 
-  count = @entries.partition_point(entry => entry.day <= day)
+  count = @count_through(day)
   if count == 0 { 0 } else { @entries[count - 1].running_total }
+}
+
+fn DayTotals.count_through(self, day: Day) -> Size {
+  @entries.partition_point(entry => entry.day <= day)
 }

@@ -2,7 +2,7 @@
 import json { Json }
 import ./activity { Growth, Lateness, NewShopSales, Surge }
 import ./rules { Rules, base_set_by }
-import ./units { Day, Percent, PositiveDays }
+import ./units { Day, Percent, PositiveDays, sooner }
 
 pub type Change = starts | grows | shrinks | continues | ends
 
@@ -171,9 +171,14 @@ pub fn Reserve.percent_on(self, day: Day) -> Percent {
   @rules.base_percent
 }
 
-pub fn Reserve.is_raised(self) -> Bool { not @causes.is_empty() }
+fn Reserve.is_raised(self) -> Bool { not @causes.is_empty() }
 
 pub fn Reserve.is_raised_for_lateness(self) -> Bool { @causes.lateness.is_in_force() }
+
+// Returns the next day on which a cause will be lifted, unless it's found again.
+pub fn Reserve.next_lift(self) -> Day? {
+  sooner(@causes.growth.lifted_on(), @causes.lateness.lifted_on())
+}
 
 // Takes what was found at the end of `day`, and gives notice if a cause has come or gone, or if the
 // base has changed. Days have to be reviewed in order, and once each. One that's skipped counts as

@@ -11,7 +11,7 @@ import ./sale {
   Order, Refusal, Sale, Update, is_safe, is_sale_of, is_untouched, keeps_progress, keeps_terms,
   records_release, records_update,
 }
-import ./units { Day, Money, PositiveDays }
+import ./units { Day, Money, PositiveDays, sooner }
 
 pub type Shop {
   pub readonly today: Day,  // the first day that hasn't ended
@@ -324,8 +324,8 @@ fn count_due_orders(
   }
 }
 
-// Returns the next day whose review could matter if no event came, so that quiet years cost
-// nothing.
+// Returns the next day whose review could matter if no event came, so that the days between cost
+// nothing, even while a reserve is in force.
 fn next_eventful_day(
   reserve: Reserve,
   activity: Activity,
@@ -344,9 +344,7 @@ fn next_eventful_day(
     if change.date > today { result is some(day) and day <= change.date }
   }
 
-  if reserve.is_raised() or not activity.is_quiet(today, reserve.rules) { return today + 1 }
-
-  change_on = reserve.rules.next_base_change(today)
-  due_on = (deadlines.peek() else return change_on).ship_by + 1
-  min(due_on, change_on else due_on)
+  cause_turns_on = sooner(activity.next_turn(today, reserve.rules), reserve.next_lift())
+  due_on = deadlines.peek().map(deadline => deadline.ship_by + 1)
+  sooner(sooner(cause_turns_on, due_on), reserve.rules.next_base_change(today))
 }

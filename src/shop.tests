@@ -1,5 +1,7 @@
+import random
 import ./activity { Lateness }
-import ./samples { example_rules, random_case }
+import ./rules { GrowthRule }
+import ./samples { Case, example_rules, random_case }
 import ./units { HistoryDay }
 
 fn Shop.sell_on(edit self, day: Day, order_id: Str, order: Order = Order { amount: 100 }) {
@@ -115,4 +117,54 @@ test "the running total is always what a visit to every sale would find" (seed: 
     settled.settle()
     expect shop.released() == settled.sales.values().sum(sale => sale.released)
   }
+}
+
+// Stretches a random case to many quiet days, with periods that are long enough to span them.
+fn slowed_case(seed: u64) -> Case {
+  var case = random_case(seed), rng = random.new(seed)
+  pace = 1 + rng.below(6)
+  case.events.retain(event => event.kind is not :transferred(_))
+  for edit event in case.events {
+    event.day = Day(Int(event.day) * pace)
+    if edit event.kind is :ordered(order) {
+      order.promised = order.promised.map(day => Day(Int(day) * pace))
+    }
+  }
+
+  window_days = 1 + rng.below(40)
+  case.rules.growth = GrowthRule {
+    ..case.rules.growth,
+    window_days,
+    baseline_days: window_days + rng.below(120),
+  }
+
+  case.rules.late_shipping.window_days = 1 + rng.below(60)
+  case.rules.calm_days = 1 + rng.below(if rng.below(2) == 0 { 3 } else { 40 })
+  case
+}
+
+fn Shop.crawl_to(edit self, day: Day) {
+  while @today < day { @advance_to(@today + 1) }
+}
+
+test "skipping days gives the same notices as a review on every day" (seed: u64) {
+  case = slowed_case(seed)
+  var quick = Shop(case.rules), slow = Shop(case.rules)
+  for event in case.events {
+    slow.crawl_to(event.day)
+    if event.kind is :ordered(order) {
+      quick.sell_on(event.day, event.order, order)
+      slow.sell(event.order, order)
+    }
+
+    if event.kind is :updated(update) {
+      quick.update_on(event.day, event.order, update)
+      slow.update(event.order, update)
+    }
+  }
+
+  end = slow.today.plus(400)
+  quick.advance_to(end)
+  slow.crawl_to(end)
+  expect quick.reserve.notices == slow.reserve.notices
 }

@@ -32,6 +32,12 @@ pub type PositiveDays = Int where 1 <= it <= 36_500
 
 pub fn Day.plus(self, days: Int) -> Day { self + Day(days) }
 
+// Returns the earlier of two days, either of which may never come.
+pub fn sooner(a: Day?, b: Day?) -> Day? {
+  first = a else return b
+  min(first, b else first)
+}
+
 pub Day is Shown {
   fn text(self) -> Text { "{time.Date.from_day_number(Int(self))}" }
 }
