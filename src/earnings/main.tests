@@ -554,3 +554,22 @@ test "or once enough others ship in time, and overdue orders don't start it agai
   expect notices_on("2026-04-30", never_shipped + shipped_in_time(6))
     == [late_start, "expect 2026-05-07: ends 10.00 from 2026-05-08"]
 }
+
+const elm_and_oak: List<Text> = ["2026-03-01,elm,a,ordered,100,,", "2026-03-01,oak,a,ordered,80,,"]
+
+test "a second --shop or --as-of is a wrong option" with scenarios {
+  (options, name) = each(
+    (" --shop elm --shop oak", "--shop"),
+    (" --shop=oak --json --shop oak", "--shop"),
+    (" --as-of 2026-03-20", "--as-of"),
+  )
+  result = run_tenth_held("2026-03-02", elm_and_oak, options)
+  expect result.exit_code == 2 and result.stdout == "" and result.stderr.contains(name)
+}
+
+test "one --shop is enough, and a flag that's repeated loses nothing" with scenarios {
+  flag = each(" --orders", " --json")
+  once = run_tenth_held("2026-03-02", elm_and_oak, " --shop oak" + flag)
+  expect once.exit_code == 0 and once.stdout.contains("oak") and not once.stdout.contains("elm")
+  expect run_tenth_held("2026-03-02", elm_and_oak, " --shop oak" + flag + flag) == once
+}
