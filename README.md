@@ -41,7 +41,8 @@ Part of what that prints ([all of it](example/statement.txt), with `--orders`):
 
 `--as-of DATE` is required, and the statements are for the end of that day. `--shop NAME` picks one
 shop, `--orders` lists each order, payout, return and repayment, and `--json` prints each whole
-statement as a line of JSON. The history may be `-`, for standard input.
+statement as a line of JSON. Giving `--as-of` or `--shop` twice is a wrong option. The history may
+be `-`, for standard input.
 
 "Released" is a lifetime total. What a maker can spend now is what's **available**: released plus
 repaid, less paid out. If a refund makes that negative, she **owes** that much, and money that's

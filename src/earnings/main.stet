@@ -67,7 +67,7 @@ fn report_error(exit_code: u8, message: Str) -> u8 {
 }
 
 fn main() -> u8 {
-  options = cli.read<Options>("earnings") catch e { return cli.report(e) }
+  options = cli.read<Options>("earnings", reject_repeats: true) catch e { return cli.report(e) }
   run(options) catch failure {
     match failure {
       :refused(message) => report_error(1, message)
