@@ -1,11 +1,7 @@
 # Notes
 
 ## Open questions
-- Should a change of the base be able to raise a reserve without the notice period? Its ticket says
-  that the new reserve "is for sales from the next day", but rule 3 makes every rise wait, and the
-  ticket doesn't lift that rule. So rule 3 is kept: with `notice_days` 2, a change from 10% to 25%
-  on 2026-03-10 is for sales from 2026-03-12. A change that leaves a reserve above what sales hold,
-  while an earlier rise is waiting, waits too. With `notice_days` 1 there's no difference.
+None.
 
 ## Rules that must always hold
 1. Every cent of a sale is held, released, refunded or taken as a fee, and none of those is ever

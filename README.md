@@ -55,7 +55,8 @@ Each refused shop has a line on standard error, unless `--shop` picks another:
     earnings: history.csv: line 6: elm: that would refund more than the buyer paid
 
 Malformed rules or a malformed row refuse everything. The exit code is 1 after either kind of
-refusal, and 2 for a wrong or missing option or a file that can't be read.
+refusal, and 2 for a wrong or missing option or a file that can't be read. It's 101 if the output
+can't be written, as on a full disk.
 
 ## The library
 
@@ -165,10 +166,17 @@ less any debt.
 A refund or a lost dispute that leaves nothing of a sale, or only some or all of its fee, cancels
 the order. Its status is then "refunded", and what's left of the fee can still be refunded.
 
+The history has these limits:
+- One day's events for an order must be listed oldest first.
+- A dispute that's reported late should be dated on the day when the marketplace learned of it. An
+  earlier date can hold money again that was released, and refuse a payout that was really made.
+- A dispute that's lost after a full refund should have no amount. That second loss isn't tracked.
+
 Some mistakes give no warning:
 - Refunds have no ids, so a repeated partial refund counts twice.
 - Other columns, including a currency, are ignored.
 - A row that's misdated beyond the statement's date is left out.
+- A file that's cut short, or a lone `"` in an extra column, can lose data.
 
 ## What's proved, and what's tested
 
