@@ -336,7 +336,7 @@ fn next_eventful_day(
 
   // No order's deadline is skipped.
   claim every deadline in deadlines.items() {
-    result is some(day) and (day == today + 1 or Int(day) <= Int(deadline.ship_by) + 1)
+    result is some(day) and Int(day) <= Int(deadline.ship_by) + 1
   }
 
   // Nor is a change of the base.

@@ -133,7 +133,7 @@ proof fn waiting_order_is_not_counted(
   }
 }
 
-// Once no deadline is overdue, the counts leave nothing out.
+// Once every deadline that has passed is counted, the counts leave nothing out.
 proof fn counts_are_whole(
   activity: Activity,
   sales: Map<Text, Sale>,
