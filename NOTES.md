@@ -1,8 +1,5 @@
 # Notes
 
-## Open questions
-None.
-
 ## Rules that must always hold
 1. Every cent of a sale is held, released, refunded or taken as a fee, and none of those is ever
    negative.
@@ -33,61 +30,57 @@ None.
     still overdue, they aren't.
 
 ## Other rules that a user would notice
-- Time goes by whole days. The returns of earlier days' payouts come first, then the day's payouts,
-  its orders and its other events, each in the order given, and then its releases and its notice. So
-  a dispute opened on the day of a release still stops it. Money that's released, repaid, or
-  returned on its payout's own day can't be paid out until the next day.
-- A shop is told on its notice's date. The marketplace has to send each notice on that date, or set
-  `notice_days` high enough to cover its delay.
-- The promised date is the last day to ship.
-- Money for an order that never ships stays held until it's refunded.
+
+### A day
+- Time goes by whole days. After a day's payouts come its orders and then its other events, each in
+  the order given, and then its releases and its notice. So a dispute opened on the day of a release
+  still stops it.
+
+### Sales and refunds
 - The part of a sale that isn't held is released at once. The held part is rounded down to a cent.
-- A reserve's end doesn't release what it held. Each order's money still waits until it's safe.
-- A lower reserve applies from the next day, and calls off any higher one that's still waiting for
-  its date. If it's still above what sales hold, it takes the date of the first waiting rise that's
-  at least as high.
-- A change of the base is compared with the one before it, even if that one's rise is still waiting.
-  Whether a reserve grows, shrinks or continues goes by the shop's previous notice.
-- A reserve "starts" with its first cause and "ends" with its last, even if a change of the base on
-  that day moves it the other way. So an end that leaves a higher reserve waits like any rise.
-- If a fall in the base has to wait for an earlier rise's date, sales hold what they did until then.
-- A shop whose first event comes after a change counts as told on the change's date, so her notice
-  period is the same as every other shop's.
-- A cause whose `adds_percent` is 0 is switched off, and gives no notices.
 - A refund or a lost dispute comes from that sale's held money, then its released money, and last
   its fee. Other sales are never touched, and no more can be refunded than the buyer paid.
-- Disputes and refunds don't raise the reserve. An order has at most one open dispute at a time.
-- Growth is measured on what buyers paid, before fees and refunds. Days before a shop's first sale
-  aren't part of its baseline.
-- Growth is found only on a day whose window has at least `growth.min_orders` orders. Refunded
-  orders count, and so do free ones.
-- A shop is new until it has a full window of earlier trading to compare with, so for two windows
-  less a day from its first sale. On those days, growth is found only by `growth.new_shop_sales`,
-  and after them, only by the usual comparison.
-- A new shop's growth is the same cause as any other. If it goes on once the shop is no longer new,
-  the reserve stays as it is, with no second notice.
-- An order is late from the day after its date, and shipping or refunding it then doesn't undo
-  that. One that's canceled by its date, unshipped, counts as neither late nor on time.
-- While late shipping is in force, every overdue order counts, even one that had left the window
-  before the cause started. It's still in force during its `calm_days`.
 - A sale that's all fee isn't canceled until it has a refund or a lost dispute, even one of 0.
+- An order has at most one open dispute at a time.
 - A delivery with no shipment counts as shipped that day. If either is repeated, the first counts.
-- Actions are dated as if they were taken on the day after the statement. So an order whose last day
-  is the statement's date "was due" in its action, though it isn't listed as late yet.
-- An order has at most one action, which is its next step. Confirming delivery is only suggested
-  once it has shipped and isn't disputed.
-- Money for an order that's both unshipped and disputed is shown as in dispute.
+
+### The reserve
+- A lower reserve, whether a cause has gone or the base has fallen, calls off any higher one that's
+  still waiting for its date. It applies from the next day, unless it's still above what sales hold.
+  Then it takes the date of the first waiting rise that's at least as high, and until that date
+  sales hold what they did.
+- A reserve "starts" with its first cause and "ends" with its last, even if a change of the base on
+  that day moves it the other way. So an end that leaves a higher reserve waits like any rise.
+  Otherwise it grows, shrinks or continues from the shop's previous notice, and a new base is
+  compared with the one before it, even if that one's rise is still waiting.
+- A cause whose `adds_percent` is 0 is switched off, and gives no notices.
+- Growth is measured on what buyers paid, before fees and refunds, and a free order counts as an
+  order. Days before a shop's first sale aren't part of its baseline, even if it had a repayment.
+- A shop is new for two growth windows less a day from its first sale. After that, only the usual
+  comparison finds growth. Both are one cause, so growth that goes on gives no second notice.
+- An order is late from the day after its last day to ship, and shipping or refunding it then
+  doesn't undo that. One that's canceled by that last day, unshipped, is neither late nor on time.
+- While late shipping is in force, which includes its `calm_days`, every overdue order counts, even
+  one that had left the window before the cause started.
+
+### Payouts
 - A payout can be returned on its own day, or long after it was due to arrive. Its id stays used.
 - A payout with a reused id is refused for that, whatever its amount. The return of a repayment's id
   is the return of an unknown payout.
-- A shop with a repayment and no orders gets a statement. Its growth is still measured from its
-  first sale.
 - A payout on a Saturday or a Sunday has Monday as its first working day.
 - A weekday that's listed twice in the schedule counts once.
+
+### Statements
+- A refusal names the shop's first impossible event in the order of the replay. Events after the
+  statement's date only have to be well formed.
+- An order has at most one action, which is its next step. Actions are dated as if they were taken
+  on the day after the statement. So an order whose last day is the statement's date "was due" in
+  its action, though it isn't listed as late yet.
+- Money for an order that's both unshipped and disputed is shown as in dispute.
 - The JSON always has `available`, `owed`, `paid_out`, `repaid`, `payouts` and `repayments`, even
   for a shop whose printed statement leaves them out.
-- An event that can't have happened refuses its own shop, and the first one in the order of the
-  replay is named. Events after the statement's date only have to be well formed.
+
+### Limits
 - Only plain spaces are trimmed from a name, and only in the history file. A tab or a no-break space
   is part of the name, and `--shop` and events that are built as values are taken as they're given.
 - All amounts are in one currency with two decimal places. A sale, a repayment or the schedule's
