@@ -573,3 +573,82 @@ test "one --shop is enough, and a flag that's repeated loses nothing" with scena
   expect once.exit_code == 0 and once.stdout.contains("oak") and not once.stdout.contains("elm")
   expect run_tenth_held("2026-03-02", elm_and_oak, " --shop oak" + flag + flag) == once
 }
+
+const all_fee: List<Text> = ["2026-03-01,elm,a,ordered,5,5,", "2026-03-01,elm,b,ordered,5,5,"]
+
+test "a sale that's all fee stays open until it has a refund" with scenarios {
+  open = run_tenth_held("2026-03-05", all_fee, " --orders").stdout
+  expect open.count("  due 2026-03-04, late\n") == 2
+  expect notices_on("2026-03-05", all_fee)[0] == late_start
+
+  rows = all_fee + ["2026-03-02,elm,a,refunded,0,,"]
+  refunded = run_tenth_held("2026-03-05", rows, " --orders").stdout
+  expect refunded.contains("  5.00  refunded\n  b ") and refunded.ends_with(", late\n\n")
+  expect refunded.contains(" 10.00 in fees.") and notices_on("2026-03-05", rows).is_empty()
+}
+
+test "a dispute that's lost after a full refund, with no amount, moves no money" with scenarios {
+  rows: List<Text> = [
+    "2026-03-01,elm,a,ordered,50,,",
+    "2026-03-02,elm,a,refunded,,,",
+    "2026-03-03,elm,a,disputed,,,",
+    "2026-03-04,elm,a,dispute_lost,,,",
+  ]
+  (as_of, status) = each(("2026-03-03", "disputed"), ("2026-03-04", "refunded"))
+  result = run_tenth_held(as_of, rows, " --orders")
+  expect result.exit_code == 0 and result.stdout.ends_with("  {status}\n\n")
+  expect result.stdout.contains(" 0.00 held, 50.00 refunded,")
+  expect result.stdout.contains(" 0.00 available, 0.00 owed,")
+}
+
+test "one day's events for an order are taken as they're listed" with scenarios {
+  ordered = "2026-03-01,elm,a,ordered,100,,"
+  won = "2026-03-02,elm,a,dispute_won,,,"
+  disputed = "2026-03-02,elm,a,disputed,,,"
+  expect run_tenth_held("2026-03-02", [ordered, won, disputed])
+    == failure(1, "-: line 3: elm: the order has no open dispute")
+  expect run_tenth_held("2026-03-02", [ordered, disputed, won]).stdout
+    .contains("Release calendar\n  no date  10.00  not shipped yet\n\n")
+}
+
+test "a reused id is named before a wrong amount" with scenarios {
+  rows: List<Text> = [
+    "2026-03-01,elm,a,ordered,100,,",
+    "2026-03-02,elm,p1,paid_out,40,,",
+    "2026-03-03,elm,p1,paid_out,{each(0, 999)},,",
+  ]
+  expect run_tenth_held("2026-03-03", rows)
+    == failure(1, "-: line 4: elm: the shop already has a payout or a repayment with that id")
+}
+
+test "overdue orders still count on the last of the calm days" with scenarios {
+  calming = never_shipped + ["2026-04-10,elm,a,shipped,,,"]
+  in_time = calming + ["2026-04-12,elm,c,ordered,100,,"]
+  expect notices_on("2026-04-30", in_time).filter(it => not it.starts_with("expect"))
+    == [late_start]
+  expect run_tenth_held("2026-04-30", in_time).stdout.contains("the next day is 40%.")
+  expect notices_on("2026-04-30", calming + ["2026-04-13,elm,c,ordered,100,,"])
+    == [late_start, "2026-04-16: ends 10.00 from 2026-04-17"]
+}
+
+test "a repayment doesn't make a shop any older" with scenarios {
+  rush: List<Text> = [
+    "2026-03-01,elm,a,ordered,200,,2026-06-01",
+    "2026-03-01,elm,b,ordered,200,,2026-06-01",
+  ]
+  expect notices_on("2026-03-01", ["2026-01-01,elm,r1,repaid,5,,"] + rush).is_empty()
+  expect run_tenth_held("2026-03-01", ["2026-01-01,elm,z,ordered,0,,2026-06-01"] + rush).stdout
+    .contains("""
+      Reserve notices
+        2026-03-01  The reserve starts at 30% for sales from 2026-03-03.
+                    Sales jumped to 400.00 in 7 days, from a usual 0.00.
+      """)
+}
+
+test "columns may be in any order, and others are ignored" with scenarios {
+  history = "currency,event,order,shop,date,promised,fee,amount\nEUR,ordered,a,elm,2026-03-01,,,100"
+  with_rules(example_rules.replace(`"base_percent": 0`, `"base_percent": 10`), () => {
+    expect run_on("2026-03-01", "rules.json -", input: history).stdout
+      .starts_with("elm, at the end of 2026-03-01\n  100.00 sold: 90.00 released, 10.00 held,")
+  })
+}
