@@ -14,6 +14,7 @@ import ./src/sale {
   records_update,
 }
 import ./src/schedule
+import ./src/shipping
 import ./src/shop { Shop, is_settled, keeps_other_sales, total_released_by }
 import ./src/statement { is_consistent, make_statement }
 import ./src/units
@@ -61,7 +62,7 @@ pub type Reason = reserve.Reason
 pub type ChangedBase = reserve.ChangedBase
 pub type Growth = activity.Growth
 pub type NewShopSales = activity.NewShopSales
-pub type Lateness = activity.Lateness
+pub type Lateness = shipping.Lateness
 pub type Action = actions.Action
 pub type Step = actions.Step
 pub type Sale = sale.Sale

@@ -10,13 +10,6 @@ const growth_rule = GrowthRule {
   min_sales: 300,
 }
 
-const late_rule = LateShippingRule {
-  adds_percent: 30,
-  window_days: 14,
-  min_orders: 2,
-  min_percent: 25,
-}
-
 fn growth_on(day: Day, sales: [(Day, Amount)], rule: GrowthRule = growth_rule) -> Surge? {
   var activity = Activity()
   for (sold_on, amount) in sales { activity.add_sale(sold_on, amount) }
@@ -65,24 +58,6 @@ test "a new shop has to meet the rule's other limits too" {
   expect growth_on(0, [(0, 1000)], GrowthRule { ..new_shop_rule, adds_percent: 0 }) is none
 }
 
-fn lateness_on(day: Day, late: Int, due: Int, overdue: Int = 0) -> Lateness? {
-  var activity = Activity()
-  for order in 0..due { activity.add_due_order(0, order < late) }
-  activity.late_shipping(day, late_rule, overdue)
-}
-
-test "late shipping takes both enough orders and a large enough share" {
-  expect lateness_on(0, late: 1, due: 1) is none
-  expect lateness_on(0, late: 2, due: 9) is none
-  expect lateness_on(13, late: 2, due: 8) == Lateness { days: 14, due: 8, late: 2 }
-  expect lateness_on(14, late: 2, due: 8) is none
-}
-
-test "an overdue order counts as both due and late" {
-  expect lateness_on(0, late: 1, due: 7, overdue: 1) == Lateness { days: 14, due: 8, late: 2 }
-  expect lateness_on(0, late: 1, due: 8, overdue: 1) is none
-}
-
 test "growth can be found on a day when a young shop's baseline has only got longer" {
   sales: List<(Day, Amount)> = [(0, 200), (18, 300)]
   expect growth_on(20, sales) is none and growth_on(21, sales) is not none
@@ -116,7 +91,7 @@ test "growth never comes or goes before the next turn" (seed: u64) {
     end = day.plus(30)
     while day < end {
       is_found = activity.sudden_growth(day, rules.growth) is not none
-      turn = activity.next_turn(day, rules) else end
+      turn = activity.next_turn(day, rules.growth) else end
       expect turn > day
       while day < turn {
         expect (activity.sudden_growth(day, rules.growth) is not none) == is_found

@@ -3,13 +3,14 @@
 import time
 import ./account { Payout, Repayment, Transfer }
 import ./actions { Action, Step }
-import ./activity { Growth, Lateness, NewShopSales }
+import ./activity { Growth, NewShopSales }
 import ../earnings { Event, RefusedShop, replay }
 import ./reserve { Change, ChangedBase, Notice, Reason }
 import ./rules { Rules }
 import ./sale { Order, Refusal, Update }
 import ./samples { Case, random_case, random_market, updates_for }
 import ./schedule { ExpectedPayout }
+import ./shipping { Lateness }
 import ./statement { Calendar, Release, Statement }
 import ./units { Day, Hundredths, Money, Percent }
 

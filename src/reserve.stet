@@ -1,7 +1,8 @@
 // A shop's reserve. It changes only by notices, and the notices are the only record of it.
 import json { Json }
-import ./activity { Growth, Lateness, NewShopSales, Surge }
+import ./activity { Growth, NewShopSales, Surge }
 import ./rules { Rules, base_set_by }
+import ./shipping { Lateness, Standing }
 import ./units { Day, Percent, PositiveDays, sooner }
 
 pub type Change = starts | grows | shrinks | continues | ends
@@ -175,15 +176,22 @@ fn Reserve.is_raised(self) -> Bool { not @causes.is_empty() }
 
 pub fn Reserve.is_raised_for_lateness(self) -> Bool { @causes.lateness.is_in_force() }
 
-// Returns the next day on which a cause will be lifted, unless it's found again.
-pub fn Reserve.next_lift(self) -> Day? {
-  sooner(@causes.growth.lifted_on(), @causes.lateness.lifted_on())
+// Returns the first day after `day` on which the base changes, or a cause will be lifted unless
+// it's found again.
+pub fn Reserve.next_review(self, day: Day) -> Day? {
+  // No change of the base is skipped.
+  claim every change in @rules.base_changes {
+    if change.date > day { result is some(next) and next <= change.date }
+  }
+
+  lifted_on = sooner(@causes.growth.lifted_on(), @causes.lateness.lifted_on())
+  sooner(lifted_on, @rules.next_base_change(day))
 }
 
 // Takes what was found at the end of `day`, and gives notice if a cause has come or gone, or if the
 // base has changed. Days have to be reviewed in order, and once each. One that's skipped counts as
 // finding what the last review did.
-pub fn Reserve.review(edit self, day: Day, growth: Surge?, lateness: Lateness?) {
+pub fn Reserve.review(edit self, day: Day, growth: Surge?, standing: Standing) {
   spec was_late = (old self).is_raised_for_lateness()
 
   require if @notices.last() is some(last) { last.told_on < day }
@@ -204,21 +212,27 @@ pub fn Reserve.review(edit self, day: Day, growth: Surge?, lateness: Lateness?) 
       and notice.told_on == day
       and every reason in notice.reasons {
         match reason {
-          :late_shipping(figures) => lateness == figures and not was_late
-          :shipping_recovered => lateness is none and was_late
+          :late_shipping(figures) => standing == :too_late(figures) and not was_late
+          :shipping_recovered => standing is :under_limit and was_late
           else => true
         }
       })
 
-  claim if @is_raised_for_lateness() { was_late or lateness is not none }
+  claim if @is_raised_for_lateness() { was_late or standing is :too_late(_) }
 
   claim if tell_each_change(old @notices, @rules, Int(day) - 1) {
     tell_each_change(@notices, @rules, Int(day))
   }
 
+  is_late = match standing {
+    :too_late(_) => true
+    :too_late_with_overdue => @is_raised_for_lateness()
+    :under_limit => false
+  }
+
   causes = Causes {
     growth: @causes.growth.after_review(day, growth is not none, @rules.calm_days),
-    lateness: @causes.lateness.after_review(day, lateness is not none, @rules.calm_days),
+    lateness: @causes.lateness.after_review(day, is_late, @rules.calm_days),
   }
 
   var reasons = List<Reason>()
@@ -228,7 +242,7 @@ pub fn Reserve.review(edit self, day: Day, growth: Surge?, lateness: Lateness?) 
 
   if causes.lateness.is_in_force() != @causes.lateness.is_in_force() {
     reasons.push(
-      if lateness is some(figures) { :late_shipping(figures) } else { :shipping_recovered }
+      if standing is :too_late(figures) { :late_shipping(figures) } else { :shipping_recovered }
     )
   }
 

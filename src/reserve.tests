@@ -11,13 +11,13 @@ fn reviewed(growth_days: [Int], late_days: [Int], rules: Rules = example_rules()
       none
     }
 
-    lateness: Lateness? = if late_days.has(day) {
-      Lateness { days: 14, due: 2, late: 2 }
+    standing: Standing = if late_days.has(day) {
+      :too_late(Lateness { days: 14, due: 2, late: 2 })
     } else {
-      none
+      :under_limit
     }
 
-    reserve.review(Day(day), growth, lateness)
+    reserve.review(Day(day), growth, standing)
   }
 
   reserve
@@ -85,6 +85,16 @@ test "one notice covers a cause that goes as another comes" {
   notice = reviewed([0], [7], rules).notices[1]
   expect notice.change == :continues and notice.percent == 30
   expect notice.reasons is [:growth_settled, :late_shipping(_)]
+}
+
+test "long overdue orders keep a reserve in force, but don't start one" {
+  var reserve = Reserve(example_rules())
+  for day in 0..40 {
+    late = Standing.too_late(Lateness { days: 14, due: 2, late: 2 })
+    reserve.review(Day(day), none, if day == 5 { late } else { :too_late_with_overdue })
+  }
+
+  expect reserve.story() == "5: starts 30.00 from 7"
 }
 
 // The base is 10% at first, and a rise waits for five days.

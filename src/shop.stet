@@ -1,8 +1,6 @@
 // One shop, moving forward in time. A day's events come first. Then, as the day ends, safe money
 // is released and the reserve is reviewed.
-part proofs/shop
-
-import ./activity { Activity, Figure, belongs_in, has_recovered, is_long_overdue, is_true_lateness }
+import ./activity { Activity }
 import ./released { count_released, released_by }
 import ./reserve { Notice, Reserve, has_true_base, percent_told, tell_each_change }
 import ./rules { LateShippingRule, ReleaseRule, Rules }
@@ -11,7 +9,8 @@ import ./sale {
   Order, Refusal, Sale, Update, is_safe, is_sale_of, is_untouched, keeps_progress, keeps_terms,
   records_release, records_update,
 }
-import ./units { Day, Money, PositiveDays, sooner }
+import ./shipping { Shipping, has_recovered, is_true_lateness }
+import ./units { Day, Money, sooner }
 
 pub type Shop {
   pub readonly today: Day,  // the first day that hasn't ended
@@ -20,9 +19,10 @@ pub type Shop {
   // By order id. A release is only carried out when its sale is next updated, or by `settle`.
   pub readonly sales: Map<Text, Sale> = Map(),
   pub readonly cents_released: RunningTotal,  // even by the releases that haven't been carried out
+
+  // What each of the two causes for a reserve is judged by.
   activity: Activity,
-  deadlines: Heap<Deadline> = Heap(),  // the orders that haven't come due
-  overdue: RunningTotal,  // the orders that have left the late-shipping window, and are still open
+  shipping: Shipping,
 }
   // Each sale has the reserve that the shop had been told of before the day of that sale.
   claim every _, sale in @sales {
@@ -33,12 +33,7 @@ pub type Shop {
 
   claim tell_each_change(@reserve.notices, @reserve.rules, Int(@today) - 1)
 
-  // An order counts toward a reserve once, on the day after its date.
-  claim are_deadlines_of(@deadlines.items(), @sales, @today)
-  claim is_heap(@deadlines.items(), is_sooner)
-  claim has_counted(@activity, @sales, @deadlines.items(), @reserve.rules.late_shipping.window_days)
-  claim @overdue.today == @today
-    and is_overdue_count(@overdue, @sales, @reserve.rules.late_shipping.window_days)
+  claim @shipping.rule == @reserve.rules.late_shipping and @shipping.is_record_of(@sales, @today)
   claim every _, sale in @sales {
     (sale.shipped_on else @today) <= @today and (sale.canceled_on else @today) <= @today
   }
@@ -93,10 +88,6 @@ pub spec fn have_true_lateness(
   }
 }
 
-type Deadline { ship_by: Day, order_id: Text }
-
-fn is_sooner(a: Deadline, b: Deadline) -> Bool { a.ship_by < b.ship_by }
-
 // Every shop begins on day 0, so that it hears of the changes of the base before its first event.
 pub fn Shop.new(rules: Rules) -> Shop {
   Shop {
@@ -104,7 +95,7 @@ pub fn Shop.new(rules: Rules) -> Shop {
     reserve: Reserve(rules),
     cents_released: RunningTotal(0),
     activity: Activity(),
-    overdue: RunningTotal(0),
+    shipping: Shipping(rules.late_shipping),
   }
 }
 
@@ -135,25 +126,10 @@ pub fn Shop.sell(edit self, order_id: Str, order: Order) {
 
   sale = Sale(order, @today, @reserve.percent_on(@today), @reserve.rules.handling_days)
   @activity.add_sale(@today, sale.amount)
-  @deadlines.push(Deadline { ship_by: sale.ship_by, order_id }, is_sooner)
-  @overdue.add(sale.ship_by.plus(@reserve.rules.late_shipping.window_days), 1)
+  @shipping.add_order(order_id, sale)
   count_released(edit @cents_released, sale, @reserve.rules.release, 1)
   @sales[order_id] = sale
-  proof deadline_is_added(
-    @deadlines.items(),
-    (old @deadlines).items(),
-    Deadline { ship_by: sale.ship_by, order_id },
-    old @sales,
-    @today,
-  )
-  proof waiting_order_is_not_counted(
-    @sales,
-    old @sales,
-    @deadlines.items(),
-    (old @deadlines).items(),
-    order_id,
-    @reserve.rules.late_shipping.window_days,
-  )
+  proof @shipping.new_order_waits(old @shipping, @sales, old @sales, order_id, @today)
 }
 
 // Records what happens to an order today.
@@ -175,9 +151,7 @@ pub fn Shop.update(edit self, order_id: Str, update: Update) {
   sale.update(update, @today)
   count_released(edit @cents_released, earlier, @reserve.rules.release, -1)
   count_released(edit @cents_released, sale, @reserve.rules.release, 1)
-  if earlier.is_open() and not sale.is_open() {
-    @overdue.add(sale.ship_by.plus(@reserve.rules.late_shipping.window_days), -1)
-  }
+  if earlier.is_open() and not sale.is_open() { @shipping.close_order(sale) }
 }
 
 // Ends each day before `day`.
@@ -188,7 +162,7 @@ pub fn Shop.advance_to(edit self, day: Day) {
   claim @reserve.notices.first_items((old @reserve.notices).size) == old @reserve.notices
   claim @released_or_refunded() >= (old self).released_or_refunded()
 
-  while @today < day { @end_today(day) }
+  while @today < day { @end_today_and_quiet_days(day) }
 }
 
 pub spec fn is_settled(
@@ -247,104 +221,20 @@ pub fn Shop.outlook(self) -> List<Notice> {
 }
 
 // Reviews the reserve, and moves on to the next day whose review could matter, or else to `limit`.
-fn Shop.end_today(edit self, limit: Day) {
+// The days between cost nothing, even while a reserve is in force.
+fn Shop.end_today_and_quiet_days(edit self, limit: Day) {
   proved require @today < limit
 
   claim old @today < @today <= limit and identical(@sales, old @sales)
   claim @reserve.notices.first_items((old @reserve.notices).size) == old @reserve.notices
 
-  count_due_orders(edit @activity, edit @deadlines, @sales, @today)
-  proof counts_are_whole(
-    @activity,
-    @sales,
-    @deadlines.items(),
-    @today,
-    @reserve.rules.late_shipping.window_days,
-  )
+  standing = @shipping.review(@sales, @today)
+  @reserve.review(@today, @activity.sudden_growth(@today, @reserve.rules.growth), standing)
 
-  // Overdue orders from before the window can keep the cause in force, but can't start it.
-  overdue = if @reserve.is_raised_for_lateness() { @overdue.total } else { 0 }
-  proof @overdue.total_is_to_yesterday(@today - 1)
-  @reserve.review(
-    @today,
-    @activity.sudden_growth(@today, @reserve.rules.growth),
-    @activity.late_shipping(@today, @reserve.rules.late_shipping, overdue),
-  )
-
-  next = next_eventful_day(@reserve, @activity, @deadlines, @today)
+  measures_change_on =
+    sooner(@activity.next_turn(@today, @reserve.rules.growth), @shipping.next_review(@today))
+  next = sooner(measures_change_on, @reserve.next_review(@today))
   @today = max(@today + 1, min(limit, next else limit))
   @cents_released.advance_to(@today)
-  @overdue.advance_to(@today)
-}
-
-// Counts the orders whose last day was yesterday.
-fn count_due_orders(
-  edit activity: Activity,
-  edit deadlines: Heap<Deadline>,
-  sales: Map<Text, Sale>,
-  today: Day,
-) {
-  proved require are_deadlines_of(deadlines.items(), sales, today),
-    is_heap(deadlines.items(), is_sooner)
-
-  claim are_deadlines_of(deadlines.items(), sales, today) and is_heap(deadlines.items(), is_sooner)
-  claim every deadline in deadlines.items() { deadline.ship_by >= today }
-  claim every days: PositiveDays {
-    if has_counted(old activity, sales, (old deadlines).items(), days) {
-      has_counted(activity, sales, deadlines.items(), days)
-    }
-  }
-
-  while deadlines.peek() is some(next) and next.ship_by < today {
-    spec counted_before = activity
-    spec waiting = deadlines.items()
-    spec first = next
-    sale = sales[next.order_id]
-    is_late = sale.is_late(today)
-
-    // An order that was canceled in time counts neither way.
-    if is_late or sale.was_shipped_in_time() { activity.add_due_order(today, is_late) }
-    deadlines.pop(is_sooner)
-    proof deadline_is_removed(deadlines.items(), waiting, first, sales, today)
-    prove every days: PositiveDays {
-      if has_counted(counted_before, sales, waiting, days) {
-        has_counted(activity, sales, deadlines.items(), days)
-      }
-    } by {
-      order_is_counted(
-        activity,
-        counted_before,
-        sales,
-        deadlines.items(),
-        waiting,
-        first.order_id,
-        days,
-      )
-    }
-  }
-}
-
-// Returns the next day whose review could matter if no event came, so that the days between cost
-// nothing, even while a reserve is in force.
-fn next_eventful_day(
-  reserve: Reserve,
-  activity: Activity,
-  deadlines: Heap<Deadline>,
-  today: Day,
-) -> Day? {
-  proved require is_heap(deadlines.items(), is_sooner)
-
-  // No order's deadline is skipped.
-  claim every deadline in deadlines.items() {
-    result is some(day) and Int(day) <= Int(deadline.ship_by) + 1
-  }
-
-  // Nor is a change of the base.
-  claim every change in reserve.rules.base_changes {
-    if change.date > today { result is some(day) and day <= change.date }
-  }
-
-  cause_turns_on = sooner(activity.next_turn(today, reserve.rules), reserve.next_lift())
-  due_on = deadlines.peek().map(deadline => deadline.ship_by + 1)
-  sooner(sooner(cause_turns_on, due_on), reserve.rules.next_base_change(today))
+  @shipping.advance_to(@today)
 }

@@ -1,7 +1,7 @@
 import random
-import ./activity { Lateness }
 import ./rules { GrowthRule }
 import ./samples { Case, example_rules, random_case }
+import ./shipping { Lateness }
 import ./units { HistoryDay }
 
 fn Shop.sell_on(edit self, day: Day, order_id: Str, order: Order = Order { amount: 100 }) {

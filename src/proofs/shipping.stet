@@ -1,5 +1,5 @@
 // Why a shop's running counts of due, late and overdue orders are those of its sales.
-part of shop
+part of shipping
 
 // Each order is either waiting for its deadline, just once, or its date has passed.
 spec fn are_deadlines_of(deadlines: [Deadline], sales: Map<Text, Sale>, today: Day) -> Bool {
@@ -18,17 +18,17 @@ spec fn waits(deadlines: [Deadline], order_id: Str) -> Int {
   deadlines.count(deadline => deadline.order_id == order_id)
 }
 
+spec fn Shipping.counted(self, figure: Figure, days: Int, last: Day) -> Int {
+  if figure is :due { @due.added(days, last) } else { @late.added(days, last) }
+}
+
 // The orders that are no longer waiting have been counted.
-spec fn has_counted(
-  activity: Activity,
-  sales: Map<Text, Sale>,
-  deadlines: [Deadline],
-  days: Int,
-) -> Bool {
+spec fn has_counted(shipping: Shipping, sales: Map<Text, Sale>, days: Int) -> Bool {
   opaque
   every figure: Figure {
     every last: Day {
-      activity.counted(figure, days, last) == tally(sales, deadlines, figure, days, last)
+      shipping.counted(figure, days, last)
+        == tally(sales, shipping.deadlines.items(), figure, days, last)
     }
   }
 }
@@ -45,8 +45,8 @@ spec fn tally(
   )
 }
 
-// The total is the number of sales that are overdue today, and will stay so as the days pass.
-spec fn is_overdue_count(overdue: RunningTotal, sales: Map<Text, Sale>, days: Int) -> Bool {
+// The total is the number of open orders that have left the window, and will stay so as days pass.
+spec fn is_long_overdue_count(overdue: RunningTotal, sales: Map<Text, Sale>, days: Int) -> Bool {
   opaque
   every day: Day {
     if 0 <= overdue.today <= day {
@@ -73,29 +73,59 @@ proof fn deadline_is_removed(
 }
 
 proof fn order_is_counted(
-  activity: Activity,
-  before: Activity,
+  shipping: Shipping,
+  before: Shipping,
   sales: Map<Text, Sale>,
-  deadlines: [Deadline],
-  waiting: [Deadline],
   order_id: Text,
   days: PositiveDays,
 ) {
-  require has_counted(before, sales, waiting, days),
-    sales.has(order_id),
-    waits(waiting, order_id) == 1
+  spec waiting = before.deadlines.items()
+
+  require has_counted(before, sales, days), sales.has(order_id), waits(waiting, order_id) == 1
   require every other, _ in sales {
-    waits(deadlines, other) == waits(waiting, other) - Int(other == order_id)
+    waits(shipping.deadlines.items(), other) == waits(waiting, other) - Int(other == order_id)
   }
 
   require every figure: Figure {
     every last: Day {
-      activity.counted(figure, days, last)
+      shipping.counted(figure, days, last)
         == before.counted(figure, days, last) + Int(belongs_in(sales[order_id], figure, days, last))
     }
   }
 
-  claim has_counted(activity, sales, deadlines, days)
+  claim has_counted(shipping, sales, days)
+}
+
+// A new order waits for its deadline, so it leaves the counts of due and late orders as they were.
+pub proof fn Shipping.new_order_waits(
+  self,
+  before: Shipping,
+  sales: Map<Text, Sale>,
+  earlier: Map<Text, Sale>,
+  order_id: Text,
+  today: Day,
+) {
+  spec deadlines = @deadlines.items()
+  spec waiting = before.deadlines.items()
+
+  require before.is_record_of(earlier, today), not earlier.has(order_id)
+  require sales.entry_list().last() is some(added)
+    and added.key == order_id
+    and sales.entry_list() == earlier.entry_list() + [added]
+    and is_permutation(deadlines, waiting + [Deadline { ship_by: added.value.ship_by, order_id }])
+
+  claim waits(deadlines, order_id) == 1
+  claim every other, _ in earlier { waits(deadlines, other) == waits(waiting, other) }
+  claim every figure: Figure {
+    every last: Day {
+      tally(sales, deadlines, figure, @rule.window_days, last)
+        == tally(earlier, waiting, figure, @rule.window_days, last)
+    }
+  }
+
+  deadline = Deadline { ship_by: sales[order_id].ship_by, order_id }
+  deadline_is_added(deadlines, waiting, deadline, earlier, today)
+  waiting_order_is_not_counted(sales, earlier, deadlines, waiting, order_id, @rule.window_days)
 }
 
 proof fn deadline_is_added(
@@ -134,18 +164,14 @@ proof fn waiting_order_is_not_counted(
 }
 
 // Once every deadline that has passed is counted, the counts leave nothing out.
-proof fn counts_are_whole(
-  activity: Activity,
-  sales: Map<Text, Sale>,
-  deadlines: [Deadline],
-  today: Day,
-  days: Int,
-) {
-  require has_counted(activity, sales, deadlines, days), are_deadlines_of(deadlines, sales, today)
+proof fn counts_are_whole(shipping: Shipping, sales: Map<Text, Sale>, today: Day, days: Int) {
+  spec deadlines = shipping.deadlines.items()
+
+  require has_counted(shipping, sales, days), are_deadlines_of(deadlines, sales, today)
   require every deadline in deadlines { deadline.ship_by >= today }
 
   claim every figure: Figure {
-    activity.counted(figure, days, today)
+    shipping.counted(figure, days, today)
       == sales.values().count(sale => belongs_in(sale, figure, days, today))
   }
 
