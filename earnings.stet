@@ -7,6 +7,7 @@ import ./src/account { Account, times_listed }
 import ./src/actions
 import ./src/activity
 import ./src/history
+import ./src/refusal
 import ./src/reserve
 import ./src/rules
 import ./src/sale {
@@ -49,7 +50,7 @@ pub type BadRow = history.BadRow
 pub type Order = sale.Order
 pub type Update = sale.Update
 pub type Transfer = account.Transfer
-pub type Refusal = sale.Refusal
+pub type Refusal = refusal.Refusal
 
 // A statement and its parts.
 pub type Statement = statement.Statement

@@ -1,6 +1,6 @@
 // The money that has passed between the marketplace and a maker. It knows nothing of her sales.
+import ./refusal { Refusal }
 import ./rules { Schedule }
-import ./sale { Refusal }
 import ./schedule { arrival }
 import ./units { Amount, Day, Money, PayoutAmount }
 

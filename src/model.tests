@@ -5,9 +5,10 @@ import ./account { Payout, Repayment, Transfer }
 import ./actions { Action, Step }
 import ./activity { Growth, NewShopSales }
 import ../earnings { Event, RefusedShop, replay }
+import ./refusal { Refusal }
 import ./reserve { Change, ChangedBase, Notice, Reason }
 import ./rules { Rules }
-import ./sale { Order, Refusal, Update }
+import ./sale { Order, Update }
 import ./samples { Case, random_case, random_market, updates_for }
 import ./schedule { ExpectedPayout }
 import ./shipping { Lateness }

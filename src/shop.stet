@@ -1,12 +1,13 @@
 // One shop, moving forward in time. A day's events come first. Then, as the day ends, safe money
 // is released and the reserve is reviewed.
 import ./activity { Activity }
+import ./refusal { Refusal }
 import ./released { count_released, released_by }
 import ./reserve { Notice, Reserve, has_true_base, percent_told, tell_each_change }
 import ./rules { LateShippingRule, ReleaseRule, Rules }
 import ./running_total { RunningTotal }
 import ./sale {
-  Order, Refusal, Sale, Update, is_safe, is_sale_of, is_untouched, keeps_progress, keeps_terms,
+  Order, Sale, Update, is_safe, is_sale_of, is_untouched, keeps_progress, keeps_terms,
   records_release, records_update,
 }
 import ./shipping { Shipping, has_recovered, is_true_lateness }
