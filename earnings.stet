@@ -6,6 +6,7 @@ part src/guarantees, src/proofs/earnings
 import ./src/account { Account, times_listed }
 import ./src/actions
 import ./src/activity
+import ./src/calendar
 import ./src/history
 import ./src/refusal
 import ./src/reserve
@@ -55,8 +56,8 @@ pub type Refusal = refusal.Refusal
 // A statement and its parts.
 pub type Statement = statement.Statement
 pub type Balance = statement.Balance
-pub type Calendar = statement.Calendar
-pub type Release = statement.Release
+pub type Calendar = calendar.Calendar
+pub type Release = calendar.Release
 pub type Notice = reserve.Notice
 pub type Change = reserve.Change
 pub type Reason = reserve.Reason

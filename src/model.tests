@@ -4,6 +4,7 @@ import time
 import ./account { Payout, Repayment, Transfer }
 import ./actions { Action, Step }
 import ./activity { Growth, NewShopSales }
+import ./calendar { Calendar, Release }
 import ../earnings { Event, RefusedShop, replay }
 import ./refusal { Refusal }
 import ./reserve { Change, ChangedBase, Notice, Reason }
@@ -12,7 +13,7 @@ import ./sale { Order, Update }
 import ./samples { Case, random_case, random_market, updates_for }
 import ./schedule { ExpectedPayout }
 import ./shipping { Lateness }
-import ./statement { Calendar, Release, Statement }
+import ./statement { Statement }
 import ./units { Day, Hundredths, Money, Percent }
 
 data Cents { held: Int, released: Int, refunded: Int, fee: Int }

@@ -1,8 +1,8 @@
 // When payouts are made, and when they arrive.
 part proofs/schedule
 
+import ./calendar { Release, are_by_date }
 import ./rules { Schedule }
-import ./statement { Release }
 import ./units { Day, Money }
 
 pub data ExpectedPayout { day: Day, amount: Money, arrives_on: Day }
@@ -66,12 +66,6 @@ spec fn is_payday(day: Day, schedule: Schedule) -> Bool {
 
 spec fn is_enough(cents: Int, schedule: Schedule) -> Bool {
   cents > 0 and cents >= schedule.minimum.units
-}
-
-pub spec fn are_by_date(releases: [Release]) -> Bool {
-  every j in 0..releases.size {
-    every i in 0..j { releases[i].day <= releases[j].day }
-  }
 }
 
 // Returns the payouts after `as_of`, if the shop has `funds` then and gets only these releases.

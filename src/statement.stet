@@ -2,14 +2,15 @@
 import json { Json }
 import ./account { Account, Payout, Repayment, cents_paid_out }
 import ./actions { Action, is_full_advice }
+import ./calendar { Calendar, calendar_of, is_true_calendar }
 import ./reserve {
   Notice, are_explained, are_fair, has_true_base, percent_told, tell_each_change, was_warned,
 }
-import ./rules { ReleaseRule, Rules, Schedule }
+import ./rules { Rules, Schedule }
 import ./sale { Sale, is_safe }
-import ./schedule { ExpectedPayout, are_by_date, forecast, is_true_forecast }
+import ./schedule { ExpectedPayout, forecast, is_true_forecast }
 import ./shop { Shop, have_true_lateness, is_settled, total_released_by }
-import ./units { Amount, Day, Money, Percent }
+import ./units { Day, Money, Percent }
 
 // A shop's position at the end of `as_of`.
 pub data Statement {
@@ -73,11 +74,6 @@ pub Balance is StandIn {
   }
 }
 
-// All the money that's held. An order that's both unshipped and disputed counts as disputed.
-pub data Calendar { releases: List<Release>, unshipped: Money, disputed: Money }
-
-pub data Release { day: Day, order: Text, amount: Amount }
-
 // A statement's parts agree with its orders, and with the rules.
 pub spec fn is_consistent(statement: Statement, rules: Rules) -> Bool {
   opaque
@@ -100,33 +96,6 @@ pub spec fn is_consistent(statement: Statement, rules: Rules) -> Bool {
       sale.reserve_percent == percent_told(statement.notices, rules.base_percent, sale.sold_on)
         and was_warned(statement.notices, rules, sale.reserve_percent, sale.sold_on)
     }
-}
-
-// The calendar says what each sale's held money is waiting for.
-spec fn is_true_calendar(calendar: Calendar, sales: Map<Text, Sale>, rule: ReleaseRule) -> Bool {
-  // Each date is the first on which its order is safe, as things stand.
-  has_true_dates = every release in calendar.releases {
-    sales.get(release.order) is some(sale)
-      and release.amount == sale.held
-      and every day: Day { is_safe(sale, day, rule) == (day >= release.day) }
-  }
-
-  has_every_date = every order, sale in sales {
-    if sale.held > 0 and sale.shipped_on is not none and not sale.is_disputed {
-      any release in calendar.releases { release.order == order }
-    }
-  }
-
-  has_true_dates
-    and has_every_date
-    and calendar.disputed.units
-      == sales.values().sum(sale => if sale.is_disputed { sale.held.units } else { 0 })
-    and calendar.unshipped.units
-      == sales.values().sum(sale => if sale.shipped_on is none and not sale.is_disputed {
-        sale.held.units
-      } else {
-        0
-      })
 }
 
 // The balance is the total of the sales, and the calendar adds up to what's held.
@@ -239,30 +208,4 @@ fn balance_of(sales: Map<Text, Sale>, account: Account) -> Balance {
     paid_out: account.paid_out,
     repaid: account.repaid,
   }
-}
-
-fn calendar_of(sales: Map<Text, Sale>, rule: ReleaseRule) -> Calendar {
-  claim result.releases.sum(release => release.amount.units)
-      + result.unshipped.units
-      + result.disputed.units
-    == sales.values().sum(sale => sale.held.units)
-
-  claim is_true_calendar(result, sales, rule)
-  claim are_by_date(result.releases)
-
-  var calendar = Calendar { releases: [], unshipped: 0, disputed: 0 }
-  for order, sale in sales {
-    if sale.held == 0 { continue }
-
-    if sale.safe_on(rule) is some(day) {
-      calendar.releases.push(Release { day, order, amount: sale.held })
-    } else if sale.is_disputed {
-      calendar.disputed += sale.held
-    } else {
-      calendar.unshipped += sale.held
-    }
-  }
-
-  calendar.releases.sort_by(release => release.day)
-  calendar
 }

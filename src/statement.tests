@@ -1,3 +1,4 @@
+import ./calendar { Release }
 import ./rules { Rules }
 import ./sale { Order, Update }
 import ./samples { example_rules }
