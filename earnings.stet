@@ -9,6 +9,7 @@ import ./src/activity
 import ./src/calendar
 import ./src/history
 import ./src/refusal
+import ./src/released { total_released_by }
 import ./src/reserve
 import ./src/rules
 import ./src/sale {
@@ -17,7 +18,7 @@ import ./src/sale {
 }
 import ./src/schedule
 import ./src/shipping
-import ./src/shop { Shop, is_settled, keeps_other_sales, total_released_by }
+import ./src/shop { Shop, is_settled, keeps_other_sales }
 import ./src/statement { is_consistent, make_statement }
 import ./src/units
 

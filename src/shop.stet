@@ -2,7 +2,7 @@
 // is released and the reserve is reviewed.
 import ./activity { Activity }
 import ./refusal { Refusal }
-import ./released { count_released, released_by }
+import ./released { count_released, is_total_of, total_released_by }
 import ./reserve { Notice, Reserve, has_true_base, percent_told, tell_each_change }
 import ./rules { LateShippingRule, ReleaseRule, Rules }
 import ./running_total { RunningTotal }
@@ -54,20 +54,6 @@ pub type Shop {
 pub spec fn Shop.released_or_refunded(self) -> Int {
   total_released_by(@sales, @today - 1, @reserve.rules.release)
     + @sales.values().sum(sale => sale.refunded.units)
-}
-
-// The running total is that of the sales, and will stay so as the days pass.
-pub spec fn is_total_of(released: RunningTotal, sales: Map<Text, Sale>, rule: ReleaseRule) -> Bool {
-  opaque
-  every day: Day {
-    if Int(day) >= Int(released.today) - 1 {
-      released.after(day) == total_released_by(sales, day, rule)
-    }
-  }
-}
-
-pub spec fn total_released_by(sales: Map<Text, Sale>, day: Day, rule: ReleaseRule) -> Int {
-  sales.values().sum(sale => released_by(sale, day, rule))
 }
 
 // Where a notice blames late shipping, its figures are right. Where one says that late orders are
@@ -128,7 +114,7 @@ pub fn Shop.sell(edit self, order_id: Str, order: Order) {
   sale = Sale(order, @today, @reserve.percent_on(@today), @reserve.rules.handling_days)
   @activity.add_sale(@today, sale.amount)
   @shipping.add_order(order_id, sale)
-  count_released(edit @cents_released, sale, @reserve.rules.release, 1)
+  count_released(edit @cents_released, sale, @reserve.rules.release, :put_in)
   @sales[order_id] = sale
   proof @shipping.new_order_waits(old @shipping, @sales, old @sales, order_id, @today)
 }
@@ -150,8 +136,8 @@ pub fn Shop.update(edit self, order_id: Str, update: Update) {
   sale.release_if_safe(@today - 1, @reserve.rules.release)
   earlier = sale
   sale.update(update, @today)
-  count_released(edit @cents_released, earlier, @reserve.rules.release, -1)
-  count_released(edit @cents_released, sale, @reserve.rules.release, 1)
+  count_released(edit @cents_released, earlier, @reserve.rules.release, :take_out)
+  count_released(edit @cents_released, sale, @reserve.rules.release, :put_in)
   if earlier.is_open() and not sale.is_open() { @shipping.close_order(sale) }
 }
 

@@ -3,13 +3,14 @@ import json { Json }
 import ./account { Account, Payout, Repayment, cents_paid_out }
 import ./actions { Action, is_full_advice }
 import ./calendar { Calendar, calendar_of, is_true_calendar }
+import ./released { total_released_by }
 import ./reserve {
   Notice, are_explained, are_fair, has_true_base, percent_told, tell_each_change, was_warned,
 }
 import ./rules { Rules, Schedule }
 import ./sale { Sale, is_safe }
 import ./schedule { ExpectedPayout, forecast, is_true_forecast }
-import ./shop { Shop, have_true_lateness, is_settled, total_released_by }
+import ./shop { Shop, have_true_lateness, is_settled }
 import ./units { Day, Money, Percent }
 
 // A shop's position at the end of `as_of`.
