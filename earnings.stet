@@ -204,6 +204,10 @@ fn replay_shop(name: Str, events: [Event], rules: Rules, as_of: HistoryDay) -> V
   :accepted(statement_of(name, shop, account, as_of, proof_only(events)))
 }
 
+// Each day's events take these turns, in this order.
+type Turn = earlier_returns | payouts | orders | others
+
+// Returns the events' positions, by day and then by turn. Events in one turn keep their order.
 fn replay_order(events: [Event]) -> List<Size> {
   claim every index in result { index < events.size }
   claim is_permutation(result.map(index => events[index]), events)
@@ -218,11 +222,14 @@ fn replay_order(events: [Event]) -> List<Size> {
 
   // Sorting a long history is quicker if it doesn't have to look at the events again.
   paid_on = payout_days(events)
-  turns = events.map(event => Int(event.day) * 4 + turn_in_day(event, paid_on))
+  ranks = events.map(event => rank_of(event.day, turn_of(event, paid_on)))
   var indexes = List<Size>.filled_by(events.size, index => index)
-  indexes.sort_by_int(index => turns[index])
+  indexes.sort_by_int(index => ranks[index])
   indexes
 }
+
+// Numbers all the turns of all days in order, so that each day has room for every Turn.
+fn rank_of(day: HistoryDay, turn: Turn) -> Int { Int(day) * Turn.all.size + Int(turn) }
 
 // Returns each payout's day, by its id. If an id is reused, the earliest counts.
 fn payout_days(events: [Event]) -> Map<Text, Day> {
@@ -238,12 +245,13 @@ fn payout_days(events: [Event]) -> Map<Text, Day> {
   days
 }
 
-fn turn_in_day(event: Event, paid_on: Map<Text, Day>) -> Int {
+fn turn_of(event: Event, paid_on: Map<Text, Day>) -> Turn {
   match event.kind {
-    :transferred(:payout_returned) if paid_on.get(event.order) is some(day) and day < event.day => 0
-    :transferred(:paid_out(_)) => 1
-    :ordered(_) => 2
-    :updated(_) | :transferred(:payout_returned | :repaid(_)) => 3
+    :transferred(:payout_returned) if paid_on.get(event.order) is some(day) and day < event.day =>
+      :earlier_returns
+    :transferred(:paid_out(_)) => :payouts
+    :ordered(_) => :orders
+    :updated(_) | :transferred(:payout_returned | :repaid(_)) => :others
   }
 }
 

@@ -56,18 +56,18 @@ fn Activity.baseline_days(self, day: Day, rule: GrowthRule) -> Int? {
 }
 
 // Returns the first day after `day` on which growth could come or go, if no order is made.
-pub fn Activity.next_turn(self, day: Day, rule: GrowthRule) -> Day? {
+pub fn Activity.next_review(self, day: Day, rule: GrowthRule) -> Day? {
   // The window can only lose sales.
   if not @has_enough_sales(day, rule) { return none }
 
   leaves_window = @cents_sold.next_exit(rule.window_days, day)
   leaves_baseline = @cents_sold.next_exit(rule.window_days + rule.baseline_days, day)
-  sooner(sooner(leaves_window, leaves_baseline), @next_turn_with_age(day, rule))
+  sooner(sooner(leaves_window, leaves_baseline), @next_review_with_age(day, rule))
 }
 
 // A young shop's baseline gets longer each day, even if no sale enters it. That matters when the
 // shop stops being new, and when its usual rate has fallen far enough for growth to be found.
-fn Activity.next_turn_with_age(self, day: Day, rule: GrowthRule) -> Day? {
+fn Activity.next_review_with_age(self, day: Day, rule: GrowthRule) -> Day? {
   baseline_days = try @baseline_days(day, rule)
   if baseline_days < rule.window_days { return day.plus(rule.window_days - baseline_days) }
 

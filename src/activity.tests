@@ -64,11 +64,11 @@ test "growth can be found on a day when a young shop's baseline has only got lon
 
   var activity = Activity()
   for (day, amount) in sales { activity.add_sale(day, amount) }
-  expect activity.next_turn_with_age(Day(each(18..=20)), growth_rule) == 21
+  expect activity.next_review_with_age(Day(each(18..=20)), growth_rule) == 21
 }
 
-// The numbers are small, so that the comparison often ties, or turns as the baseline fills up.
-test "growth never comes or goes before the next turn" (seed: u64) {
+// The numbers are small, so that the comparison often ties, or flips as the baseline fills up.
+test "growth never comes or goes before the next review" (seed: u64) {
   var rng = random.new(seed), rules = example_rules()
   for _ in 0..20 {
     window_days = 1 + rng.below(8)
@@ -91,9 +91,9 @@ test "growth never comes or goes before the next turn" (seed: u64) {
     end = day.plus(30)
     while day < end {
       is_found = activity.sudden_growth(day, rules.growth) is not none
-      turn = activity.next_turn(day, rules.growth) else end
-      expect turn > day
-      while day < turn {
+      review_on = activity.next_review(day, rules.growth) else end
+      expect review_on > day
+      while day < review_on {
         expect (activity.sudden_growth(day, rules.growth) is not none) == is_found
         day += 1
       }

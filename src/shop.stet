@@ -219,7 +219,7 @@ fn Shop.end_today_and_quiet_days(edit self, limit: Day) {
   @reserve.review(@today, @activity.sudden_growth(@today, @reserve.rules.growth), standing)
 
   measures_change_on =
-    sooner(@activity.next_turn(@today, @reserve.rules.growth), @shipping.next_review(@today))
+    sooner(@activity.next_review(@today, @reserve.rules.growth), @shipping.next_review(@today))
   next = sooner(measures_change_on, @reserve.next_review(@today))
   @today = max(@today + 1, min(limit, next else limit))
   @cents_released.advance_to(@today)
