@@ -1,7 +1,7 @@
 // Measures a shop's recent sales, to find sudden growth.
 import ./day_totals { DayTotals }
-import ./rules { GrowthRule }
-import ./units { Amount, Day, Money, sooner }
+import ./rules { Factor, GrowthRule }
+import ./units { Amount, Day, Money, PositiveDays, sooner }
 
 // `usual` is what the shop used to sell in that many days, rounded down to a cent.
 pub data Growth { days: Int, sold: Money, usual: Money }
@@ -25,27 +25,29 @@ pub fn Activity.add_sale(edit self, day: Day, amount: Amount) {
 pub fn Activity.sudden_growth(self, day: Day, rule: GrowthRule) -> Surge? {
   if rule.adds_percent == 0 or not @has_enough_sales(day, rule) { return none }
 
-  sold = @cents_sold.total(rule.window_days, day)
-  baseline_end = day.plus(-rule.window_days)
   baseline_days = try @baseline_days(day, rule)
   if baseline_days < rule.window_days {
+    sold = @sold_in_window(day, rule)
     if sold < (try rule.new_shop_sales).units { return none }
     return :new_shop(NewShopSales { days: rule.window_days, sold: Money.units(sold) })
   }
 
-  // The two daily rates are compared without dividing, so that rounding can't decide.
-  baseline = i128(@cents_sold.total(baseline_days, baseline_end)) * rule.window_days
-  if i128(sold) * baseline_days * 100 <= baseline * rule.factor.units { return none }
+  comparison = @compare(day, baseline_days, rule)
+  if not comparison.is_growth_over(baseline_days) { return none }
 
   :above_usual(Growth {
     days: rule.window_days,
-    sold: Money.units(sold),
-    usual: Money.units(Int(baseline / baseline_days)),
+    sold: Money.units(comparison.sold),
+    usual: Money.units(Int(comparison.scaled_baseline() / baseline_days)),
   })
 }
 
+fn Activity.sold_in_window(self, day: Day, rule: GrowthRule) -> Int {
+  @cents_sold.total(rule.window_days, day)
+}
+
 fn Activity.has_enough_sales(self, day: Day, rule: GrowthRule) -> Bool {
-  @cents_sold.total(rule.window_days, day) >= rule.min_sales.units
+  @sold_in_window(day, rule) >= rule.min_sales.units
     and @orders.total(rule.window_days, day) >= rule.min_orders
 }
 
@@ -53,6 +55,40 @@ fn Activity.has_enough_sales(self, day: Day, rule: GrowthRule) -> Bool {
 // growth in every young shop. The result is negative while that sale is well inside the window.
 fn Activity.baseline_days(self, day: Day, rule: GrowthRule) -> Int? {
   min(rule.baseline_days, Int(day - try @cents_sold.first_day()) - rule.window_days + 1)
+}
+
+// The cents that were sold in the window, and in the baseline before it.
+type Comparison { sold: Int, baseline: Int, window_days: PositiveDays, factor: Factor }
+
+fn Activity.compare(self, day: Day, baseline_days: Int, rule: GrowthRule) -> Comparison {
+  Comparison {
+    sold: @sold_in_window(day, rule),
+    baseline: @cents_sold.total(baseline_days, day.plus(-rule.window_days)),
+    window_days: rule.window_days,
+    factor: rule.factor,
+  }
+}
+
+// The two daily rates are compared without dividing, so that rounding can't decide.
+fn Comparison.scaled_baseline(self) -> i128 { i128(@baseline) * @window_days }
+
+// Says whether the window's sales are growth, if the baseline's were spread over that many days.
+fn Comparison.is_growth_over(self, baseline_days: Int) -> Bool {
+  i128(@sold) * baseline_days * 100 > @scaled_baseline() * @factor.units
+}
+
+// Returns the shortest baseline over which they are, or none if the window has no sales.
+fn Comparison.days_needed(self) -> i128? {
+  // If the two disagreed, a day on which growth is found could be skipped.
+  claim if @sold >= 0 and @baseline >= 0 {
+    every days: PositiveDays {
+      @is_growth_over(days) == (result is some(needed) and days >= needed)
+    }
+  }
+
+  if @sold == 0 { return none }
+
+  @scaled_baseline() * @factor.units / (i128(@sold) * 100) + 1
 }
 
 // Returns the first day after `day` on which growth could come or go, if no order is made.
@@ -71,12 +107,7 @@ fn Activity.next_review_with_age(self, day: Day, rule: GrowthRule) -> Day? {
   baseline_days = try @baseline_days(day, rule)
   if baseline_days < rule.window_days { return day.plus(rule.window_days - baseline_days) }
 
-  sold = @cents_sold.total(rule.window_days, day)
-  if sold == 0 { return none }
-
-  // This is the comparison in `sudden_growth`, solved for the baseline's length.
-  baseline = i128(@cents_sold.total(baseline_days, day.plus(-rule.window_days))) * rule.window_days
-  days_needed = baseline * rule.factor.units / (i128(sold) * 100) + 1
+  days_needed = try @compare(day, baseline_days, rule).days_needed()
   if not baseline_days < days_needed <= rule.baseline_days { return none }
 
   day.plus(Int(days_needed) - baseline_days)
