@@ -79,16 +79,15 @@ pub fn list(sales: Map<Text, Sale>, day: Day, rule: ReleaseRule) -> List<Action>
 }
 
 fn action_for(order: Str, sale: Sale, day: Day, rule: ReleaseRule) -> Action? {
-  // The step makes the order safe on a day when it otherwise wouldn't be.
   claim if result is some(action) {
-    action.order == order
-      and action.amount == sale.held
-      and action.amount > 0
-      and is_safe(after_step(sale, action.step, day), action.released_on, rule)
-      and not is_safe(sale, action.released_on, rule)
+    action.order == order and is_true_action(action, sale, day, rule)
   }
 
-  claim if result is some(action) { is_true_action(action, sale, day, rule) }
+  // The real updates for that step do make the order safe by then.
+  claim if result is some(action) {
+    is_safe(after_step(sale, action.step, day), action.released_on, rule)
+  }
+
   claim every step: Step {
     if would_help(sale, step, day, rule) { result?.step == step }
   }
