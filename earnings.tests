@@ -1,12 +1,4 @@
-import ./src/samples { Case, example_rules, random_market }
-
-fn sold(day: HistoryDay, order: Str, shop: Str = "pottery") -> Event {
-  Event { day, shop, order, kind: :ordered(Order { amount: 100 }) }
-}
-
-fn updated(day: HistoryDay, order: Str, update: Update) -> Event {
-  Event { day, shop: "pottery", order, kind: :updated(update) }
-}
+import ./src/samples { Case, example_rules, random_market, sold, updated }
 
 expect replay(example_rules(), [], 0) == Outcome { statements: [], refused: [] }
 

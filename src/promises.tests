@@ -2,27 +2,15 @@
 import random
 import ../earnings { Event, replay }
 import ./rules { BaseChange, Rules }
-import ./sale { Sale, Update }
-import ./samples { Case, random_case, updates_for }
+import ./sale { Sale }
+import ./samples { Case, random_case, transferred, updated, updates_for }
 import ./statement { Statement }
-import ./units { Day, Money }
+import ./units { Day }
 
 // Replays the case up to its `as_of`, and then with these events in place of the rest.
 fn statement_on(day: Day, case: Case, later_events: [Event] = []) -> Statement? {
   events = case.events.filter(event => event.day <= case.as_of) + later_events
   replay(case.rules, events, day).statements.first()
-}
-
-fn event(day: Day, order: Str, update: Update) -> Event {
-  Event { day, shop: "shop", order, kind: :updated(update) }
-}
-
-fn payout(day: Day, amount: Money) -> Event {
-  Event { day, shop: "shop", order: "on {day}", kind: :transferred(:paid_out(amount)) }
-}
-
-fn return_of(id: Str, day: Day) -> Event {
-  Event { day, shop: "shop", order: id, kind: :transferred(:payout_returned) }
 }
 
 test "the calendar comes true if nothing else happens" (seed: u64) {
@@ -40,7 +28,7 @@ test "an action frees its amount on its date, which doing nothing wouldn't" (see
   case = random_case(seed)
   now = statement_on(case.as_of, case) else return
   for action in now.actions {
-    taken = updates_for(action.step).map(update => event(case.as_of + 1, action.order, update))
+    taken = updates_for(action.step).map(update => updated(case.as_of + 1, action.order, update))
     day = action.released_on
     expect statement_on(day, case, taken)?.orders[action.order].released
       == now.orders[action.order].released + action.amount
@@ -54,7 +42,7 @@ test "the outlook comes true even if each open order ships on its last day" (see
   now = statement_on(case.as_of, case) else return
   open_orders = now.orders.filter((_, sale) => sale.shipped_on is none and sale.canceled_on is none)
   shipments =
-    open_orders.map((order, sale) => event(max(sale.ship_by, case.as_of + 1), order, :shipped))
+    open_orders.map((order, sale) => updated(max(sale.ship_by, case.as_of + 1), order, :shipped))
 
   later = statement_on(case.as_of + 999, case, shipments) else panic("the shop is still there")
   expect later.notices == now.notices + now.outlook
@@ -72,12 +60,12 @@ test "a payout can take just what was available the day before, plus what's come
   var funds = now.balance.available - now.balance.owed
   for earlier in now.payouts {
     if earlier.returned_on is none and rng.below(3) == 0 {
-      returns.push(return_of(earlier.id, day))
+      returns.push(transferred(day, earlier.id, :payout_returned))
       funds += earlier.amount
     }
   }
 
-  var events = returns + [payout(day, max(funds, 0))]
+  var events = returns + [transferred(day, "new", :paid_out(max(funds, 0)))]
   rng.shuffle(edit events)
   expect (statement_on(day, case, events) is not none) == (funds > 0)
 
@@ -85,10 +73,14 @@ test "a payout can take just what was available the day before, plus what's come
   others = returns + case.events.filter(
     it => it.day == day and it.kind is not :transferred(:paid_out(_) | :payout_returned)
   )
-  expect statement_on(day, case, others + [payout(day, max(funds, 0) + 0.01)]) is none
+  too_much = transferred(day, "new", :paid_out(max(funds, 0) + 0.01))
+  expect statement_on(day, case, others + [too_much]) is none
 
-  bounced = Event { ..payout(day, 0.01), order: "bounced" }
-  resent = [bounced, return_of("bounced", day), payout(day, max(funds, 0.01))]
+  resent = [
+    transferred(day, "bounced", :paid_out(0.01)),
+    transferred(day, "bounced", :payout_returned),
+    transferred(day, "new", :paid_out(max(funds, 0.01))),
+  ]
   expect statement_on(day, case, others + resent) is none
 }
 
@@ -96,7 +88,7 @@ test "expected payouts are accepted, and leave what the statement said" (seed: u
   case = random_case(seed)
   now = statement_on(case.as_of, case) else return
   expected = now.expected_payouts else return
-  recorded = expected.map(it => payout(it.day, it.amount))
+  recorded = expected.map(it => transferred(it.day, "on {it.day}", :paid_out(it.amount)))
   for days in 1..20 {
     day = case.as_of.plus(days)
     then = statement_on(day, case, recorded) else panic("an expected payout was refused")

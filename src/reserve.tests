@@ -1,5 +1,4 @@
-import ./rules { BaseChange }
-import ./samples { example_rules }
+import ./samples { example_rules, with_base }
 
 // Reviews days 0 to 39, with each cause seen on the days that are listed.
 fn reviewed(growth_days: [Int], late_days: [Int], rules: Rules = example_rules()) -> Reserve {
@@ -97,15 +96,9 @@ test "long overdue orders keep a reserve in force, but don't start one" {
   expect reserve.story() == "5: starts 30.00 from 7"
 }
 
-// The base is 10% at first, and a rise waits for five days.
-fn changing(changes: [(Int, Int)]) -> Rules {
-  base_changes =
-    changes.map(((day, percent)) => BaseChange { date: Day(day), percent: Percent(percent) })
-  Rules { ..example_rules(), base_percent: 10, base_changes, notice_days: 5 }
-}
-
 test "a rise in the base waits for its notice period, even back to the first base" {
-  reserve = reviewed([], [], changing([(0, 25), (10, 4), (20, 10)]))
+  rules = Rules { ..with_base(10, [(0, 25), (10, 4), (20, 10)]), notice_days: 5 }
+  reserve = reviewed([], [], rules)
   expect reserve.story() == """
     0: grows 25.00 from 5
     10: shrinks 4.00 from 11
@@ -116,7 +109,7 @@ test "a rise in the base waits for its notice period, even back to the first bas
 }
 
 test "a cause waits for its notice period, even if it leaves the reserve under the first base" {
-  rules = Rules { ..changing([(0, 0)]), base_percent: 50 }
+  rules = Rules { ..with_base(50, [(0, 0)]), notice_days: 5 }
   expect reviewed([10], [], rules).story() == """
     0: shrinks 0.00 from 1
     10: starts 20.00 from 15
@@ -125,12 +118,14 @@ test "a cause waits for its notice period, even if it leaves the reserve under t
 }
 
 test "a fall in the base calls off a rise that's waiting" {
-  reserve = reviewed([], [], changing([(0, 25), (2, 10)]))
+  rules = Rules { ..with_base(10, [(0, 25), (2, 10)]), notice_days: 5 }
+  reserve = reviewed([], [], rules)
   expect reserve.notices[1].applies_from == 3 and reserve.percent_on(Day(each(0..40))) == 10
 }
 
 test "a fall in the base doesn't bring a waiting rise forward" {
-  reserve = reviewed([0], [], changing([(1, 4)]))
+  rules = Rules { ..with_base(10, [(1, 4)]), notice_days: 5 }
+  reserve = reviewed([0], [], rules)
   expect reserve.story() == """
     0: starts 30.00 from 5
     1: shrinks 24.00 from 5
@@ -140,7 +135,7 @@ test "a fall in the base doesn't bring a waiting rise forward" {
 }
 
 test "a reserve starts and ends with its causes, whichever way the base moves it that day" {
-  rules = Rules { ..changing([(0, 0), (7, 50)]), base_percent: 40 }
+  rules = Rules { ..with_base(40, [(0, 0), (7, 50)]), notice_days: 5 }
   expect reviewed([0], [], rules).story() == """
     0: starts 20.00 from 1
     7: ends 50.00 from 12
@@ -148,13 +143,14 @@ test "a reserve starts and ends with its causes, whichever way the base moves it
 }
 
 test "a reserve continues if a change of the base makes up for a cause" {
-  notice = reviewed([0], [3], changing([(7, 30)])).notices[2]
+  rules = Rules { ..with_base(10, [(7, 30)]), notice_days: 5 }
+  notice = reviewed([0], [3], rules).notices[2]
   expect notice.change == :continues and notice.percent == 60
   expect notice.reasons
     == [:growth_settled, :base_changed(ChangedBase { from_percent: 10, to_percent: 30 })]
 }
 
 test "a change to the base that's already in force does nothing" {
-  expect reviewed([], [], changing([(0, 10), (1, 25), (2, 25), (30, 25)])).story()
-    == "1: grows 25.00 from 6"
+  rules = Rules { ..with_base(10, [(0, 10), (1, 25), (2, 25), (30, 25)]), notice_days: 5 }
+  expect reviewed([], [], rules).story() == "1: grows 25.00 from 6"
 }

@@ -1,16 +1,39 @@
-// Values that several modules' tests share.
+// Values and helpers that several modules' tests share.
 import random
 import ./account { Transfer }
 import ./actions { Step }
 import ../earnings { Event, EventKind, replay }
 import ./rules { BaseChange, GrowthRule, LateShippingRule, ReleaseRule, Rules, Schedule, Weekday }
 import ./sale { Order, Update }
-import ./units { Amount, Day, Hundredths, Money }
+import ./units { Amount, Day, HistoryDay, Hundredths, Money, Percent }
 
-const example_rules_json: [u8] = embed "../example/rules.json"
+pub const example_rules_json: [u8] = embed "../example/rules.json"
 
 pub fn example_rules() -> Rules {
   Rules.parse(example_rules_json) catch _ { panic("the example is valid") }
+}
+
+// The example's rules, with that base at first, and then these changes.
+pub fn with_base(base_percent: Percent, changes: [(Day, Percent)] = []) -> Rules {
+  base_changes = changes.map(((day, percent)) => BaseChange { date: day, percent })
+  Rules { ..example_rules(), base_percent, base_changes }
+}
+
+pub fn date(text: Str) -> Day { Day.read(text) else panic("that's a date") }
+
+// These build events, for the shop of `random_case` unless another is named.
+const usual_shop = "pottery"
+
+pub fn sold(day: Day, order: Str, shop: Str = usual_shop, promised: HistoryDay? = none) -> Event {
+  Event { day, shop, order, kind: :ordered(Order { amount: 100, promised }) }
+}
+
+pub fn updated(day: Day, order: Str, update: Update) -> Event {
+  Event { day, shop: usual_shop, order, kind: :updated(update) }
+}
+
+pub fn transferred(day: Day, id: Str, transfer: Transfer) -> Event {
+  Event { day, shop: usual_shop, order: id, kind: :transferred(transfer) }
 }
 
 pub fn updates_for(step: Step) -> List<Update> {
@@ -29,7 +52,7 @@ pub data Case { rules: Rules, events: List<Event>, as_of: Day }
 pub fn random_case(seed: u64) -> Case {
   var rng = random.new(seed)
   rules = Rules { ..random_rules(edit rng), base_changes: random_base_changes(seed) }
-  events = random_history("shop", rules, edit rng)
+  events = random_history(usual_shop, rules, edit rng)
   Case { rules, events, as_of: random_as_of(events, edit rng) }
 }
 

@@ -1,6 +1,6 @@
 import random
 import ./rules { GrowthRule }
-import ./samples { Case, example_rules, random_case }
+import ./samples { Case, example_rules, random_case, with_base }
 import ./shipping { Lateness }
 import ./units { HistoryDay }
 
@@ -45,7 +45,7 @@ test "an order that's shipped or canceled on its last day isn't late" {
 
 test "a dispute keeps money that's held, up to the day of its release" {
   dispute_day = Day(each(14, 15))
-  var shop = Shop(Rules { ..example_rules(), base_percent: 10 })
+  var shop = Shop(with_base(10))
   shop.sell_on(0, "a")
   shop.update("a", :shipped)
   shop.update_on(dispute_day, "a", :disputed)
@@ -92,7 +92,7 @@ test "orders that ship in time end a reserve sooner" {
 }
 
 test "the running total counts a release once its day has ended, unless a dispute stops it" {
-  var shop = Shop(Rules { ..example_rules(), base_percent: 10 })
+  var shop = Shop(with_base(10))
   for order_id in ["a", "b"] {
     shop.sell(order_id, Order { amount: 100 })
     shop.update(order_id, :shipped)

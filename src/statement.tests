@@ -1,11 +1,10 @@
 import ./calendar { Release }
-import ./rules { Rules }
 import ./sale { Order, Update }
-import ./samples { example_rules }
+import ./samples { with_base }
 
 // Each order is sold on day 0, holds 10, and has its updates on that day too.
 fn statement_of(orders: [(Str, List<Update>)], as_of: Day) -> Statement {
-  var shop = Shop(Rules { ..example_rules(), base_percent: 10 })
+  var shop = Shop(with_base(10))
   for (order_id, updates) in orders {
     shop.sell(order_id, Order { amount: 105, fee: 5 })
     for update in updates { shop.update(order_id, update) }

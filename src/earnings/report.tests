@@ -1,6 +1,6 @@
-import earnings { BaseChange, Event, History, HistoryDay, Lateness, Order, Release, Rules, replay }
+import earnings { Event, History, HistoryDay, Lateness, Order, Release, Rules, replay }
 import json
-import ../samples { example_rules }
+import ../samples { date, example_rules, sold, updated, with_base }
 
 test "a reserve that ends says what is still held from each sale" {
   notice = Notice { told_on: 0, change: :ends, percent: 7.5, applies_from: 1, reasons: [] }
@@ -32,19 +32,9 @@ test "the calendar has one row for each day" {
 
 // The whole statement for a quilt that's promised for 1970-01-10, and hasn't shipped.
 fn quilt_text(as_of: HistoryDay, is_disputed: Bool = false) -> Text {
-  sold = Event {
-    day: 0,
-    shop: "elm",
-    order: "quilt",
-    kind: :ordered(Order { amount: 100, promised: 9 }),
-  }
-
-  var events: List<Event> = [sold]
-  if is_disputed { events.push(Event { ..sold, kind: :updated(:disputed) }) }
-  text(
-    replay(Rules { ..example_rules(), base_percent: 10 }, events, as_of).statements[0],
-    lists_orders: true,
-  )
+  var events: List<Event> = [sold(0, "quilt", promised: 9)]
+  if is_disputed { events.push(updated(0, "quilt", :disputed)) }
+  text(replay(with_base(10), events, as_of).statements[0], lists_orders: true)
 }
 
 test "an order is listed as late only after its promised date" {
@@ -71,8 +61,7 @@ fn words_of(notices: [Notice]) -> List<Text> {
 
 fn statement_by(as_of: Str, rows: Str, rules: Rules = example_rules()) -> Statement {
   events = History.parse("date,shop,order,event,amount,fee,promised\n" + rows).events
-  day = Day.read(as_of) else panic("that's a date")
-  replay(rules, events, HistoryDay(day)).statements[0]
+  replay(rules, events, HistoryDay(date(as_of))).statements[0]
 }
 
 const rare_sales = """
@@ -133,16 +122,6 @@ test "growth that goes on once a shop is no longer new adds no second share" {
   expect statement.notices.size == 1 and statement.reserve_percent == 20
 }
 
-// The example's rules, with a base of 10% and then these changes.
-fn changing(changes: [(Str, Percent)]) -> Rules {
-  base_changes = changes.map(((date, percent)) => BaseChange {
-    date: Day.read(date) else panic("that's a date"),
-    percent,
-  })
-
-  Rules { ..example_rules(), base_percent: 10, base_changes }
-}
-
 const paid_early = """
   2026-03-02,elm,a,ordered,100,,2026-04-30
   2026-03-03,elm,p1,paid_out,90,,
@@ -156,7 +135,7 @@ const fall_to_4: List<Text> = [
 ]
 
 test "a lower base is for sales from the day after its date" {
-  rules = changing([("2026-03-10", 4)])
+  rules = with_base(10, [(date("2026-03-10"), 4)])
   statement = statement_by("2026-03-11", paid_early, rules)
   expect statement.orders.values().map(sale => sale.held) == [10, 10, 4]
   expect statement.balance.held == 24 and statement.balance.available == 186
@@ -166,18 +145,18 @@ test "a lower base is for sales from the day after its date" {
 }
 
 test "a later change is a notice to expect, however far off it is" {
-  (date, next_day) =
+  (day, next_day) =
     each(("2026-03-10", "2026-03-11"), ("2030-01-01", "2030-01-02"), ("8999-12-31", "9000-01-01"))
-  statement = statement_by("2026-03-05", paid_early, changing([(date, 4)]))
+  statement = statement_by("2026-03-05", paid_early, with_base(10, [(date(day), 4)]))
   expect statement.notices.is_empty() and statement.reserve_percent == 10
   expect words_of(statement.outlook) == [
-    "{date} The reserve shrinks to 4% for sales from {next_day}.",
+    "{day} The reserve shrinks to 4% for sales from {next_day}.",
     "The standard reserve changed from 10% to 4%.",
   ]
 }
 
 test "a higher base leaves earlier sales and payouts as they were" {
-  rules = Rules { ..changing([("2026-03-10", 25)]), notice_days: 1 }
+  rules = Rules { ..with_base(10, [(date("2026-03-10"), 25)]), notice_days: 1 }
   statement = statement_by("2026-03-11", paid_early, rules)
   expect statement.orders.values().map(sale => sale.held) == [10, 10, 25]
   expect statement.balance.paid_out == 90 and statement.balance.available == 165
@@ -188,7 +167,7 @@ test "a higher base leaves earlier sales and payouts as they were" {
 }
 
 test "a higher base waits for the notice period, even in a shop that opens during it" {
-  rules = changing([("2026-03-10", 25)])
+  rules = with_base(10, [(date("2026-03-10"), 25)])
   rows = each(paid_early, "2026-03-11,elm,c,ordered,100,,") + "\n2026-03-12,elm,d,ordered,100,,"
   statement = statement_by("2026-03-12", rows, rules)
   expect statement.orders["c"].held == 10 and statement.orders["d"].held == 25
@@ -204,7 +183,7 @@ const shipped_late = """
   """
 
 test "a cause's share is added to the new base, which is left when the reserve ends" {
-  expect notices_by("2026-03-31", shipped_late, changing([("2026-03-10", 4)])) == [
+  expect notices_by("2026-03-31", shipped_late, with_base(10, [(date("2026-03-10"), 4)])) == [
     "2026-03-05 The reserve starts at 40% for sales from 2026-03-07.",
     "2 of 2 orders due in the last 14 days didn't ship in time.",
     "2026-03-10 The reserve shrinks to 34% for sales from 2026-03-11.",
@@ -215,7 +194,7 @@ test "a cause's share is added to the new base, which is left when the reserve e
 }
 
 test "a change on the day that a cause goes is the last reason in its notice" {
-  expect notices_by("2026-03-31", shipped_late, changing([("2026-03-25", 4)])) == [
+  expect notices_by("2026-03-31", shipped_late, with_base(10, [(date("2026-03-25"), 4)])) == [
     "2026-03-05 The reserve starts at 40% for sales from 2026-03-07.",
     "2 of 2 orders due in the last 14 days didn't ship in time.",
     "2026-03-25 The reserve ends, leaving the standard 4%, for sales from 2026-03-26.",
