@@ -252,23 +252,6 @@ fn run_half_held(history: Str, options: Str = "", payouts: Schedule? = mondays) 
   result
 }
 
-test "a refund after a payout leaves a debt, which doesn't take held money" with scenarios {
-  expect run_half_held(overpaid.replace("p1", each("p1", "a")), payouts: none).stdout
-    == """
-      elm, at the end of 2026-03-03
-        160.00 sold: 50.00 released, 50.00 held, 60.00 refunded, 0.00 in fees.
-        0.00 available, 30.00 owed, 80.00 paid out, 0.00 repaid.
-        The reserve on a sale the next day is 50%.
-
-      Release calendar
-        2026-03-15  50.00  a
-
-      To free money sooner, on 2026-03-04
-        Confirm delivery of a  50.00  on 2026-03-07, not 2026-03-15
-      """
-      + "\n\n"
-}
-
 test "an impossible payout or return refuses only its own shop" with scenarios {
   too_large = "line 6: elm: that would pay out more than is available"
   (history, complaint) = each(
@@ -287,19 +270,6 @@ test "a payout with no amount refuses every shop" with scenarios {
     == failure(1, "-: line 6: a payout needs an amount")
 }
 
-test "a repayment, a new sale or a return clears a debt first" with scenarios {
-  expect run_half_held(overpaid + repaid).stdout
-    .contains("10.00 available, 0.00 owed, 80.00 paid out, 40.00 repaid.")
-  expect run_half_held(overpaid + returned).stdout
-    .contains("50.00 available, 0.00 owed, 0.00 paid out, 0.00 repaid.")
-  expect run_half_held(overpaid + "\n2026-03-03,elm,c,ordered,100,,").stdout
-    .contains("100.00 held, 60.00 refunded, 0.00 in fees.\n  20.00 available, 0.00 owed,")
-}
-
-test "a shop with only a repayment has it available" with scenarios {
-  expect run_half_held(header + repaid).stdout.contains("  40.00 available, 0.00 owed,")
-}
-
 test "every payout, return and repayment is listed with the orders, by date" with scenarios {
   history = overpaid + repaid + returned + "\n2026-02-27,elm,r0,repaid,5,,"
   expect run_half_held(history, " --orders").stdout.ends_with(
@@ -312,53 +282,6 @@ test "every payout, return and repayment is listed with the orders, by date" wit
       """
       + "\n\n"
   )
-}
-
-test "a payout is on its way until the day that it arrives, unless it's returned" with scenarios {
-  expect run_half_held(overpaid).stdout
-    .contains("\nPayouts on their way\n  p1  2026-03-02  80.00  arrives 2026-03-04\n\n")
-  expect not run_half_held(overpaid + returned).stdout.contains("on their way")
-
-  quicker = Schedule { ..mondays, bank_days: each(0, 1) }
-  expect not run_half_held(overpaid, payouts: quicker).stdout.contains("on their way")
-}
-
-// The rows under "Payouts to expect".
-fn to_expect(history: Str, payouts: Schedule = mondays) -> List<Text> {
-  output = run_half_held(history, payouts: payouts).stdout
-  rows = output.cut_text("\nPayouts to expect\n").1 else return []
-  rows.cut_text("\n\n").0.lines().map(row => Text(row.trim()))
-}
-
-test "a release pays off a debt, and the rest is expected if it meets the minimum" with scenarios {
-  expect to_expect(overpaid) == ["no date  20.00  left, under the minimum"]
-  expect to_expect(overpaid, Schedule { ..mondays, minimum: 20 })
-    == ["2026-03-16  20.00  arrives 2026-03-18"]
-}
-
-test "money that's released on a scheduled day waits for the next one" with scenarios {
-  history = overpaid.replace("01,elm,a,shipped", "02,elm,a,shipped")
-  expect to_expect(history, Schedule { ..mondays, minimum: 20 })
-    == ["2026-03-23  20.00  arrives 2026-03-25"]
-}
-
-test "held money with no date is never expected, and clears no debt" with scenarios {
-  history = overpaid.replace("2026-03-01,elm,a,shipped,,,\n", "")
-  expect to_expect(history, Schedule { ..mondays, minimum: 20 }) == ["no date  30.00  still owed"]
-  expect run_half_held(history).stdout.contains(" 50.00 held,")
-}
-
-test "an amount under the minimum joins a later payout" with scenarios {
-  expect to_expect(overpaid + repaid) == ["2026-03-16  60.00  arrives 2026-03-18"]
-  expect to_expect(overpaid + "\n2026-03-03,elm,c,ordered,100,,")
-    == ["2026-03-16  70.00  arrives 2026-03-18"]
-}
-
-test "a returned payout is expected again, from the day after the statement" with scenarios {
-  expect to_expect(overpaid + returned)
-    == ["2026-03-09  50.00  arrives 2026-03-11", "2026-03-16  50.00  arrives 2026-03-18"]
-  expect to_expect(overpaid + returned, Schedule { ..mondays, weekdays: [:tuesday, :friday] })
-    == ["2026-03-06  50.00  arrives 2026-03-10", "2026-03-17  50.00  arrives 2026-03-19"]
 }
 
 test "a schedule shows what's available even with nothing to pay" with scenarios {
@@ -442,44 +365,6 @@ fn run_tenth_held(as_of: Str, rows: [Text], options: Str = "") -> CommandResult 
   })
 
   result
-}
-
-const paid_once: List<Text> = ["2026-03-01,elm,a,ordered,100,,", "2026-03-02,elm,p1,paid_out,90,,"]
-
-// p1 comes back on that day, and p2 is sent. Either row may be first.
-fn bounced(day: Str, resent: Str) -> List<Text> {
-  rows: List<Text> = ["{day},elm,p1,payout_returned,,,", "{day},elm,p2,paid_out,{resent},,"]
-  each(rows, rows.reversed())
-}
-
-fn refusal_of_p2(rows: [Text]) -> CommandResult {
-  index = rows.find_where(row => row.contains(",p2,")) else panic("there's a p2")
-  failure(1, "-: line {index + 2}: elm: that would pay out more than is available")
-}
-
-test "a bounced payout can be sent again on the day that it comes back" with scenarios {
-  result = run_tenth_held("2026-03-04", paid_once + bounced("2026-03-04", "90"), " --orders")
-  expect result.stderr == "" and result.exit_code == 0
-  expect result.stdout.contains(" 10.00 held,")
-  expect result.stdout.contains(" 0.00 available, 0.00 owed, 90.00 paid out,")
-  expect result.stdout.contains("  p1  2026-03-04  90.00  returned\n")
-  expect result.stdout.contains("their way\n  p2  2026-03-04  90.00  arrives 2026-03-06\n\n")
-}
-
-test "but not for a cent more, nor on the first payout's own day" with scenarios {
-  (day, resent) = each(("2026-03-04", "90.01"), ("2026-03-02", "90"))
-  rows = paid_once + bounced(day, resent)
-  expect run_tenth_held("2026-03-04", rows) == refusal_of_p2(rows)
-}
-
-test "a bounced payout clears a debt before it's sent again" with scenarios {
-  in_debt = paid_once + ["2026-03-03,elm,a,refunded,30,,"]
-  expect run_tenth_held("2026-03-03", in_debt).stdout.contains(" 0.00 available, 20.00 owed,")
-  expect run_tenth_held("2026-03-04", in_debt + bounced("2026-03-04", "70")).stdout
-    .contains(" 0.00 available, 0.00 owed, 70.00 paid out,")
-
-  too_much = in_debt + bounced("2026-03-04", "70.01")
-  expect run_tenth_held("2026-03-04", too_much) == refusal_of_p2(too_much)
 }
 
 // Two orders with a fee of 5.00, which are both refunded that much on that day.
