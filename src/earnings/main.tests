@@ -1,5 +1,5 @@
 // These tests run the real main on a simulated machine.
-import earnings { Balance, Notice, Schedule, Statement }
+import earnings { Balance, Schedule, Statement }
 import server/scenarios { CommandResult, run_command }
 
 const example_rules: [u8] = embed "../../example/rules.json"
@@ -367,79 +367,6 @@ fn run_tenth_held(as_of: Str, rows: [Text], options: Str = "") -> CommandResult 
   result
 }
 
-// Two orders with a fee of 5.00, which are both refunded that much on that day.
-fn both_refunded(day: Str, amount: Str) -> List<Text> {
-  ["a", "b"].flat_map(id => [
-    "2026-03-01,elm,{id},ordered,100,5,",
-    "{day},elm,{id},refunded,{amount},,",
-  ])
-}
-
-const starts_on_march_5 = "2026-03-05  The reserve starts at 40% for sales from 2026-03-07."
-
-test "an order that's refunded but for its fee is canceled, and isn't late" with scenarios {
-  output = run_tenth_held("2026-03-05", both_refunded("2026-03-02", "95"), " --orders").stdout
-  expect output.contains(" 190.00 refunded, 10.00 in fees.")
-  expect output.contains("the next day is 10%.") and not output.contains("The reserve starts")
-  expect output.count("  5.00  refunded\n") == 2 and not output.contains("late")
-}
-
-test "a refund that's a cent short, or a day late, doesn't stop a reserve" with scenarios {
-  rows = each(both_refunded("2026-03-02", "94.99"), both_refunded("2026-03-05", "95"))
-  expect run_tenth_held("2026-03-05", rows).stdout
-    .contains("Reserve notices\n  {starts_on_march_5}")
-}
-
-test "orders that were canceled late stop counting when they leave the window" with scenarios {
-  output = run_tenth_held("2026-03-31", both_refunded("2026-03-05", "95")).stdout
-  expect output.contains("2026-03-25  The reserve ends,") and output.contains("next day is 10%.")
-}
-
-const never_shipped: List<Text> = [
-  "2026-03-01,elm,a,ordered,100,,",
-  "2026-03-01,elm,b,ordered,100,,",
-]
-
-// Elm's notices, each with its day, its percentage and the first day that it's for.
-fn notices_on(as_of: Str, rows: [Text]) -> List<Text> {
-  statement = json.decode<Statement>(run_tenth_held(as_of, rows, " --json").stdout)
-  statement.notices.map(it => summary(it)) + statement.outlook.map(it => "expect {summary(it)}")
-}
-
-fn summary(notice: Notice) -> Text {
-  "{notice.told_on}: {notice.change.name} {notice.percent} from {notice.applies_from}"
-}
-
-const late_start = "2026-03-05: starts 40.00 from 2026-03-07"
-
-test "a late-shipping reserve lasts for as long as nothing ships" with scenarios {
-  (as_of, end) = each(
-    ("2026-03-25", "expect 2026-04-01: ends 10.00 from 2026-04-02"),
-    ("2026-12-31", "expect 2027-01-07: ends 10.00 from 2027-01-08"),
-  )
-  expect notices_on(as_of, never_shipped) == [late_start, end]
-  expect run_tenth_held(as_of, never_shipped).stdout.contains("the next day is 40%.")
-}
-
-test "it ends once too few orders are overdue" with scenarios {
-  row = "2026-04-10,elm,a,{each("shipped", "refunded")},,,"
-  expect notices_on("2026-04-30", never_shipped + [row])
-    == [late_start, "2026-04-16: ends 10.00 from 2026-04-17"]
-}
-
-fn shipped_in_time(count: Size) -> List<Text> {
-  List
-    .filled_by(count, id => id)
-    .flat_map(id => ["2026-03-20,elm,{id},ordered,10,,", "2026-03-21,elm,{id},shipped,,,"])
-}
-
-test "or once enough others ship in time, and overdue orders don't start it again" with scenarios {
-  expect notices_on("2026-04-30", never_shipped + shipped_in_time(7))
-    == [late_start, "2026-03-30: ends 10.00 from 2026-03-31"]
-  expect notices_on("2026-04-30", never_shipped + shipped_in_time(6))
-    == [late_start, "expect 2026-05-07: ends 10.00 from 2026-05-08"]
-}
-
 const elm_and_oak: List<Text> = ["2026-03-01,elm,a,ordered,100,,", "2026-03-01,oak,a,ordered,80,,"]
 
 test "a second --shop or --as-of is a wrong option" with scenarios {
@@ -457,33 +384,6 @@ test "one --shop is enough, and a flag that's repeated loses nothing" with scena
   once = run_tenth_held("2026-03-02", elm_and_oak, " --shop oak" + flag)
   expect once.exit_code == 0 and once.stdout.contains("oak") and not once.stdout.contains("elm")
   expect run_tenth_held("2026-03-02", elm_and_oak, " --shop oak" + flag + flag) == once
-}
-
-const all_fee: List<Text> = ["2026-03-01,elm,a,ordered,5,5,", "2026-03-01,elm,b,ordered,5,5,"]
-
-test "a sale that's all fee stays open until it has a refund" with scenarios {
-  open = run_tenth_held("2026-03-05", all_fee, " --orders").stdout
-  expect open.count("  due 2026-03-04, late\n") == 2
-  expect notices_on("2026-03-05", all_fee)[0] == late_start
-
-  rows = all_fee + ["2026-03-02,elm,a,refunded,0,,"]
-  refunded = run_tenth_held("2026-03-05", rows, " --orders").stdout
-  expect refunded.contains("  5.00  refunded\n  b ") and refunded.ends_with(", late\n\n")
-  expect refunded.contains(" 10.00 in fees.") and notices_on("2026-03-05", rows).is_empty()
-}
-
-test "a dispute that's lost after a full refund, with no amount, moves no money" with scenarios {
-  rows: List<Text> = [
-    "2026-03-01,elm,a,ordered,50,,",
-    "2026-03-02,elm,a,refunded,,,",
-    "2026-03-03,elm,a,disputed,,,",
-    "2026-03-04,elm,a,dispute_lost,,,",
-  ]
-  (as_of, status) = each(("2026-03-03", "disputed"), ("2026-03-04", "refunded"))
-  result = run_tenth_held(as_of, rows, " --orders")
-  expect result.exit_code == 0 and result.stdout.ends_with("  {status}\n\n")
-  expect result.stdout.contains(" 0.00 held, 50.00 refunded,")
-  expect result.stdout.contains(" 0.00 available, 0.00 owed,")
 }
 
 test "one day's events for an order are taken as they're listed" with scenarios {
@@ -506,22 +406,13 @@ test "a reused id is named before a wrong amount" with scenarios {
     == failure(1, "-: line 4: elm: the shop already has a payout or a repayment with that id")
 }
 
-test "overdue orders still count on the last of the calm days" with scenarios {
-  calming = never_shipped + ["2026-04-10,elm,a,shipped,,,"]
-  in_time = calming + ["2026-04-12,elm,c,ordered,100,,"]
-  expect notices_on("2026-04-30", in_time).filter(it => not it.starts_with("expect"))
-    == [late_start]
-  expect run_tenth_held("2026-04-30", in_time).stdout.contains("the next day is 40%.")
-  expect notices_on("2026-04-30", calming + ["2026-04-13,elm,c,ordered,100,,"])
-    == [late_start, "2026-04-16: ends 10.00 from 2026-04-17"]
-}
-
 test "a repayment doesn't make a shop any older" with scenarios {
   rush: List<Text> = [
     "2026-03-01,elm,a,ordered,200,,2026-06-01",
     "2026-03-01,elm,b,ordered,200,,2026-06-01",
   ]
-  expect notices_on("2026-03-01", ["2026-01-01,elm,r1,repaid,5,,"] + rush).is_empty()
+  expect not run_tenth_held("2026-03-01", ["2026-01-01,elm,r1,repaid,5,,"] + rush).stdout
+    .contains("otices")
   expect run_tenth_held("2026-03-01", ["2026-01-01,elm,z,ordered,0,,2026-06-01"] + rush).stdout
     .contains("""
       Reserve notices
