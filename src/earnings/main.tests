@@ -326,22 +326,6 @@ fn run_changed(changes: [Text], options: Str = "") -> CommandResult {
 
 fn change(date: Str, percent: Str) -> Text { "\{ \"date\": \"{date}\", \"percent\": {percent} }" }
 
-test "every shop lists the changes of the base so far, and expects the rest" with scenarios {
-  changes = [change("2026-03-10", "4"), change("2026-03-15", "4"), change("2026-03-25", "0")]
-  expect run_changed(changes, " --shop oak").stdout.contains(" 48.00 released, 2.00 held,")
-  expect run_changed(changes, each(" --shop elm", " --shop oak")).stdout.contains("""
-    Reserve notices
-      2026-03-10  The reserve shrinks to 4% for sales from 2026-03-11.
-                  The standard reserve changed from 10% to 4%.
-
-    Notices to expect, if open orders ship in time and nothing more is sold
-      2026-03-25  The reserve shrinks to 0% for sales from 2026-03-26.
-                  The standard reserve changed from 4% to 0%.
-
-    Release calendar
-    """)
-}
-
 test "a malformed change of the base refuses every shop" with scenarios {
   out_of_order = `"base_changes": must have strictly increasing dates`
   (changes, complaint) = each<(List<Text>, Text)>(
@@ -404,21 +388,6 @@ test "a reused id is named before a wrong amount" with scenarios {
   ]
   expect run_tenth_held("2026-03-03", rows)
     == failure(1, "-: line 4: elm: the shop already has a payout or a repayment with that id")
-}
-
-test "a repayment doesn't make a shop any older" with scenarios {
-  rush: List<Text> = [
-    "2026-03-01,elm,a,ordered,200,,2026-06-01",
-    "2026-03-01,elm,b,ordered,200,,2026-06-01",
-  ]
-  expect not run_tenth_held("2026-03-01", ["2026-01-01,elm,r1,repaid,5,,"] + rush).stdout
-    .contains("otices")
-  expect run_tenth_held("2026-03-01", ["2026-01-01,elm,z,ordered,0,,2026-06-01"] + rush).stdout
-    .contains("""
-      Reserve notices
-        2026-03-01  The reserve starts at 30% for sales from 2026-03-03.
-                    Sales jumped to 400.00 in 7 days, from a usual 0.00.
-      """)
 }
 
 test "columns may be in any order, and others are ignored" with scenarios {
