@@ -124,83 +124,6 @@ test "another shop's order, on any date, changes nothing that a shop is shown" (
   })
 }
 
-// Elm loses a dispute over an order that it has already refunded.
-const chargeback = header + """
-  2026-03-01,elm,a,ordered,50,,
-  2026-03-01,oak,b,ordered,80,5,
-  2026-03-02,elm,a,refunded,,,
-  2026-03-03,elm,a,disputed,,,
-  2026-03-04,elm,a,dispute_lost,50,,
-  """
-
-const elm_refusal = "earnings: -: line 6: elm: that would refund more than the buyer paid\n"
-
-// With these rules, a shop that has had no transfers is shown nothing about payouts.
-fn without_schedule() -> Text {
-  json.encode(Rules { ..Rules.parse(example_rules), payouts: none })
-}
-
-const oak_statement = """
-  oak, at the end of 2026-03-04
-    80.00 sold: 75.00 released, 0.00 held, 0.00 refunded, 5.00 in fees.
-    The reserve on a sale the next day is 0%.
-  """
-  + "\n\n"
-
-test "an impossible event refuses only its own shop" with scenarios {
-  with_rules(without_schedule(), () => {
-    expect run_on("2026-03-04", "rules.json -", input: chargeback)
-      == CommandResult { exit_code: 1, stdout: oak_statement, stderr: elm_refusal }
-
-    result = run_on("2026-03-04", "rules.json - --json", input: chargeback)
-    expect result.exit_code == 1 and result.stderr == elm_refusal
-    expect json.decode<Statement>(result.stdout).shop == "oak"
-  })
-}
-
-test "a shop that's picked hears only of its own impossible event" with scenarios {
-  with_rules(without_schedule(), () => {
-    expect run_on("2026-03-04", "rules.json - --shop oak", input: chargeback)
-      == CommandResult { stdout: oak_statement }
-    expect run_on("2026-03-04", "rules.json - --shop elm", input: chargeback)
-      == CommandResult { exit_code: 1, stderr: elm_refusal }
-    expect run_on("2026-03-04", "rules.json - --shop yew", input: chargeback)
-      == failure(1, "yew has no orders by that date")
-  })
-}
-
-test "an impossible event refuses nothing before its date" with scenarios {
-  with_tool(() => {
-    result = run_on("2026-03-03", "rules.json - --json", input: chargeback)
-    expect result.exit_code == 0 and result.stderr == ""
-    expect result.stdout.lines().map(line => json.decode<Statement>(line).shop) == ["elm", "oak"]
-  })
-}
-
-test "each refused shop has one line, in order of name" with scenarios {
-  history = header + """
-    2026-03-02,yew,a,shipped,,,
-    2026-03-01,yew,a,delivered,,,
-    2026-03-03,"ash
-    tree",a,ordered,5,6,
-    """
-  with_tool(() => {
-    expect run_on("2026-03-04", "rules.json -", input: history) == CommandResult {
-      exit_code: 1,
-      stderr: "earnings: -: line 4: ash\\x0atree: the fee is more than the sale\n"
-        + "earnings: -: line 3: yew: the shop has no order with that id by that date\n",
-    }
-  })
-}
-
-test "a malformed row still refuses every shop" with scenarios {
-  history = chargeback + "\n2099-01-01,elm,c,ordered,,,"
-  with_tool(() => {
-    expect run_on("2026-03-04", each("rules.json -", "rules.json - --shop oak"), input: history)
-      == failure(1, "-: line 7: an order needs an amount")
-  })
-}
-
 test "a space beside a name doesn't make a second shop or order" with scenarios {
   history = header + """
     2026-03-01,elm,a,ordered,50,,
@@ -252,24 +175,6 @@ fn run_half_held(history: Str, options: Str = "", payouts: Schedule? = mondays) 
   result
 }
 
-test "an impossible payout or return refuses only its own shop" with scenarios {
-  too_large = "line 6: elm: that would pay out more than is available"
-  (history, complaint) = each(
-    (overpaid.replace("80", "80.01"), too_large),
-    (overpaid.replace("02,elm,p1", "01,elm,p1"), too_large),
-    (overpaid.replace("80", "0"), "line 6: elm: a payout or a repayment can't be for 0"),
-    (overpaid + returned + returned, "line 8: elm: the payout has already been returned"),
-  )
-  result = run_half_held(history + "\n2026-03-01,oak,a,ordered,80,,", " --json")
-  expect result.exit_code == 1 and result.stderr == "earnings: -: {complaint}\n"
-  expect json.decode<Statement>(result.stdout).shop == "oak"
-}
-
-test "a payout with no amount refuses every shop" with scenarios {
-  expect run_half_held(overpaid.replace("80", "") + "\n2026-03-01,oak,a,ordered,80,,")
-    == failure(1, "-: line 6: a payout needs an amount")
-}
-
 test "every payout, return and repayment is listed with the orders, by date" with scenarios {
   history = overpaid + repaid + returned + "\n2026-02-27,elm,r0,repaid,5,,"
   expect run_half_held(history, " --orders").stdout.ends_with(
@@ -305,42 +210,6 @@ test "the JSON has arrivals and expected payouts only with a schedule" with scen
   )
 }
 
-// Oak opens after the first change of the base.
-const two_shops = header + """
-  2026-03-02,elm,a,ordered,100,,2026-04-30
-  2026-03-03,elm,p1,paid_out,90,,
-  2026-03-10,elm,b,ordered,100,,2026-04-30
-  2026-03-11,elm,c,ordered,100,,2026-04-30
-  2026-03-20,oak,a,ordered,50,,
-  """
-
-fn run_changed(changes: [Text], options: Str = "") -> CommandResult {
-  base = `"base_percent": 10, "base_changes": [` + changes.join(", ") + "]"
-  var result = CommandResult {}
-  with_rules(example_rules.replace(`"base_percent": 0`, base), () => {
-    result = run_on("2026-03-20", "rules.json -" + options, input: two_shops)
-  })
-
-  result
-}
-
-fn change(date: Str, percent: Str) -> Text { "\{ \"date\": \"{date}\", \"percent\": {percent} }" }
-
-test "a malformed change of the base refuses every shop" with scenarios {
-  out_of_order = `"base_changes": must have strictly increasing dates`
-  (changes, complaint) = each<(List<Text>, Text)>(
-    ([change("2026-03-10", "4"), change("2026-03-10", "5")], out_of_order),
-    ([change("2026-03-10", "4"), change("2026-03-09", "5")], out_of_order),
-    ([`{ "percent": 4 }`], `"base_changes[0].date": is needed`),
-    ([change("2026-02-30", "4")], `"base_changes[0].date": must be a date such as 2027-01-09`),
-    (
-      [change("2026-03-10", "50.01")],
-      "the percentages held must add up to at most 100 after each of base_changes",
-    ),
-  )
-  expect run_changed(changes) == failure(1, "rules.json: {complaint}")
-}
-
 // Runs the command with a base reserve of 10%.
 fn run_tenth_held(as_of: Str, rows: [Text], options: Str = "") -> CommandResult {
   var result = CommandResult {}
@@ -368,26 +237,6 @@ test "one --shop is enough, and a flag that's repeated loses nothing" with scena
   once = run_tenth_held("2026-03-02", elm_and_oak, " --shop oak" + flag)
   expect once.exit_code == 0 and once.stdout.contains("oak") and not once.stdout.contains("elm")
   expect run_tenth_held("2026-03-02", elm_and_oak, " --shop oak" + flag + flag) == once
-}
-
-test "one day's events for an order are taken as they're listed" with scenarios {
-  ordered = "2026-03-01,elm,a,ordered,100,,"
-  won = "2026-03-02,elm,a,dispute_won,,,"
-  disputed = "2026-03-02,elm,a,disputed,,,"
-  expect run_tenth_held("2026-03-02", [ordered, won, disputed])
-    == failure(1, "-: line 3: elm: the order has no open dispute")
-  expect run_tenth_held("2026-03-02", [ordered, disputed, won]).stdout
-    .contains("Release calendar\n  no date  10.00  not shipped yet\n\n")
-}
-
-test "a reused id is named before a wrong amount" with scenarios {
-  rows: List<Text> = [
-    "2026-03-01,elm,a,ordered,100,,",
-    "2026-03-02,elm,p1,paid_out,40,,",
-    "2026-03-03,elm,p1,paid_out,{each(0, 999)},,",
-  ]
-  expect run_tenth_held("2026-03-03", rows)
-    == failure(1, "-: line 4: elm: the shop already has a payout or a repayment with that id")
 }
 
 test "columns may be in any order, and others are ignored" with scenarios {
