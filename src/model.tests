@@ -443,7 +443,7 @@ fn check_replay(case: Case) {
 
 test "a replay agrees with the plain version" (seed: u64) { check_replay(random_case(seed)) }
 
-test "so does a replay of several shops, whose events are unsorted or impossible" (seed: u64) {
+test "several shops' unsorted or impossible events agree with the plain version" (seed: u64) {
   check_replay(random_market(seed))
 }
 
