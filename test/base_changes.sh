@@ -1,11 +1,6 @@
 #!/bin/sh
 # Changes the base under a year of weekly payouts, and then changes it on every day of a century.
-set -eu
-example=$PWD/example
-scratch=$(mktemp -d)
-trap 'rm -rf "$scratch"' EXIT
-cd "$scratch"
-header=date,shop,order,event,amount,fee,promised
+. test/common.sh
 
 # Prints the example's rules, with the changes on standard input.
 rules_with() {
@@ -14,8 +9,7 @@ rules_with() {
 }
 
 # Each of 300 shops sells 100 a week. Until July, it's paid all of that on the next day.
-awk -v header=$header 'BEGIN {
-  print header
+make_history '
   for (shop = 0; shop < 300; shop++)
     for (month = 1; month <= 12; month++)
       for (day = 1; day < 28; day += 7) {
@@ -23,7 +17,7 @@ awk -v header=$header 'BEGIN {
         printf row, day, "ordered,100,,2027-06-01"
         printf row, day + 1, "paid_out," (month < 7 ? 100 : 95) ",,"
       }
-}' > history.csv
+' > history.csv
 
 echo '{ "date": "2026-06-29", "percent": 5 }' | rules_with > rules.json
 "$PROGRAM" rules.json history.csv --as-of 2026-12-31 > out

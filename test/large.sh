@@ -1,15 +1,9 @@
 #!/bin/sh
 # Replays a large history of the largest sales, and then the longest periods on the last date.
-set -eu
-example=$PWD/example
-scratch=$(mktemp -d)
-trap 'rm -rf "$scratch"' EXIT
-cd "$scratch"
-header=date,shop,order,event,amount,fee,promised
+. test/common.sh
 
 # One shop has 200,000 orders, and 1,000 others have 100 each. Half of them ship late.
-awk -v header=$header 'BEGIN {
-  print header
+make_history '
   for (i = 0; i < 300000; i++) {
     shop = i < 200000 ? "big" : "small-" i % 1000
     month = sprintf("2026-%02d", 1 + i % 12)
@@ -17,7 +11,7 @@ awk -v header=$header 'BEGIN {
     printf "%s-%02d,%s,%d,ordered,1000000000,0.01,\n", month, day, shop, i
     printf "%s-%02d,%s,%d,shipped,,,\n", month, day + i % 8, shop, i
   }
-}' > history.csv
+' > history.csv
 
 "$PROGRAM" "$example/rules.json" history.csv --as-of 8999-12-31 --orders > out
 test "$(grep -c ', at the end of 8999-12-31' out)" = 1001

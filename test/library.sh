@@ -1,16 +1,13 @@
 #!/bin/sh
 # Adds the library to a new project, and runs README.md's example there.
-set -eu
-library=$PWD
-scratch=$(mktemp -d)
-trap 'rm -rf "$scratch"' EXIT
+. test/common.sh
 
-stet new "$scratch/app" tool empty
-cd "$scratch/app"
-stet add "$library" market/earnings
+stet new app tool empty
+cd app
+stet add "$project" market/earnings
 
-cp "$library/example/rules.json" "$library/example/history.csv" src/
-sed -n '/^```stet$/,/^```$/p' "$library/README.md" | grep -v '^```' > src/main.stet
+cp "$example/rules.json" "$example/history.csv" src/
+sed -n '/^```stet$/,/^```$/p' "$project/README.md" | grep -v '^```' > src/main.stet
 stet run > printed
 diff - printed <<END
 fern-pottery has 191.67 held
@@ -18,5 +15,5 @@ fern-pottery has 191.67 held
 oak-loom has 0.00 held
 END
 
-sed 's|^import earnings|import market/earnings|' "$library/test/caller.tests" > src/main.tests
+sed 's|^import earnings|import market/earnings|' "$project/test/caller.tests" > src/main.tests
 stet test src/main.tests
