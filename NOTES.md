@@ -31,11 +31,6 @@
 
 ## Other rules that a user would notice
 
-### A day
-- Time goes by whole days. After a day's payouts come its orders and then its other events, each in
-  the order given, and then its releases and its notice. So a dispute opened on the day of a release
-  still stops it.
-
 ### Sales and refunds
 - The part of a sale that isn't held is released at once. The held part is rounded down to a cent.
 - A refund or a lost dispute comes from that sale's held money, then its released money, and last
@@ -67,24 +62,20 @@
 - A payout can be returned on its own day, or long after it was due to arrive. Its id stays used.
 - A payout with a reused id is refused for that, whatever its amount. The return of a repayment's id
   is the return of an unknown payout.
-- A payout on a Saturday or a Sunday has Monday as its first working day.
-- A weekday that's listed twice in the schedule counts once.
+- A payout on a Saturday or a Sunday has Monday as its first working day. With `bank_days` 0, any
+  payout arrives on its own date.
+- A schedule needs at least one weekday, and one that's listed twice counts once.
 
 ### Statements
 - A refusal names the shop's first impossible event in the order of the replay. Events after the
   statement's date only have to be well formed.
-- An order has at most one action, which is its next step. Actions are dated as if they were taken
-  on the day after the statement. So an order whose last day is the statement's date "was due" in
-  its action, though it isn't listed as late yet.
+- Actions are dated as if they were taken on the day after the statement. So an order whose last day
+  is the statement's date "was due" in its action, though it isn't listed as late yet.
 - Money for an order that's both unshipped and disputed is shown as in dispute.
 - The JSON always has `available`, `owed`, `paid_out`, `repaid`, `payouts` and `repayments`, even
   for a shop whose printed statement leaves them out.
-
-### Limits
-- Only plain spaces are trimmed from a name, and only in the history file. A tab or a no-break space
-  is part of the name, and `--shop` and events that are built as values are taken as they're given.
-- All amounts are in one currency with two decimal places. A sale, a repayment or the schedule's
-  `minimum` is at most 1,000,000,000, and a payout has no upper limit but what's available.
-- A history's dates and those of `base_changes` are in the years 1970 to 8999, and a rule's period,
-  including `bank_days`, is at most 36,500 days. A payout that's expected after 8999 can't be
-  recorded.
+- Only with a schedule does the JSON have `arrives_on`, `expected_payouts` and `left_over`, which is
+  negative if it's owed. A change of the base is a reason of type `base_changed`, with
+  `from_percent` and `to_percent`.
+- `--shop`, and the names in events that are built as values, are taken just as they're given.
+- Payouts and repayments are listed in the order of the replay.

@@ -10,6 +10,9 @@ header=date,shop,order,event,amount,fee,promised
 # Prints the example's rules, with a base of 10%.
 tenth_held() { sed 's/"base_percent": 0/"base_percent": 10/' "$example/rules.json"; }
 
+# Prints README.md's block of code in the language $1.
+readme_block() { sed -n '/^```'"$1"'$/,/^```$/p' "$project/README.md" | grep -v '^```'; }
+
 # Prints a history, whose rows are printed by the awk statements in $1. They can call
 # date(year, days), which is that many days after the year's first.
 make_history() {

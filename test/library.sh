@@ -7,7 +7,7 @@ cd app
 stet add "$project" market/earnings
 
 cp "$example/rules.json" "$example/history.csv" src/
-sed -n '/^```stet$/,/^```$/p' "$project/README.md" | grep -v '^```' > src/main.stet
+readme_block stet > src/main.stet
 stet run > printed
 diff - printed <<END
 fern-pottery has 191.67 held
