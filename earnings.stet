@@ -299,6 +299,7 @@ fn apply(event: Event, edit shop: Shop, edit account: Account, done: ProofOnly<[
 
   prove has_true_orders(shop.sales, event.shop, done + [event], shop.today, rules) by {
     if event.kind is :transferred(_) {
+      // A transfer is no part of any order, even one with the same id.
       orders_ignore_transfer(shop.sales, done, event, rules)
     } else {
       orders_follow_event(shop.sales, before, done, event, rules)

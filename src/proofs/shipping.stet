@@ -125,7 +125,6 @@ pub proof fn Shipping.new_order_waits(
 
   deadline = Deadline { ship_by: sales[order_id].ship_by, order_id }
   deadline_is_added(deadlines, waiting, deadline, earlier, today)
-  waiting_order_is_not_counted(sales, earlier, deadlines, waiting, order_id, @rule.window_days)
 }
 
 proof fn deadline_is_added(
@@ -140,27 +139,6 @@ proof fn deadline_is_added(
 
   claim waits(deadlines, added.order_id) == 1
   claim every order_id, _ in sales { waits(deadlines, order_id) == waits(before, order_id) }
-}
-
-proof fn waiting_order_is_not_counted(
-  sales: Map<Text, Sale>,
-  before: Map<Text, Sale>,
-  deadlines: [Deadline],
-  waiting: [Deadline],
-  order_id: Str,
-  days: Int,
-) {
-  require sales.entry_list().last() is some(added)
-    and added.key == order_id
-    and sales.entry_list() == before.entry_list() + [added]
-  require waits(deadlines, order_id) == 1
-  require every other, _ in before { waits(deadlines, other) == waits(waiting, other) }
-
-  claim every figure: Figure {
-    every last: Day {
-      tally(sales, deadlines, figure, days, last) == tally(before, waiting, figure, days, last)
-    }
-  }
 }
 
 // Once every deadline that has passed is counted, the counts leave nothing out.
